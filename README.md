@@ -1,0 +1,3 @@
+# Radio Path Over the Ridge
+
+`radiopath` checks a radio hop over surveyed ground. SPEC.md says what it's for.

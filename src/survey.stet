@@ -1,0 +1,93 @@
+// The ground and the trees along a path, and how they're read from a CSV file.
+// Every length in this program is a whole number of millimetres, unless its name says otherwise.
+import csv
+import unicode
+
+// These ranges are wider than any hop on earth. They keep the clearance arithmetic exact.
+pub type Distance = Int where 0 <= it <= 500_000_000
+pub type Elevation = Int where -1_000_000 <= it <= 9_000_000
+pub type TreeHeight = Int where 0 <= it <= 1_000_000
+
+pub data Point {
+  distance: Distance,  // from the first site, on the map
+  ground: Elevation,   // above sea level
+  trees: TreeHeight,   // above the ground
+  name: Text = "",
+}
+
+// The masts stand on the first point, site A, and on the last, site B.
+pub type Survey { pub readonly points: List<Point> }
+  claim @points.size >= 2 and @points[0].distance == 0
+  claim every i in 0..@points.size {
+    every j in 0..i { @points[j].distance < @points[i].distance }
+  }
+
+pub fn Survey.site_a(self) -> read Point { @points[0] }
+pub fn Survey.site_b(self) -> read Point { @points[@points.size - 1] }
+pub fn Survey.length(self) -> Distance { @site_b().distance }
+
+pub table Problem | message: Str {
+  bad_header      | "the columns must be distance_m, ground_m, trees_m and, if you like, name"
+  bad_distance    | "distance_m must be a number from 0 to 500000"
+  bad_ground      | "ground_m must be a number from -1000 to 9000"
+  bad_trees       | "trees_m must be a number from 0 to 1000 (write 0 where there are none)"
+  not_from_zero   | "the first row is where mast A stands, so its distance_m must be 0"
+  out_of_order    | "distance_m must be greater than in the row above"
+  too_few_points  | "a survey needs at least a row for each of the two sites"
+}
+
+pub data Mistake { line: Int, problem: Problem }
+
+type Metres = Decimal(3)
+
+const number_columns: List<Text> = ["distance_m", "ground_m", "trees_m"]
+
+// An unknown column is refused, since it may hold heights that the plan would leave out.
+fn is_valid_header(names: [Text]) -> Bool {
+  number_columns.all(column => names.has(column))
+    and names.all(name => name == "name" or number_columns.has(name))
+}
+
+// Reads metres to the nearest millimetre, since mapping programs write many more decimals.
+fn read_length(reader: csv.Reader, column: Str, mistake: Mistake) -> Int {
+  cell = reader.get(column) else panic("the header was checked")
+  number = cell.trim().to_float() else fail mistake
+  metres = Metres.from_float(number, :half_even) else fail mistake
+  metres.units
+}
+
+fn read_point(reader: csv.Reader) -> Point {
+  bad_distance = Mistake { line: reader.line, problem: :bad_distance }
+  bad_ground = Mistake { line: reader.line, problem: :bad_ground }
+  bad_trees = Mistake { line: reader.line, problem: :bad_trees }
+  Point {
+    distance: Distance.of(read_length(reader, "distance_m", bad_distance)) else fail bad_distance,
+    ground: Elevation.of(read_length(reader, "ground_m", bad_ground)) else fail bad_ground,
+    trees: TreeHeight.of(read_length(reader, "trees_m", bad_trees)) else fail bad_trees,
+    name: unicode.trim(reader.get("name") else ""),
+  }
+}
+
+// Fails with a Mistake, or with a csv.ParseError if the text isn't CSV.
+pub fn parse(text: Str) -> Survey {
+  var reader = csv.named_reader(text, ',')
+  reader.rename_columns(name => name.trim().lower_ascii())
+  if not is_valid_header(reader.names) { fail Mistake { line: reader.line, problem: :bad_header } }
+
+  var points = List<Point>()
+  while reader.next() {
+    point = read_point(reader)
+    if points.last() is some(previous) {
+      if point.distance <= previous.distance {
+        fail Mistake { line: reader.line, problem: :out_of_order }
+      }
+    } else if point.distance != 0 {
+      fail Mistake { line: reader.line, problem: :not_from_zero }
+    }
+
+    points.push(point)
+  }
+
+  if points.size < 2 { fail Mistake { line: reader.line, problem: :too_few_points } }
+  Survey { points }
+}

@@ -1,0 +1,55 @@
+import tasks
+
+const header = "distance_m,ground_m,trees_m\n"
+
+test "columns are found by name, however a spreadsheet wrote them" {
+  text = "\u{feff}Name, Trees_m,ground_m,distance_m\r\n"
+    + "\"नाङ्गी, school\",0,2260.5,0\r\n\r\n,12, -3.00049 ,1e3\r\n"
+  expect parse(text).points == [
+    Point { distance: 0, ground: 2_260_500, trees: 0, name: "नाङ्गी, school" },
+    Point { distance: 1_000_000, ground: -3000, trees: 12_000 },
+  ]
+}
+
+test "a header with a missing or an unknown column is refused" {
+  text = each("", "distance_m,ground_m\n", "0,1,2\n", "distance_m,ground_m,trees_m,roofs_m\n")
+  expect parse(text) fails Mistake { line: 1, problem: :bad_header }
+}
+
+test "a cell that isn't a number in range is refused" {
+  cell = each("", "tall", "nan", "inf", "1e99", "-1000.001", "500000.001", "12 m")
+  start = "{header}0,0,0\n"
+  expect parse("{start}{cell},0,0") fails Mistake { line: 3, problem: :bad_distance }
+  expect parse("{start}5,{cell},0") fails Mistake { line: 3, problem: :bad_ground }
+  expect parse("{start}5,0,{cell}") fails Mistake { line: 3, problem: :bad_trees }
+}
+
+expect parse("{header}0,0,0\n5,0,-1") fails Mistake { line: 3, problem: :bad_trees }
+expect parse("{header}5,0,0\n9,0,0") fails Mistake { line: 2, problem: :not_from_zero }
+expect parse("{header}0,0,0\n9,0,0\n8,0,0") fails Mistake { line: 4, problem: :out_of_order }
+expect parse("{header}0,0,0\n9,0,0\n9,5,0") fails Mistake { line: 4, problem: :out_of_order }
+expect parse("{header}0,0,0") fails Mistake { line: 2, problem: :too_few_points }
+expect parse("{header}0,0,0\n9,0") fails csv.ParseError { line: 3, kind: :wrong_cell_count }
+
+test "every length is read back to the millimetre" (
+  distance: Distance,
+  ground: Elevation,
+  trees: TreeHeight,
+) {
+  row = "{Metres.units(distance)},{Metres.units(ground)},{Metres.units(trees)}"
+  if distance == 0 {
+    expect parse("{header}{row}\n1,0,0").site_a() == Point { distance, ground, trees }
+  } else {
+    expect parse("{header}0,0,0\n{row}").site_b() == Point { distance, ground, trees }
+  }
+}
+
+test "a damaged survey doesn't crash or hang the reader" (position: u16, new_byte: u8?) {
+  var input = copy "distance_m,ground_m,trees_m,name\n0,1.5,0,\"a, b\"\n90,-2,12,\n".bytes
+  index = Int(position) % input.size
+  if new_byte is some(byte) { input[index] = byte } else { input.truncate(index) }
+  _ = tasks.isolated(
+    limits: tasks.Limits { cpu: :total(1s), memory: 1 << 28 },
+    () => parse(input.utf8_lossy()).points.size catch _ { 0 },
+  )
+}
