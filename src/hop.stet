@@ -1,0 +1,72 @@
+// A survey and a link together: whether a beam between two masts clears the path.
+import ./radio { Link }
+import ./survey { Distance, Point, Survey }
+
+// A height above the ground at a site.
+pub type Height = Int where 0 <= it <= 1_000_000_000
+
+// The heights of the two antennas.
+pub data Beam { a: Height, b: Height }
+
+type Floor = Int where -1_000_000 <= it <= 300_000_000
+
+// A point's floor is the lowest that the beam may pass over it, above the straight line that joins
+// the sites at sea level.
+pub type Hop { pub readonly survey: Survey, pub readonly link: Link, floors: List<Floor> }
+  claim @floors.size == @survey.points.size
+  claim every i in 0..@floors.size {
+    @floors[i] == floor_at(@survey.points[i], @survey.length(), @link)
+  }
+
+fn floor_at(point: Point, length: Distance, link: Link) -> Floor {
+  require point.distance <= length and length > 0
+
+  far = length - point.distance
+  point.ground
+    + point.trees
+    + link.earth_bulge(point.distance, far)
+    + link.fresnel_radius(point.distance, far, link.fresnel_percent)
+    + link.margin
+}
+
+pub fn Hop.new(take survey: Survey, link: Link) -> Hop {
+  claim result.survey == old survey and result.link == link
+
+  floors = survey.points.map(point => floor_at(point, survey.length(), link))
+  Hop { survey, link, floors }
+}
+
+// How far the beam passes above a point's floor, multiplied by the path's length to keep it exact.
+fn Hop.scaled_spare(self, index: Size, beam: Beam) -> Int {
+  require index < @floors.size
+
+  length = @survey.length()
+  near = @survey.points[index].distance
+  (@survey.site_a().ground + beam.a) * (length - near)
+    + (@survey.site_b().ground + beam.b) * near
+    - @floors[index] * length
+}
+
+pub fn Hop.is_cleared_by(self, beam: Beam) -> Bool {
+  claim result == every point in @survey.points { clears(@survey, @link, beam.a, beam.b, point) }
+
+  for index in 0..@floors.size {
+    if @scaled_spare(index, beam) < 0 { return false }
+  }
+
+  true
+}
+
+// Antennas at heights a and b clear a point if the straight line between them is no lower than its
+// trees, raised by the earth's bulge, the required part of the Fresnel zone and the margin.
+pub spec fn clears(path: Survey, link: Link, a: Int, b: Int, point: Point) -> Bool {
+  near = point.distance
+  far = path.length() - near
+  if far < 0 { return false }
+  needed = point.ground
+    + point.trees
+    + link.earth_bulge(near, far)
+    + link.fresnel_radius(near, far, link.fresnel_percent)
+    + link.margin
+  (path.site_a().ground + a) * far + (path.site_b().ground + b) * near >= needed * (near + far)
+}

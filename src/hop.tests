@@ -1,0 +1,25 @@
+const bare = Link { frequency: 2_400_000, k_factor: 1333, fresnel_percent: 0, margin: 0 }
+
+fn hop_over(rows: Str, link: Link) -> Hop {
+  Hop(survey.parse("distance_m,ground_m,trees_m\n{rows}"), link)
+}
+
+test "trees, the bulge, the zone and the margin all add up" {
+  link = Link { ..bare, fresnel_percent: 60, margin: 1000 }
+  plain = hop_over("0,100,0\n5000,100,8\n10000,100,0", link)
+  needed = 8000 + 1472 + 10_603 + 1000
+  expect plain.is_cleared_by(Beam { a: needed, b: needed })
+  expect not plain.is_cleared_by(Beam { a: needed, b: needed - 1 })
+}
+
+test "the mast that's nearer a ridge counts for more" {
+  ridge = hop_over("0,0,0\n100,9,0\n1000,0,0", bare)
+  expect ridge.is_cleared_by(Beam { a: 11_000, b: 0 })
+  expect not ridge.is_cleared_by(Beam { a: 0, b: 80_000 })
+}
+
+test "an antenna has to be above the trees at its own site" {
+  wooded = hop_over("0,0,0\n100,50,7", Link { ..bare, margin: 1000 })
+  expect wooded.is_cleared_by(Beam { a: 1000, b: 8000 })
+  expect not wooded.is_cleared_by(Beam { a: 90_000, b: 7999 })
+}
