@@ -1,8 +1,4 @@
-const bare = Link { frequency: 2_400_000, k_factor: 1333, fresnel_percent: 0, margin: 0 }
-
-fn hop_over(rows: Str, link: Link) -> Hop {
-  Hop(survey.parse("distance_m,ground_m,trees_m\n{rows}"), link)
-}
+import ./helpers { bare, hop_over }
 
 test "trees, the bulge, the zone and the margin all add up" {
   link = Link { ..bare, fresnel_percent: 60, margin: 1000 }

@@ -1,0 +1,91 @@
+// Masts that are stacked from pole sections, and the choice of a pair for a hop.
+import ./hop { Beam, Hop, clears }
+
+pub type SectionLength = Int where 1 <= it <= 100_000
+
+// The chart has a mark for each pair of masts, and 100 by 100 is all that it can show.
+pub type Sections = Int where 1 <= it <= 100
+
+// The number of sections in the mast at each site. The antenna is at the top.
+pub data Masts { a: Sections, b: Sections }
+
+pub data Poles {
+  section: SectionLength,
+  max_sections: Sections,  // in one mast
+  stock: Int?,             // for both masts together, if that's limited
+}
+
+pub fn Masts.total(self) -> Int { @a + @b }
+
+pub fn Poles.beam(self, masts: Masts) -> Beam {
+  Beam { a: masts.a * @section, b: masts.b * @section }
+}
+
+pub fn Poles.has_stock_for(self, masts: Masts) -> Bool {
+  if @stock is some(stock) { masts.total() <= stock } else { true }
+}
+
+// Every pair in which neither mast is too tall, whatever the stock.
+pub fn Poles.pairs(self) -> List<Masts> {
+  claim every masts: Masts {
+    result.has(masts) == (masts.a <= @max_sections and masts.b <= @max_sections)
+  }
+
+  var pairs = List<Masts>()
+  for a in 1..@max_sections + 1 {
+    invariant every masts: Masts {
+      pairs.has(masts) == (masts.a < a and masts.b <= @max_sections)
+    }
+
+    for b in 1..@max_sections + 1 {
+      invariant every masts: Masts {
+        pairs.has(masts)
+          == ((masts.a < a and masts.b <= @max_sections) or (masts.a == a and masts.b < b))
+      }
+
+      pairs.push(Masts { a, b })
+    }
+  }
+
+  pairs
+}
+
+pub type Outcome = works | out_of_stock | obstructed
+
+pub fn outcome(hop: Hop, poles: Poles, masts: Masts) -> Outcome {
+  claim (result == :obstructed) == not clears_every_point(hop, poles, masts)
+  claim if masts.a <= poles.max_sections and masts.b <= poles.max_sections {
+    (result == :works) == is_usable(hop, poles, masts)
+  }
+
+  if not hop.is_cleared_by(poles.beam(masts)) { return :obstructed }
+  if poles.has_stock_for(masts) { :works } else { :out_of_stock }
+}
+
+// The working pair with the fewest sections. A tie goes to the pair whose taller mast is shortest,
+// since that's the easiest to raise, and then to the shorter mast at A.
+pub fn suggest(hop: Hop, poles: Poles) -> Masts? {
+  claim if result is some(chosen) { is_usable(hop, poles, chosen) }
+  claim every other: Masts {
+    if is_usable(hop, poles, other) {
+      result is some(chosen) and chosen.a + chosen.b <= other.a + other.b
+    }
+  }
+
+  working = poles.pairs().filter(masts => outcome(hop, poles, masts) == :works)
+  working.min_by(masts => (masts.total(), max(masts.a, masts.b), masts.a))
+}
+
+pub spec fn clears_every_point(hop: Hop, poles: Poles, masts: Masts) -> Bool {
+  every point in hop.survey.points {
+    clears(hop.survey, hop.link, masts.a * poles.section, masts.b * poles.section, point)
+  }
+}
+
+// The masts can be built from the sections at hand, and their beam clears the path.
+pub spec fn is_usable(hop: Hop, poles: Poles, masts: Masts) -> Bool {
+  masts.a <= poles.max_sections
+    and masts.b <= poles.max_sections
+    and (if poles.stock is some(stock) { masts.a + masts.b <= stock } else { true })
+    and clears_every_point(hop, poles, masts)
+}
