@@ -6,13 +6,15 @@ pub type SectionLength = Int where 1 <= it <= 100_000
 // The chart has a mark for each pair of masts, and 100 by 100 is all that it can show.
 pub type Sections = Int where 1 <= it <= 100
 
+pub type Stock = Int where it >= 2, "must be at least 2, one for each mast"
+
 // The number of sections in the mast at each site. The antenna is at the top.
 pub data Masts { a: Sections, b: Sections }
 
 pub data Poles {
   section: SectionLength,
   max_sections: Sections,  // in one mast
-  stock: Int?,             // for both masts together, if that's limited
+  stock: Stock?,           // for both masts together, if that's limited
 }
 
 pub fn Masts.total(self) -> Int { @a + @b }

@@ -38,7 +38,7 @@ pub table Problem | message: Str {
 
 pub data Mistake { line: Int, problem: Problem }
 
-type Metres = Decimal(3)
+pub type Metres = Decimal(3)
 
 const number_columns: List<Text> = ["distance_m", "ground_m", "trees_m"]
 
@@ -90,4 +90,29 @@ pub fn parse(text: Str) -> Survey {
 
   if points.size < 2 { fail Mistake { line: reader.line, problem: :too_few_points } }
   Survey { points }
+}
+
+// A stretch between two neighbouring points.
+pub data Gap { from: Distance, to: Distance }
+
+// The stretches that are longer than `max_gap`, in order.
+pub fn Survey.long_gaps(self, max_gap: Distance) -> List<Gap> {
+  claim result.is_empty() == is_dense(self, max_gap)
+
+  var gaps = List<Gap>()
+  for i in 1..@points.size {
+    invariant gaps.is_empty()
+      == every j in 1..i { @points[j].distance - @points[j - 1].distance <= max_gap }
+
+    gap = Gap { from: @points[i - 1].distance, to: @points[i].distance }
+    if gap.to - gap.from > max_gap { gaps.push(gap) }
+  }
+
+  gaps
+}
+
+pub spec fn is_dense(path: Survey, max_gap: Int) -> Bool {
+  every i in 1..path.points.size {
+    path.points[i].distance - path.points[i - 1].distance <= max_gap
+  }
 }

@@ -53,3 +53,10 @@ test "a damaged survey doesn't crash or hang the reader" (position: u16, new_byt
     () => parse(input.utf8_lossy()).points.size catch _ { 0 },
   )
 }
+
+test "a gap is long only if it's over the limit, even at either end" {
+  path = parse("{header}0,0,0\n200.001,0,0\n400.001,0,0\n900,0,0")
+  expect path.long_gaps(200_000)
+    == [Gap { from: 0, to: 200_001 }, Gap { from: 400_001, to: 900_000 }]
+  expect path.long_gaps(499_999).is_empty()
+}

@@ -1,0 +1,50 @@
+// The verdict on a hop.
+import ./hop { Hop }
+import ./masts { Masts, Poles, is_usable }
+import ./survey { Distance, Gap, is_dense }
+
+pub type Verdict =
+  | clear(Masts)
+  | unconfirmed(Masts)  // The masts clear the surveyed points, but the survey has a long gap.
+  | blocked
+
+pub type Plan {
+  pub readonly hop: Hop,
+  pub readonly poles: Poles,
+  pub readonly max_gap: Distance,
+  pub readonly gaps: List<Gap>,
+  pub readonly verdict: Verdict,
+}
+  // A path with a long unsurveyed gap is never declared clear, and only such a path is in doubt.
+  claim if @verdict is :clear(_) { is_dense(@hop.survey, @max_gap) }
+  claim if @verdict is :unconfirmed(_) { not is_dense(@hop.survey, @max_gap) }
+  claim @gaps.is_empty() == is_dense(@hop.survey, @max_gap)
+
+  // Suggested masts can be built, and clear every surveyed point.
+  claim if @verdict.masts() is some(chosen) { is_usable(@hop, @poles, chosen) }
+
+  // If any masts would work, some are suggested, and they take no more sections.
+  claim every other: Masts {
+    if is_usable(@hop, @poles, other) {
+      @verdict.masts() is some(chosen) and chosen.a + chosen.b <= other.a + other.b
+    }
+  }
+
+pub fn Verdict.masts(self) -> Masts? {
+  match self {
+    :clear(chosen) | :unconfirmed(chosen) => chosen
+    :blocked => none
+  }
+}
+
+pub fn Plan.new(take hop: Hop, poles: Poles, max_gap: Distance) -> Plan {
+  claim result.hop == old hop and result.poles == poles and result.max_gap == max_gap
+
+  gaps = hop.survey.long_gaps(max_gap)
+  verdict: Verdict = match masts.suggest(hop, poles) {
+    none => :blocked
+    some(chosen) => if gaps.is_empty() { :clear(chosen) } else { :unconfirmed(chosen) }
+  }
+
+  Plan { hop, poles, max_gap, gaps, verdict }
+}

@@ -1,0 +1,75 @@
+import ./helpers { hop_over, poles }
+import ./radio { Link }
+
+test "a long gap turns a clear path into an unconfirmed one" {
+  valley = hop_over("0,50,0\n500,0,0\n1000,50,0")
+  expect Plan(valley, poles, 500_000).verdict == :clear(Masts { a: 1, b: 1 })
+  expect Plan(valley, poles, 499_999).verdict == :unconfirmed(Masts { a: 1, b: 1 })
+}
+
+test "a blocked path is blocked whatever its gaps hide" {
+  plan = Plan(hop_over("0,0,0\n500,90,0\n1000,0,0"), poles, 200_000)
+  expect plan.verdict == :blocked
+  expect plan.gaps.size == 2
+}
+
+// Low hills and a few sections, in metres, so that all three verdicts are common.
+type Rise = Int where 0 <= it <= 15
+type Stride = Int where 1 <= it <= 2000
+type FewSections = Int where 1 <= it <= 12
+data Step { stride: Stride, ground: Rise, trees: Rise }
+type Steps = List<Step> where 1 <= it.size <= 12
+
+// The least clearance beyond what's required, in metres, from the textbook formulas. The ground at
+// site A is at 10 m.
+fn model_spare(steps: [Step], gigahertz: F64, height_a: Int, height_b: Int) -> F64 {
+  length = F64(steps.sum(step => step.stride))
+  start = F64(10 + height_a)
+  end = F64(steps[steps.size - 1].ground + height_b)
+  var least = F64(height_a) - 1.0, at = 0.0
+  for step in steps {
+    at += F64(step.stride)
+    bulge = at * (length - at) / (2.0 * 1.333 * 6_371_000.0)
+    zone = (0.299792458 / gigahertz * at * (length - at) / length).sqrt()
+    beam = start + (end - start) * at / length
+    least = min(least, beam - F64(step.ground + step.trees) - bulge - 0.6 * zone - 1.0)
+  }
+
+  least
+}
+
+test "the verdict agrees with a model in floating point" (
+  steps: Steps,
+  max_sections: FewSections,
+  stock: FewSections?,
+  max_gap: Stride,
+) {
+  var rows = "0,10,0", at = 0
+  for step in steps {
+    at += step.stride
+    rows.add("\n{at},{step.ground},{step.trees}")
+  }
+
+  link = Link { frequency: 5_800_000, k_factor: 1333, fresnel_percent: 60, margin: 1000 }
+  kit = Poles { section: 4000, max_sections, stock: stock.map(count => count * 2) }
+  verdict = Plan(hop_over(rows, link), kit, max_gap * 1000).verdict
+  if steps.any(step => step.stride > max_gap) {
+    expect verdict is not :clear(_)
+  } else {
+    expect verdict is not :unconfirmed(_)
+  }
+
+  if verdict.masts() is some(chosen) {
+    expect model_spare(steps, 5.8, chosen.a * 4, chosen.b * 4) >= -1e-9
+    expect max(chosen.a, chosen.b) <= max_sections and chosen.a + chosen.b <= (kit.stock else 24)
+  }
+
+  // The program rounds up twice, so it may pass over a pair with less than 2 mm to spare.
+  for a in 1..=max_sections {
+    for b in 1..=max_sections {
+      if a + b <= (kit.stock else 24) and model_spare(steps, 5.8, a * 4, b * 4) >= 0.002 {
+        expect verdict.masts() is some(chosen) and chosen.a + chosen.b <= a + b
+      }
+    }
+  }
+}
