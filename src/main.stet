@@ -1,16 +1,45 @@
-// The command: reads a survey, and says what's in it.
+// The command: reads a survey, plans the hop and reports on it.
 import cli
 import csv
 import io
 import system
-import ./survey { Survey }
+import ./hop { Hop }
+import ./masts { Poles, Sections, Stock }
+import ./plan { Plan }
+import ./radio { Link, Percent }
+import ./report
+import ./survey { Metres, Survey }
 
-// Checks a radio hop over surveyed ground.
+// In each of these, the units are those that the rest of the program counts in.
+type Megahertz = Decimal(3) where 30 <= it <= 300_000
+type KFactor = Decimal(3) where 0.1 <= it <= 100
+type Margin = Metres where 0 <= it <= 1000
+type SectionLength = Metres where 0 < it <= 100
+type GapLength = Metres where 0 < it <= 500_000
+
+// Checks a radio hop over surveyed ground, and suggests masts for it.
+// Exits with 0 if the path is clear, 1 if it's blocked or unconfirmed, and 2 for a mistake.
 data Options {
-  survey: cli.FileOrDash,  // a CSV file with the columns distance_m, ground_m, trees_m and name
+  survey: cli.FileOrDash,      // a CSV file with the columns distance_m, ground_m, trees_m and name
+  mhz: Megahertz,              // the radio's frequency, such as 5800
+  section: SectionLength = 3,  // the height that one pole section adds
+  max_sections: Sections = 6,  // the most sections in one mast
+  stock: Stock?,               // the sections that there are for both masts together
+  fresnel: Percent = 60,       // how much of the Fresnel zone's radius has to be clear
+  margin: Margin = 1,          // the clearance that's needed beyond that
+  k_factor: KFactor = 1.333,   // the earth's apparent radius, as a multiple of its real one
+  max_gap: GapLength = 200,    // the longest unsurveyed stretch that a clear path may have
 }
 
-Options is cli.Cli { survey as "SURVEY" }
+Options is cli.Cli {
+  survey as "SURVEY",
+  mhz as "--mhz MHZ",
+  section as "--section METRES",
+  fresnel as "--fresnel PERCENT",
+  margin as "--margin METRES",
+  k_factor as "--k-factor K",
+  max_gap as "--max-gap METRES"
+}
 
 type Failure { exit_code: u8, message: Text }
 
@@ -27,10 +56,27 @@ fn read_survey(file: Path?) -> Survey {
   }
 }
 
+fn make_plan(take path: Survey, options: Options) -> Plan {
+  link = Link {
+    frequency: options.mhz.units,
+    k_factor: options.k_factor.units,
+    fresnel_percent: options.fresnel,
+    margin: options.margin.units,
+  }
+
+  poles = Poles {
+    section: options.section.units,
+    max_sections: options.max_sections,
+    stock: options.stock,
+  }
+
+  Plan(Hop(path, link), poles, options.max_gap.units)
+}
+
 fn run(options: Options) -> u8 {
-  path = read_survey(options.survey.path())
-  io.print_error("{path.points.size} points over {path.length() / 1000} m")
-  0
+  planned = make_plan(read_survey(options.survey.path()), options)
+  io.print_error(report.summary(planned))
+  if planned.verdict is :clear(_) { 0 } else { 1 }
 }
 
 fn main() -> u8 {

@@ -20,19 +20,79 @@ fn refused(message: Str) -> CommandResult {
 
 test "a survey comes from a file or from standard input" with scenarios {
   with_tool(() => {
-    expect run_command("hill.csv") == CommandResult { stderr: "5 points over 800 m\n" }
-    expect run_command("-", input: hill) == run_command("hill.csv")
+    expect run_command("hill.csv --mhz 5800") == CommandResult {
+      stderr: "From Tallo (A) to Mathlo (B), 0.8 km at 5800 MHz\n"
+        + "CLEAR: Build 9 m (3 sections) at A and 9 m (3 sections) at B.\n",
+    }
+
+    expect run_command("- --mhz 5800", input: hill) == run_command("hill.csv --mhz 5800")
   })
 }
 
 test "a survey that can't be used is refused" with scenarios {
   with_tool(() => {
-    expect run_command("x") == refused("\"x\": no such file or folder")
-    expect run_command("-", input: hill.replace("600", "300"))
+    expect run_command("x --mhz 5800") == refused("\"x\": no such file or folder")
+    expect run_command("- --mhz 5800", input: hill.replace("600", "300"))
       == refused("line 5: distance_m must be greater than in the row above")
-    expect run_command("-", input: hill.replace("Deurali", "\"Deurali"))
+    expect run_command("- --mhz 5800", input: hill.replace("Deurali", "\"Deurali"))
       == refused("line 4: a quote isn't closed")
     write_file("latin.csv", [0xe9])
-    expect run_command("latin.csv") == refused("the survey isn't UTF-8 text")
+    expect run_command("latin.csv --mhz 5800") == refused("the survey isn't UTF-8 text")
+  })
+}
+
+// The exit code and the verdict's line.
+fn verdict(options: Str) -> (Int, Text) {
+  ran = run_command("hill.csv {options}")
+  (ran.exit_code, ran.stderr.lines()[1])
+}
+
+// Deurali needs 5 m for its trees, 1 cm for the bulge, 1.93 m for the zone and 1 m of margin.
+test "each option changes the plan" with scenarios {
+  with_tool(() => {
+    expect verdict("--mhz 5800 --section 1 --max-sections 9")
+      == (0, "CLEAR: Build 8 m (8 sections) at A and 8 m (8 sections) at B.")
+    expect verdict("--mhz 900")
+      == (0, "CLEAR: Build 12 m (4 sections) at A and 12 m (4 sections) at B.")
+    expect verdict("--mhz 5800 --fresnel 100")
+      == (0, "CLEAR: Build 9 m (3 sections) at A and 12 m (4 sections) at B.")
+    expect verdict("--mhz 5800 --margin 0.5 --section 2.5")
+      == (0, "CLEAR: Build 7.5 m (3 sections) at A and 7.5 m (3 sections) at B.")
+    expect verdict("--mhz 5800 --section 8 --k-factor 0.1")
+      == (0, "CLEAR: Build 8 m (1 section) at A and 16 m (2 sections) at B.")
+    expect verdict("--mhz 5800 --stock 5")
+      == (1, "BLOCKED: The hop needs at least 6 sections, and there are only 5.")
+    expect verdict("--mhz 5800 --max-sections 2")
+      == (1, "BLOCKED: No masts of up to 6 m (2 sections) give the beam enough room.")
+  })
+}
+
+test "a long gap is reported, and the path isn't called clear" with scenarios {
+  with_tool(() => {
+    ran = run_command("- --mhz 5800", input: hill.replace("600,980,0,\n", ""))
+    expect ran.exit_code == 1
+    expect ran.stderr.lines()[1..3] == [
+      "UNCONFIRMED: Survey the gaps first. The known points alone need 9 m (3 sections) at A and 9 m (3 sections) at B.",
+      "1 unsurveyed gap of over 200 m. It runs from 0.4 km to 0.8 km.",
+    ]
+    expect verdict("--mhz 5800 --max-gap 199.999").0 == 1
+  })
+}
+
+test "an option that's out of range is refused" with scenarios {
+  with_tool(() => {
+    expect run_command("hill.csv").exit_code == 2
+    expect run_command("hill.csv --mhz 5.8").exit_code == 2  // gigahertz, by mistake
+    option = each(
+      "--section 0",
+      "--max-sections 0",
+      "--stock 1",
+      "--margin -1",
+      "--fresnel 101",
+      "--k-factor 0",
+      "--max-gap 0",
+    )
+    ran = run_command("hill.csv --mhz 5800 {option}")
+    expect ran.exit_code == 2 and ran.stderr.contains(option.cut(' ').0)
   })
 }

@@ -20,10 +20,10 @@ expect_text() {
 }
 
 printf 'distance_m,ground_m,trees_m\n0,0,0\n90,0,0\n' > flat.csv
-expect_exit 0 "$PROGRAM" flat.csv
-expect_text err '2 points over 90 m'
+expect_exit 0 "$PROGRAM" flat.csv --mhz 5800
+expect_text err CLEAR
 
-expect_exit 2 "$PROGRAM" missing
+expect_exit 2 "$PROGRAM" missing --mhz 5800
 expect_text err 'no such file or folder'
 
 expect_exit 0 "$PROGRAM" --help

@@ -1,0 +1,82 @@
+// A plan in words, for the terminal and for the chart.
+import ./masts { Masts, Poles }
+import ./plan { Plan }
+import ./survey { Metres, Point, is_dense }
+
+// Writes thousandths as a number with only the decimals that it needs.
+pub fn decimal(thousandths: Int) -> Text {
+  Metres.units(thousandths).text().without_trailing_zeros()
+}
+
+pub fn metres(length: Int) -> Text { "{decimal(length)} m" }
+
+// A distance along the path, to the nearest metre.
+pub fn kilometres(distance: Int) -> Text { "{decimal((distance + 500) / 1000)} km" }
+
+pub fn site_name(letter: Str, site: Point) -> Text {
+  if site.name.is_empty() { "site {letter}" } else { "{site.name} ({letter})" }
+}
+
+pub fn status(plan: Plan) -> Str {
+  claim if result == "CLEAR" {
+    is_dense(plan.hop.survey, plan.max_gap) and plan.verdict is :clear(_)
+  }
+
+  match plan.verdict {
+    :clear(_) => "CLEAR"
+    :unconfirmed(_) => "UNCONFIRMED"
+    :blocked => "BLOCKED"
+  }
+}
+
+fn mast(poles: Poles, sections: Int) -> Text {
+  "{metres(sections * poles.section)} ({sections.with_noun("section", "sections")})"
+}
+
+fn both_masts(poles: Poles, pair: Masts) -> Text {
+  "{mast(poles, pair.a)} at A and {mast(poles, pair.b)} at B"
+}
+
+// What the status means for whoever carries the poles.
+pub fn advice(plan: Plan) -> Text {
+  poles = plan.poles
+  match plan.verdict {
+    :clear(pair) => "Build {both_masts(poles, pair)}."
+    :unconfirmed(pair) =>
+      "Survey the gaps first. The known points alone need {both_masts(poles, pair)}."
+    :blocked => why_blocked(plan)
+  }
+}
+
+fn why_blocked(plan: Plan) -> Text {
+  poles = plan.poles
+  if poles.stock is some(stock)
+      and masts.suggest(plan.hop, Poles { ..poles, stock: none }) is some(pair) {
+    return "The hop needs at least {pair.total()} sections, and there are only {stock}."
+  }
+
+  "No masts of up to {mast(poles, poles.max_sections)} give the beam enough room."
+}
+
+pub fn gap_warning(plan: Plan) -> Text? {
+  longest = try plan.gaps.max_by(gap => gap.to - gap.from)
+  count = plan.gaps.size.with_noun("unsurveyed gap", "unsurveyed gaps")
+  which = if plan.gaps.size == 1 { "It" } else { "The longest" }
+  "{count} of over {metres(plan.max_gap)}. {which} runs from {kilometres(longest.from)}"
+    + " to {kilometres(longest.to)}."
+}
+
+pub fn title(plan: Plan) -> Text {
+  path = plan.hop.survey
+  "From {site_name("A", path.site_a())} to {site_name("B", path.site_b())}"
+}
+
+pub fn subtitle(plan: Plan) -> Text {
+  "{kilometres(plan.hop.survey.length())} at {decimal(plan.hop.link.frequency)} MHz"
+}
+
+pub fn summary(plan: Plan) -> Text {
+  var lines: List<Text> = ["{title(plan)}, {subtitle(plan)}", "{status(plan)}: {advice(plan)}"]
+  if gap_warning(plan) is some(warning) { lines.push(warning) }
+  lines.join("\n")
+}
