@@ -57,6 +57,30 @@ pub fn Hop.is_cleared_by(self, beam: Beam) -> Bool {
   true
 }
 
+// The clearance at a point beyond what's required, rounded down. It's negative for a shortfall.
+pub fn Hop.spare(self, index: Size, beam: Beam) -> Int {
+  require index < @survey.points.size
+  claim (result >= 0) == clears(@survey, @link, beam.a, beam.b, @survey.points[index])
+
+  @scaled_spare(index, beam).floor_div(@survey.length())
+}
+
+// The index of the point that has the least to spare.
+pub fn Hop.tightest(self, beam: Beam) -> Size {
+  var tightest: Size = 0, least = @scaled_spare(0, beam)
+  for index in 1..@floors.size {
+    spare = @scaled_spare(index, beam)
+    if spare < least {
+      tightest = index
+      least = spare
+    }
+  }
+
+  tightest
+}
+
+pub fn Hop.least_spare(self, beam: Beam) -> Int { @spare(@tightest(beam), beam) }
+
 // Antennas at heights a and b clear a point if the straight line between them is no lower than its
 // trees, raised by the earth's bulge, the required part of the Fresnel zone and the margin.
 pub spec fn clears(path: Survey, link: Link, a: Int, b: Int, point: Point) -> Bool {

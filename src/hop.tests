@@ -19,3 +19,10 @@ test "an antenna has to be above the trees at its own site" {
   expect wooded.is_cleared_by(Beam { a: 1000, b: 8000 })
   expect not wooded.is_cleared_by(Beam { a: 90_000, b: 7999 })
 }
+
+test "the tightest point depends on the tilt of the beam" {
+  twins = hop_over("0,0,0\n100,9,0\n900,9,0\n1000,0,0")
+  expect twins.tightest(Beam { a: 8000, b: 18_000 }) == 1
+  expect twins.tightest(Beam { a: 18_000, b: 8000 }) == 2
+  expect twins.least_spare(Beam { a: 18_000, b: 8000 }) == -6  // the earth's bulge
+}

@@ -63,7 +63,10 @@ test "each option changes the plan" with scenarios {
     expect verdict("--mhz 5800 --stock 5")
       == (1, "BLOCKED: The hop needs at least 6 sections, and there are only 5.")
     expect verdict("--mhz 5800 --max-sections 2")
-      == (1, "BLOCKED: No masts of up to 6 m (2 sections) give the beam enough room.")
+      == (
+        1,
+        "BLOCKED: No masts of up to 6 m (2 sections) will do. Equal masts would have to be 8 m tall.",
+      )
   })
 }
 

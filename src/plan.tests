@@ -1,5 +1,4 @@
-import ./helpers { hop_over, poles }
-import ./radio { Link }
+import ./helpers { Step, Steps, Stride, hop_along, hop_over, poles }
 
 test "a long gap turns a clear path into an unconfirmed one" {
   valley = hop_over("0,50,0\n500,0,0\n1000,50,0")
@@ -13,12 +12,7 @@ test "a blocked path is blocked whatever its gaps hide" {
   expect plan.gaps.size == 2
 }
 
-// Low hills and a few sections, in metres, so that all three verdicts are common.
-type Rise = Int where 0 <= it <= 15
-type Stride = Int where 1 <= it <= 2000
 type FewSections = Int where 1 <= it <= 12
-data Step { stride: Stride, ground: Rise, trees: Rise }
-type Steps = List<Step> where 1 <= it.size <= 12
 
 // The least clearance beyond what's required, in metres, from the textbook formulas. The ground at
 // site A is at 10 m.
@@ -44,15 +38,8 @@ test "the verdict agrees with a model in floating point" (
   stock: FewSections?,
   max_gap: Stride,
 ) {
-  var rows = "0,10,0", at = 0
-  for step in steps {
-    at += step.stride
-    rows.add("\n{at},{step.ground},{step.trees}")
-  }
-
-  link = Link { frequency: 5_800_000, k_factor: 1333, fresnel_percent: 60, margin: 1000 }
   kit = Poles { section: 4000, max_sections, stock: stock.map(count => count * 2) }
-  verdict = Plan(hop_over(rows, link), kit, max_gap * 1000).verdict
+  verdict = Plan(hop_along(steps), kit, max_gap * 1000).verdict
   if steps.any(step => step.stride > max_gap) {
     expect verdict is not :clear(_)
   } else {

@@ -2,6 +2,7 @@
 import ./masts { Masts, Poles }
 import ./plan { Plan }
 import ./survey { Metres, Point, is_dense }
+import ./trade
 
 // Writes thousandths as a number with only the decimals that it needs.
 pub fn decimal(thousandths: Int) -> Text {
@@ -55,7 +56,8 @@ fn why_blocked(plan: Plan) -> Text {
     return "The hop needs at least {pair.total()} sections, and there are only {stock}."
   }
 
-  "No masts of up to {mast(poles, poles.max_sections)} give the beam enough room."
+  "No masts of up to {mast(poles, poles.max_sections)} will do."
+    + " Equal masts would have to be {metres(trade.equal_height(plan.hop).round_up(100))} tall."
 }
 
 pub fn gap_warning(plan: Plan) -> Text? {
