@@ -8,7 +8,9 @@ import ./masts { Poles, Sections, Stock }
 import ./plan { Plan }
 import ./radio { Link, Percent }
 import ./report
+import ./ridges
 import ./survey { Metres, Survey }
+import ./trade { Trade }
 
 // In each of these, the units are those that the rest of the program counts in.
 type Megahertz = Decimal(3) where 30 <= it <= 300_000
@@ -75,7 +77,9 @@ fn make_plan(take path: Survey, options: Options) -> Plan {
 
 fn run(options: Options) -> u8 {
   planned = make_plan(read_survey(options.survey.path()), options)
-  io.print_error(report.summary(planned))
+  trade = Trade(planned.hop, planned.poles)
+  limiting = ridges.find(planned, trade)
+  io.print_error(report.summary(planned, limiting))
   if planned.verdict is :clear(_) { 0 } else { 1 }
 }
 

@@ -22,7 +22,9 @@ test "a survey comes from a file or from standard input" with scenarios {
   with_tool(() => {
     expect run_command("hill.csv --mhz 5800") == CommandResult {
       stderr: "From Tallo (A) to Mathlo (B), 0.8 km at 5800 MHz\n"
-        + "CLEAR: Build 9 m (3 sections) at A and 9 m (3 sections) at B.\n",
+        + "CLEAR: Build 9 m (3 sections) at A and 9 m (3 sections) at B.\n"
+        + "Limiting ridges, with masts of 9 m and 9 m:\n"
+        + "  1. Deurali at 0.4 km: 1 m to spare\n",
     }
 
     expect run_command("- --mhz 5800", input: hill) == run_command("hill.csv --mhz 5800")

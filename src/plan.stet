@@ -48,3 +48,17 @@ pub fn Plan.new(take hop: Hop, poles: Poles, max_gap: Distance) -> Plan {
 
   Plan { hop, poles, max_gap, gaps, verdict }
 }
+
+// The masts to draw: those that are suggested, or else the buildable pair that comes closest.
+pub fn Plan.shown_masts(self) -> Masts {
+  claim if @verdict.masts() is some(chosen) { result == chosen }
+
+  if @verdict.masts() is some(chosen) { return chosen }
+
+  // Another section never hurts, so the closest pair uses as many as it can.
+  both_tallest = 2 * @poles.max_sections
+  total = min(@poles.stock else both_tallest, both_tallest)
+  candidates = @poles.pairs().filter(pair => pair.total() == total)
+  candidates.max_by(pair => @hop.least_spare(@poles.beam(pair)))
+    else panic("there are at least two sections")
+}

@@ -1,7 +1,8 @@
 // A plan in words, for the terminal and for the chart.
 import ./masts { Masts, Poles }
 import ./plan { Plan }
-import ./survey { Metres, Point, is_dense }
+import ./ridges { Ridge }
+import ./survey { Metres, Point, Survey, is_dense }
 import ./trade
 
 // Writes thousandths as a number with only the decimals that it needs.
@@ -77,8 +78,50 @@ pub fn subtitle(plan: Plan) -> Text {
   "{kilometres(plan.hop.survey.length())} at {decimal(plan.hop.link.frequency)} MHz"
 }
 
-pub fn summary(plan: Plan) -> Text {
+// A ridge takes its crest's name, or else that of the closest named point nearby.
+pub fn ridge_name(path: Survey, ridge: Ridge) -> Text {
+  crest = path.points[ridge.crest]
+  if path.is_site(ridge.crest) {
+    return site_name(if ridge.crest == 0 { "A" } else { "B" }, crest)
+  }
+
+  if not crest.name.is_empty() { return crest.name }
+
+  var named = List<Point>()
+  for index in 1..path.points.size - 1 {
+    point = path.points[index]
+    if not point.name.is_empty() and ridges.are_nearby(path, ridge.crest, index) {
+      named.push(point)
+    }
+  }
+
+  closest = named.min_by(point => (point.distance - crest.distance).abs()) else return "Ridge"
+  "Near {closest.name}"
+}
+
+// This is rounded to 10 cm on the safe side, so a shortfall never shows as nothing.
+pub fn room(spare: Int) -> Text {
+  tenths = spare.floor_div(100)
+  if spare >= 0 { "{metres(tenths * 100)} to spare" } else { "{metres(-tenths * 100)} short" }
+}
+
+pub fn ridge_line(path: Survey, ridge: Ridge) -> Text {
+  "{ridge_name(path, ridge)} at {kilometres(path.points[ridge.crest].distance)}: {room(ridge.spare)}"
+}
+
+pub fn ridges_heading(plan: Plan, limiting: [Ridge]) -> Text {
+  if limiting.is_empty() { return "No surveyed ridge limits the masts." }
+  beam = plan.poles.beam(plan.shown_masts())
+  "Limiting ridges, with masts of {metres(beam.a)} and {metres(beam.b)}:"
+}
+
+pub fn summary(plan: Plan, limiting: [Ridge]) -> Text {
   var lines: List<Text> = ["{title(plan)}, {subtitle(plan)}", "{status(plan)}: {advice(plan)}"]
   if gap_warning(plan) is some(warning) { lines.push(warning) }
+  lines.push(ridges_heading(plan, limiting))
+  for index, ridge in limiting {
+    lines.push("  {index + 1}. {ridge_line(plan.hop.survey, ridge)}")
+  }
+
   lines.join("\n")
 }

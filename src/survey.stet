@@ -15,6 +15,8 @@ pub data Point {
   name: Text = "",
 }
 
+pub fn Point.top(self) -> Int { @ground + @trees }
+
 // The masts stand on the first point, site A, and on the last, site B.
 pub type Survey { pub readonly points: List<Point> }
   claim @points.size >= 2 and @points[0].distance == 0
@@ -25,6 +27,7 @@ pub type Survey { pub readonly points: List<Point> }
 pub fn Survey.site_a(self) -> read Point { @points[0] }
 pub fn Survey.site_b(self) -> read Point { @points[@points.size - 1] }
 pub fn Survey.length(self) -> Distance { @site_b().distance }
+pub fn Survey.is_site(self, index: Size) -> Bool { index == 0 or index == @points.size - 1 }
 
 pub table Problem | message: Str {
   bad_header      | "the columns must be distance_m, ground_m, trees_m and, if you like, name"

@@ -1,0 +1,79 @@
+// The ridges that limit a hop: those that the lowest working beams rest on.
+import ./hop { Beam }
+import ./plan { Plan }
+import ./survey { Survey }
+import ./trade { Trade }
+
+// The surveyed points from index `first` to index `last`. The trees at a site can be a ridge too.
+pub data Ridge {
+  first: Size,
+  last: Size,
+  crest: Size,  // the point that has the least to spare with the masts that are shown
+  spare: Int,
+}
+
+// Two limiting points are on one ridge if they're close, or if there's no real dip between them.
+const nearby_percent = 2
+const least_dip = 3000
+
+// Whether two points are so close that they'd share a name on a map of the whole path.
+pub fn are_nearby(path: Survey, first: Size, second: Size) -> Bool {
+  apart = (path.points[second].distance - path.points[first].distance).abs()
+  apart * 100 <= path.length() * nearby_percent
+}
+
+fn has_dip_between(path: Survey, first: Size, last: Size) -> Bool {
+  start = path.points[first]
+  end = path.points[last]
+  path.points[first + 1..last].any(point => {
+    chord = start.top()
+      + (end.top() - start.top()) * (point.distance - start.distance)
+        / (end.distance - start.distance)
+    point.top() <= chord - least_dip
+  })
+}
+
+fn are_on_one_ridge(path: Survey, first: Size, last: Size) -> Bool {
+  if path.is_site(first) or path.is_site(last) { return false }
+  are_nearby(path, first, last) or not has_dip_between(path, first, last)
+}
+
+// The points that bear on a choice of masts, in order.
+fn limiting_points(plan: Plan, trade: Trade, shown: Beam) -> List<Size> {
+  var points = trade.boundary
+    .filter(
+      rest => min(rest.beam.a, rest.beam.b) > plan.poles.section
+        and max(rest.beam.a, rest.beam.b) <= trade.reach
+    )
+    .map(rest => rest.point)
+
+  // Over a deep valley the tightest point is the foot of a mast, which limits nothing.
+  tightest = plan.hop.tightest(shown)
+  if not plan.hop.survey.is_site(tightest) or plan.hop.spare(tightest, shown) < 0 {
+    points.push(tightest)
+  }
+
+  points.sort()
+  points.dedup()
+  points
+}
+
+// The limiting ridges, from site A to site B.
+pub fn find(plan: Plan, trade: Trade) -> List<Ridge> {
+  shown = plan.poles.beam(plan.shown_masts())
+  var ridges = List<Ridge>()
+  for point in limiting_points(plan, trade, shown) {
+    spare = plan.hop.spare(point, shown)
+    if edit ridges.last() is some(ridge) and are_on_one_ridge(plan.hop.survey, ridge.last, point) {
+      ridge.last = point
+      if spare < ridge.spare {
+        ridge.crest = point
+        ridge.spare = spare
+      }
+    } else {
+      ridges.push(Ridge { first: point, last: point, crest: point, spare })
+    }
+  }
+
+  ridges
+}

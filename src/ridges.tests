@@ -1,0 +1,46 @@
+import ./helpers { Steps, hop_along, hop_over, poles }
+import ./hop { Hop }
+import ./masts { Masts, Poles }
+
+fn ridges_of(hop: Hop, kit: Poles = poles) -> List<Ridge> {
+  find(Plan(hop, kit, 200_000), Trade(hop, kit))
+}
+
+fn crests(rows: Str) -> List<Size> { ridges_of(hop_over(rows)).map(ridge => ridge.crest) }
+
+test "a hill that hides between two others doesn't limit anything" {
+  expect crests("0,0,0\n200,10,0\n500,6,0\n800,10,0\n1000,0,0") == [1, 3]
+}
+
+test "a rounded hill is one ridge, labelled where it's tightest" {
+  [hill] =
+    ridges_of(hop_over("0,0,0\n400,9.6,0\n500,10,0\n600,9.5,0\n1000,0,0")) else panic("one ridge")
+  expect hill == Ridge { first: 1, last: 3, crest: 2, spare: 485 }
+}
+
+test "two trees that stand close together are one ridge" {
+  expect crests("0,0,0\n495,0,10\n500,0,0\n505,0,10\n1000,0,0") == [1]
+}
+
+test "a valley has no limiting ridge" { expect crests("0,50,0\n500,0,0\n1000,50,0") == [] }
+
+test "the trees at a site can be the limit" { expect crests("0,50,0\n500,0,0\n1000,50,7") == [2] }
+
+test "a hop that's far out of reach still names both of its ridges" {
+  expect crests("0,0,0\n200,300,0\n500,0,0\n800,280,0\n1000,0,0") == [1, 3]
+}
+
+test "a blocked hop is shown with the closest masts that the stock allows" {
+  ridge = hop_over("0,0,0\n100,30,0\n1000,0,0")
+  expect Plan(ridge, Poles { ..poles, stock: 8 }, 200_000).shown_masts() == Masts { a: 6, b: 2 }
+  expect Plan(ridge, poles, 200_000).shown_masts() == Masts { a: 6, b: 6 }
+}
+
+test "the worst shortfall is always labelled, and only a blocked hop has one" (steps: Steps) {
+  plan = Plan(hop_along(steps), poles, 200_000)
+  found = ridges_of(plan.hop)
+  least = plan.hop.least_spare(poles.beam(plan.shown_masts()))
+  expect (least < 0) == (plan.verdict is :blocked)
+  expect found.all(ridge => ridge.spare >= least)
+  if least < 0 { expect found.any(ridge => ridge.spare == least) }
+}
