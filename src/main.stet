@@ -1,8 +1,9 @@
-// The command: reads a survey, plans the hop and reports on it.
+// The command: reads a survey, plans the hop, writes its chart and reports on it.
 import cli
 import csv
 import io
 import system
+import ./chart
 import ./hop { Hop }
 import ./masts { Poles, Sections, Stock }
 import ./plan { Plan }
@@ -19,10 +20,12 @@ type Margin = Metres where 0 <= it <= 1000
 type SectionLength = Metres where 0 < it <= 100
 type GapLength = Metres where 0 < it <= 500_000
 
-// Checks a radio hop over surveyed ground, and suggests masts for it.
-// Exits with 0 if the path is clear, 1 if it's blocked or unconfirmed, and 2 for a mistake.
+// Checks a radio hop over surveyed ground, suggests masts for it and draws it as an SVG chart.
+// Exits with 0 if the path is clear, 1 if it's blocked or unconfirmed, 2 for a mistake in the
+// survey or the options, and 3 if the chart couldn't be written.
 data Options {
   survey: cli.FileOrDash,      // a CSV file with the columns distance_m, ground_m, trees_m and name
+  out: cli.File?,              // where to save the SVG chart, which is otherwise printed
   mhz: Megahertz,              // the radio's frequency, such as 5800
   section: SectionLength = 3,  // the height that one pole section adds
   max_sections: Sections = 6,  // the most sections in one mast
@@ -35,6 +38,7 @@ data Options {
 
 Options is cli.Cli {
   survey as "SURVEY",
+  out as "-o --out FILE",
   mhz as "--mhz MHZ",
   section as "--section METRES",
   fresnel as "--fresnel PERCENT",
@@ -75,10 +79,23 @@ fn make_plan(take path: Survey, options: Options) -> Plan {
   Plan(Hop(path, link), poles, options.max_gap.units)
 }
 
+fn unwritten(error: io.Error) -> Failure {
+  Failure { exit_code: 3, message: "the chart wasn't written: {error}" }
+}
+
 fn run(options: Options) -> u8 {
-  planned = make_plan(read_survey(options.survey.path()), options)
+  input = options.survey.path()
+  out = options.out?.path()
+  planned = make_plan(read_survey(input), options)
+  if input is some(source) and out is some(target) {
+    is_survey = io.is_same_file(source, target) catch e { fail unwritten(e) }
+    if is_survey { fail refusal("--out would overwrite the survey") }
+  }
+
   trade = Trade(planned.hop, planned.poles)
   limiting = ridges.find(planned, trade)
+  picture = chart.draw(planned)
+  io.save_or_print(out, add => add(picture)) catch e { fail unwritten(e) }
   io.print_error(report.summary(planned, limiting))
   if planned.verdict is :clear(_) { 0 } else { 1 }
 }

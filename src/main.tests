@@ -1,5 +1,5 @@
 // These tests run the real main on a simulated machine.
-import server/scenarios { CommandResult, run_command, write_file }
+import server/scenarios { CommandResult, read_file, run_command, write_file }
 
 const hill = """
   distance_m,ground_m,trees_m,name
@@ -20,7 +20,7 @@ fn refused(message: Str) -> CommandResult {
 
 test "a survey comes from a file or from standard input" with scenarios {
   with_tool(() => {
-    expect run_command("hill.csv --mhz 5800") == CommandResult {
+    expect run_command("hill.csv --mhz 5800 -o hill.svg") == CommandResult {
       stderr: "From Tallo (A) to Mathlo (B), 0.8 km at 5800 MHz\n"
         + "CLEAR: Build 9 m (3 sections) at A and 9 m (3 sections) at B.\n"
         + "Limiting ridges, with masts of 9 m and 9 m:\n"
@@ -99,5 +99,24 @@ test "an option that's out of range is refused" with scenarios {
     )
     ran = run_command("hill.csv --mhz 5800 {option}")
     expect ran.exit_code == 2 and ran.stderr.contains(option.cut(' ').0)
+  })
+}
+
+test "the chart is printed, or saved by --out" with scenarios {
+  with_tool(() => {
+    printed = run_command("hill.csv --mhz 5800").stdout
+    expect printed.starts_with("<svg ") and printed.ends_with("</svg>\n")
+    expect run_command("hill.csv --mhz 5800 --out hill.svg").stdout == ""
+    expect read_file("hill.svg") == printed
+  })
+}
+
+test "the chart never replaces the survey, and a lost chart is reported" with scenarios {
+  with_tool(() => {
+    expect run_command("hill.csv --mhz 5800 -o ./hill.csv")
+      == refused("--out would overwrite the survey")
+    expect read_file("hill.csv") == hill
+    ran = run_command("hill.csv --mhz 5800 -o nowhere/hill.svg")
+    expect ran.exit_code == 3 and ran.stderr.starts_with("radiopath: the chart wasn't written")
   })
 }

@@ -1,0 +1,76 @@
+// These tests read the finished SVG, which has one element on each line.
+import ./helpers { bare, hop_over, poles }
+import ./hop { Hop }
+import ./masts { Poles, SectionLength }
+import ./radio { Link }
+import ./survey { Distance, Elevation, Metres, TreeHeight }
+
+fn chart_of(hop: Hop, kit: Poles = poles, max_gap: Distance = 500_000) -> Text {
+  draw(Plan(hop, kit, max_gap))
+}
+
+fn after(text: Str, marker: Str) -> Str { text.cut_text(marker).1 else panic("no {marker}") }
+fn number(text: Str) -> F64 { text.to_float() else panic("{text} isn't a number") }
+fn attribute(element: Str, name: Str) -> F64 { number(after(element, " {name}='").cut('\'').0) }
+fn content(element: Str) -> Str { after(element, ">").cut('<').0 }
+
+// The elements of a class, from the start of the group `id` to the start of the next named group.
+fn elements(page: Str, id: Str, class: Str) -> List<Text> {
+  lines = after(page, "<g id='{id}'>").cut_text("<g id=").0.lines()
+  lines.filter(line => line.contains(" class='{class}'")).map(line => Text(line))
+}
+
+// Compares a view's stated exaggeration with the one that's measured from its axes, and returns
+// its pixels for each metre of height.
+fn check_exaggeration(page: Str, id: Str, length: Distance) -> F64 {
+  [statement] = elements(page, id, "exaggeration end") else panic("each view has one")
+  stated = number(after(content(statement), "Vertical exaggeration ×"))
+  [lowest, .., highest] = elements(page, id, "tick end") else panic("an axis has two labels")
+  upward = (attribute(lowest, "y") - attribute(highest, "y"))
+    / (number(content(highest)) - number(content(lowest)))
+  across = attribute(elements(page, id, "sky")[0], "width") / (F64(length) / 1000.0)
+  expect (upward / across / stated - 1.0).abs() < 0.001
+  upward
+}
+
+data Row { stride: Distance, ground: Elevation, trees: TreeHeight }
+type Rows = List<Row> where 2 <= it.size <= 6
+type FewSections = Int where 1 <= it <= 8
+
+test "any hop is drawn, to the exaggeration that's stated" (
+  rows: Rows,
+  link: Link,
+  section: SectionLength,
+  max_sections: FewSections,
+) {
+  var csv = "", length = 0
+  for index, row in rows {
+    if index > 0 { length += max(row.stride / (rows.size - 1), 1) }
+    csv.add("{Metres.units(length)},{Metres.units(row.ground)},{Metres.units(row.trees)}\n")
+  }
+
+  page = chart_of(hop_over(csv, link), Poles { section, max_sections, stock: none })
+  expect not page.contains("NaN") and not page.contains("inf")
+  _ = check_exaggeration(page, "profile", length)
+}
+
+test "the masts and the land are drawn to the scale of the axis" {
+  page = chart_of(hop_over("0,0,0\n500,10,0\n1000,0,0"))
+  scale = check_exaggeration(page, "profile", 1_000_000)
+  [a, b] = elements(page, "profile", "antenna") else panic("there are two masts")
+  expect (attribute(a, "cy") - attribute(b, "cy") - 3.0 * scale).abs() < 0.02  // 9 m and 12 m
+  crest = number(after(elements(page, "profile", "ground")[0], " 625,").cut(' ').0)
+  expect (attribute(a, "cy") - crest - 1.015 * scale).abs() < 0.02
+}
+
+test "a dense survey makes a small chart that still shows a lone tall tree" {
+  rows = List.filled_by(20_001, metre => "{metre},0,{if metre == 10_001 { 9 } else { 0 }}")
+  page = chart_of(hop_over(rows.join("\n")))
+  expect page.size < 200_000
+  expect elements(page, "profile", "trees")[0].contains(" 625.05,")
+}
+
+test "a name can't break the SVG" {
+  path = survey.parse("distance_m,ground_m,trees_m,name\n0,0,0,<b>&\u{1}\n90,0,0,नाङ्गी")
+  expect chart_of(Hop(path, bare)).contains("From &lt;b&gt;&amp;\u{fffd} (A) to नाङ्गी (B)")
+}

@@ -1,0 +1,86 @@
+// The scales of a side view of the path. A view can only be drawn through a Frame, which is also
+// what states its vertical exaggeration.
+import markup
+import ./report { decimal }
+import ./svg { Area, Spot }
+
+pub type Frame {
+  pub readonly area: Area,
+  pub readonly low: Int,  // the height at the bottom edge
+  length: Int,
+  exaggeration: F64,
+  decimals: Int,  // how many it takes to write the exaggeration
+}
+
+// Fits the heights from `low` to `high` in the area. The exaggeration is rounded down to two
+// digits before anything is drawn, so that the figure on the chart is exact.
+pub fn Frame.new(area: Area, length: Int, low: Int, high: Int) -> Frame {
+  require length > 0 and low < high
+
+  fitting = (area.height / F64(high - low)) / (area.width / F64(length))
+  power = (fitting.log10().floor().to_int() else panic("the area isn't empty")) - 1
+  unit = F64(10.0).pow(F64(power))
+  Frame {
+    area,
+    low,
+    length,
+    exaggeration: (fitting / unit).floor() * unit,
+    decimals: max(-power, 0),
+  }
+}
+
+fn Frame.vertical_scale(self) -> F64 { @area.width / F64(@length) * @exaggeration }
+
+pub fn Frame.x(self, distance: Int) -> F64 {
+  @area.left + F64(distance) * @area.width / F64(@length)
+}
+
+pub fn Frame.spot(self, distance: Int, height: Int) -> Spot {
+  Spot { x: @x(distance), y: @area.bottom() - F64(height - @low) * @vertical_scale() }
+}
+
+// The round heights that get a grid line.
+pub fn Frame.levels(self) -> List<Int> {
+  span = (@area.height / @vertical_scale()).to_int() else panic("the scale isn't zero")
+  svg.ticks(@low, @low + span, 8)
+}
+
+fn Frame.statement(self) -> Text {
+  figure = @exaggeration.to_fixed(@decimals).without_trailing_zeros()
+  "Vertical exaggeration ×{figure}"
+}
+
+// Draws `content` inside the frame, with the axes and the exaggeration around it.
+pub fn Frame.draw(self, id: Literal, height_title: Str, content: [Html]) -> Html {
+  area = @area
+  var parts: List<Html> = [
+    svg.rectangle("sky", area),
+    svg.clipped(id, svg.rectangle("", area), content),
+    svg.rectangle("border", area),
+  ]
+  for level in @levels() {
+    parts.push(svg.text("tick end", area.left - 8.0, @spot(0, level).y + 4.0, decimal(level)))
+  }
+
+  (unit, per_unit) = if @length >= 2_000_000 { ("km", 1000) } else { ("m", 1) }
+  for distance in svg.ticks(0, @length, 16) {
+    x = @x(distance)
+    parts.push(svg.line("border", [
+      Spot { x, y: area.bottom() },
+      Spot { x, y: area.bottom() + 5.0 },
+    ]))
+    parts.push(svg.text("tick middle", x, area.bottom() + 19.0, decimal(distance / per_unit)))
+  }
+
+  parts.push(svg.upright_text("axis", area.left - 56.0, area.top + area.height / 2.0, height_title))
+  parts.push(
+    svg.text(
+      "axis middle",
+      area.left + area.width / 2.0,
+      area.bottom() + 38.0,
+      "Distance from A ({unit})",
+    )
+  )
+  parts.push(svg.text("exaggeration end", area.right(), area.bottom() + 38.0, @statement()))
+  svg.group(id, parts)
+}

@@ -1,0 +1,166 @@
+// The side view of a hop: the ground, the trees, the masts, the beam and the room that it needs.
+import markup
+import ./frame { Frame }
+import ./hop { Beam, Hop }
+import ./radio { Percent }
+import ./report
+import ./survey { Distance }
+import ./svg { Area, Spot }
+
+// The land at one distance, raised by the earth's bulge.
+data Land { distance: Distance, ground: Int, top: Int }
+
+// Curves are drawn in this many straight pieces.
+const curve_steps = 120
+
+fn bulge_at(hop: Hop, distance: Distance) -> Int {
+  hop.link.earth_bulge(distance, hop.survey.length() - distance)
+}
+
+fn zone_at(hop: Hop, distance: Distance, percent: Percent) -> Int {
+  hop.link.fresnel_radius(distance, hop.survey.length() - distance, percent)
+}
+
+fn required_at(hop: Hop, distance: Distance) -> Int {
+  zone_at(hop, distance, hop.link.fresnel_percent) + hop.link.margin
+}
+
+fn between(start: Int, end: Int, part: Int, whole: Int) -> Int {
+  start + (end - start) * part / whole
+}
+
+fn beam_at(hop: Hop, beam: Beam, distance: Distance) -> Int {
+  path = hop.survey
+  between(path.site_a().ground + beam.a, path.site_b().ground + beam.b, distance, path.length())
+}
+
+// The distances at which curves are drawn. They crowd toward the ends, where the oval bends most.
+fn stations(hop: Hop) -> List<Distance> {
+  length = hop.survey.length()
+  List.filled_by(curve_steps + 1, step => {
+    length * (step * step * (3 * curve_steps - 2 * step)) / curve_steps.pow(3)
+  })
+}
+
+// Every surveyed point, with more between those that are far apart, so that the land curves too.
+fn outline(hop: Hop) -> List<Land> {
+  points = hop.survey.points
+  var lands: List<Land> = [Land { distance: 0, ground: points[0].ground, top: points[0].top() }]
+  for index in 1..points.size {
+    from = points[index - 1]
+    to = points[index]
+    pieces = max((to.distance - from.distance) * 40 / hop.survey.length(), 1)
+    for piece in 1..=pieces {
+      distance = between(from.distance, to.distance, piece, pieces)
+      bulge = bulge_at(hop, distance)
+      lands.push(Land {
+        distance,
+        ground: between(from.ground, to.ground, piece, pieces) + bulge,
+        top: between(from.top(), to.top(), piece, pieces) + bulge,
+      })
+    }
+  }
+
+  lands
+}
+
+// Keeps the highest spot in each column of pixels, so that a dense survey makes a small file and
+// still shows every peak.
+fn skyline(spots: [Spot]) -> List<Spot> {
+  var kept = List<Spot>()
+  for spot in spots {
+    if edit kept.last() is some(last) and last.x.floor() == spot.x.floor() {
+      if spot.y < last.y { last = spot }
+    } else {
+      kept.push(spot)
+    }
+  }
+
+  kept
+}
+
+type View { hop: read Hop, beam: Beam, frame: Frame }
+
+fn View.spot(self, distance: Distance, height: Int) -> Spot { @frame.spot(distance, height) }
+
+fn View.curve(self, height: fn(Distance) -> Int) -> List<Spot> {
+  stations(@hop).map(distance => @spot(distance, height(distance)))
+}
+
+fn View.around_beam(self, offset: fn(Distance) -> Int) -> List<Spot> {
+  @curve(distance => beam_at(@hop, @beam, distance) + offset(distance))
+}
+
+fn View.oval(self, class: Str, radius: fn(Distance) -> Int) -> Html {
+  svg.polygon(class, @around_beam(radius) + @around_beam(distance => -radius(distance)).reversed())
+}
+
+// Closes a line from site to site into the shape between it and the level `y`.
+fn View.closed(self, spots: [Spot], y: F64) -> List<Spot> {
+  spots + [Spot { x: @frame.area.right(), y }, Spot { x: @frame.area.left, y }]
+}
+
+fn View.scenery(self, lands: [Land]) -> List<Html> {
+  bottom = @frame.area.bottom()
+  treetops = @closed(skyline(lands.map(land => @spot(land.distance, land.top))), bottom)
+  ground = @closed(skyline(lands.map(land => @spot(land.distance, land.ground))), bottom)
+  too_high = @closed(@around_beam(distance => -required_at(@hop, distance)), @frame.area.top)
+  [
+    svg.polygon("trees", treetops),
+    svg.polygon("ground", ground),
+    @oval("zone", distance => zone_at(@hop, distance, 100)),
+    @oval("required", distance => required_at(@hop, distance)),
+    svg.clipped("too-high", svg.polygon("", too_high), [svg.polygon("intrusion", treetops)]),
+    svg.line("beam", @around_beam(_ => 0)),
+  ]
+}
+
+fn View.masts(self) -> List<Html> {
+  path = @hop.survey
+  [path.site_a(), path.site_b()].map(site => {
+    antenna = @spot(site.distance, beam_at(@hop, @beam, site.distance))
+    Html.join([
+      svg.line("mast", [@spot(site.distance, site.ground), antenna]),
+      svg.circle("antenna", antenna, 4.0),
+    ])
+  })
+}
+
+// Lines of equal height above sea level bow upward with the earth, as on radio engineers' paper.
+fn View.curvature(self) -> List<Html> {
+  area = @frame.area
+  var parts = @frame.levels()
+    .map(level => svg.line("grid", @curve(distance => level + bulge_at(@hop, distance))))
+  parts.push(svg.polygon("earth", @curve(distance => @frame.low + bulge_at(@hop, distance))))
+  most = report.metres(bulge_at(@hop, @hop.survey.length() / 2).round_up(10))
+  parts.push(
+    svg.text(
+      "note middle",
+      area.left + area.width / 2.0,
+      area.bottom() - 9.0,
+      "The earth's curve adds {most} at mid-path",
+    )
+  )
+  parts
+}
+
+pub fn draw(hop: Hop, beam: Beam, area: Area) -> Html {
+  lands = outline(hop)
+  var low = hop.survey.site_a().ground, high = low
+  for point in hop.survey.points { low = min(low, point.ground) }
+  for land in lands { high = max(high, land.top) }
+  for distance in stations(hop) {
+    high = max(
+      high,
+      beam_at(hop, beam, distance) + max(zone_at(hop, distance, 100), required_at(hop, distance)),
+    )
+  }
+
+  padding = (high - low).ceil_div(20)
+  frame = Frame(area, hop.survey.length(), low - 2 * padding, high + padding)
+  view = View { hop, beam, frame }
+  Html.join(
+    [frame.draw("profile", "Height above sea level (m)", view.scenery(lands) + view.curvature())]
+      + view.masts()
+  )
+}

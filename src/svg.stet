@@ -1,0 +1,69 @@
+// Shapes and text for an SVG picture. Positions are in pixels, and looks come from style.html.
+import markup
+
+pub data Spot { x: F64, y: F64 }
+
+pub data Area { left: F64, top: F64, width: F64, height: F64 }
+
+pub fn Area.right(self) -> F64 { @left + @width }
+pub fn Area.bottom(self) -> F64 { @top + @height }
+
+// A part of the page, and where the next part can start.
+pub data Block { markup: Html, bottom: F64 }
+
+fn number(value: F64) -> Text { value.to_fixed(2).without_trailing_zeros() }
+
+fn coordinates(spots: [Spot]) -> Text {
+  spots.map(spot => "{number(spot.x)},{number(spot.y)}").join(" ")
+}
+
+pub fn text(class: Str, x: F64, y: F64, words: Str) -> Html {
+  "<text class='{class}' x='{number(x)}' y='{number(y)}'>{words}</text>\n"
+}
+
+// Text that reads upward, centred on a spot.
+pub fn upright_text(class: Str, x: F64, y: F64, words: Str) -> Html {
+  "<text class='{class} middle' transform='translate({number(x)} {number(y)}) rotate(-90)'>{words}</text>\n"
+}
+
+pub fn line(class: Str, spots: [Spot]) -> Html {
+  "<polyline class='{class}' points='{coordinates(spots)}'/>\n"
+}
+
+pub fn polygon(class: Str, spots: [Spot]) -> Html {
+  "<polygon class='{class}' points='{coordinates(spots)}'/>\n"
+}
+
+pub fn circle(class: Str, centre: Spot, radius: F64) -> Html {
+  "<circle class='{class}' cx='{number(centre.x)}' cy='{number(centre.y)}' r='{number(radius)}'/>\n"
+}
+
+pub fn rectangle(class: Str, area: Area) -> Html {
+  """
+    <rect class='{class}' x='{number(area.left)}' y='{number(area.top)}' width='{number(area.width)}' height='{number(area.height)}'/>
+
+    """
+}
+
+// Shows only the part of `content` that's inside `shape`. The id has to be unique on the page.
+pub fn clipped(id: Literal, shape: Html, content: [Html]) -> Html {
+  "<clipPath id='{id}-clip'>{shape}</clipPath>\n<g clip-path='url(#{id}-clip)'>\n{content}</g>\n"
+}
+
+pub fn group(id: Str, content: [Html]) -> Html { "<g id='{id}'>\n{content}</g>\n" }
+
+// Round values from `low` to `high` for an axis, with at most `most` steps between them.
+pub fn ticks(low: Int, high: Int, most: Int) -> List<Int> {
+  var power = 1
+  while 5 * power * most < high - low { power *= 10 }
+  step = [power, 2 * power, 5 * power].first_where(size => size * most >= high - low)
+    else panic("the largest step is enough")
+
+  var values = List<Int>()
+  for index in low.ceil_div(step)..=high.floor_div(step) { values.push(index * step) }
+  values
+}
+
+expect ticks(0, 7200, 10) == [0, 1000, 2000, 3000, 4000, 5000, 6000, 7000]
+expect ticks(-25, 12, 4) == [-20, -10, 0, 10]
+expect ticks(0, 1, 10) == [0, 1]
