@@ -4,9 +4,18 @@ import unicode
 import ./plan { Plan }
 import ./profile
 import ./report
+import ./ridges { Ridge }
 import ./svg { Area, Block }
 
 const style: Html = embed "style.html"
+
+// style.html fills the long gaps with this.
+const hatching: Html = """
+  <pattern id='hatching' width='8' height='8' patternUnits='userSpaceOnUse' patternTransform='rotate(45)'>
+  <rect width='8' height='8' fill='#fff' opacity='0.7'/><rect width='1.5' height='8' fill='#d99a36' opacity='0.7'/>
+  </pattern>
+
+  """
 
 const page_width = 1200
 const left = 90.0
@@ -32,16 +41,16 @@ fn heading(plan: Plan) -> Block {
   Block { markup: svg.group("heading", parts), bottom: banner.bottom() }
 }
 
-pub fn draw(plan: Plan) -> Text {
+pub fn draw(plan: Plan, limiting: [Ridge]) -> Text {
   top = heading(plan)
   area = Area { left, top: top.bottom + 24.0, width, height: 300.0 }
-  side = profile.draw(plan.hop, plan.poles.beam(plan.shown_masts()), area)
-  height = area.bottom() + 60.0
+  side = profile.draw(plan, limiting, area)
+  height = side.bottom + 24.0
   paper = svg.rectangle("paper", Area { left: 0.0, top: 0.0, width: F64(page_width), height })
   page: Html = """
     <svg xmlns='http://www.w3.org/2000/svg' width='{page_width}' height='{height}' viewBox='0 0 {page_width} {height}'>
     <title>{report.title(plan)}: {report.status(plan)}</title>
-    {style}{paper}{top.markup}{side}</svg>
+    {style}{hatching}{paper}{top.markup}{side.markup}</svg>
 
     """
   page.xml()

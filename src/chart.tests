@@ -4,9 +4,11 @@ import ./hop { Hop }
 import ./masts { Poles, SectionLength }
 import ./radio { Link }
 import ./survey { Distance, Elevation, Metres, TreeHeight }
+import ./trade { Trade }
 
 fn chart_of(hop: Hop, kit: Poles = poles, max_gap: Distance = 500_000) -> Text {
-  draw(Plan(hop, kit, max_gap))
+  plan = Plan(hop, kit, max_gap)
+  draw(plan, ridges.find(plan, Trade(hop, kit)))
 }
 
 fn after(text: Str, marker: Str) -> Str { text.cut_text(marker).1 else panic("no {marker}") }
@@ -73,4 +75,21 @@ test "a dense survey makes a small chart that still shows a lone tall tree" {
 test "a name can't break the SVG" {
   path = survey.parse("distance_m,ground_m,trees_m,name\n0,0,0,<b>&\u{1}\n90,0,0,नाङ्गी")
   expect chart_of(Hop(path, bare)).contains("From &lt;b&gt;&amp;\u{fffd} (A) to नाङ्गी (B)")
+}
+
+test "each limiting ridge is labelled with the room that it leaves" {
+  page = chart_of(hop_over("0,0,0\n200,19,0\n500,6,0\n800,16,0\n1000,0,0"))
+  expect elements(page, "labels", "badge middle").map(badge => Text(content(badge)))
+    == ["A", "B", "1", "2"]
+  expect page.contains(">Ridge: 1.1 m short<") and page.contains(">Ridge: 1.9 m to spare<")
+  expect elements(page, "labels", "blocked").size == 1
+}
+
+test "a long gap is veiled, and the chart doesn't say that the path is clear" {
+  valley = hop_over("0,50,0\n100,0,0\n500,0,0\n900,0,0\n1000,50,0")
+  expect chart_of(valley, max_gap: 400_000).contains(">CLEAR<")
+  page = chart_of(valley, max_gap: 399_999)
+  expect page.contains(">UNCONFIRMED<") and not page.contains("CLEAR")
+  [veil] = elements(page, "profile", "veil") else panic("gaps that touch share a veil")
+  expect attribute(veil, "x") == 197.0 and attribute(veil, "width") == 856.0
 }

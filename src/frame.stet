@@ -50,6 +50,9 @@ fn Frame.statement(self) -> Text {
   "Vertical exaggeration ×{figure}"
 }
 
+// Where the lettering under the frame ends.
+pub fn Frame.bottom(self) -> F64 { @area.bottom() + 44.0 }
+
 // Draws `content` inside the frame, with the axes and the exaggeration around it.
 pub fn Frame.draw(self, id: Literal, height_title: Str, content: [Html]) -> Html {
   area = @area

@@ -1,17 +1,24 @@
 // The side view of a hop: the ground, the trees, the masts, the beam and the room that it needs.
 import markup
+import unicode
 import ./frame { Frame }
 import ./hop { Beam, Hop }
+import ./labels { Label }
+import ./plan { Plan }
 import ./radio { Percent }
 import ./report
-import ./survey { Distance }
-import ./svg { Area, Spot }
+import ./ridges { Ridge }
+import ./survey { Distance, Gap }
+import ./svg { Area, Block, Spot }
 
 // The land at one distance, raised by the earth's bulge.
 data Land { distance: Distance, ground: Int, top: Int }
 
 // Curves are drawn in this many straight pieces.
 const curve_steps = 120
+
+// Even the shortest gap is drawn this many pixels wide.
+const least_veil = 3.0
 
 fn bulge_at(hop: Hop, distance: Distance) -> Int {
   hop.link.earth_bulge(distance, hop.survey.length() - distance)
@@ -79,7 +86,7 @@ fn skyline(spots: [Spot]) -> List<Spot> {
   kept
 }
 
-type View { hop: read Hop, beam: Beam, frame: Frame }
+type View { hop: read Hop, gaps: [Gap], beam: Beam, frame: Frame }
 
 fn View.spot(self, distance: Distance, height: Int) -> Spot { @frame.spot(distance, height) }
 
@@ -100,6 +107,33 @@ fn View.closed(self, spots: [Spot], y: F64) -> List<Spot> {
   spots + [Spot { x: @frame.area.right(), y }, Spot { x: @frame.area.left, y }]
 }
 
+// Veils the land in each long gap, since what's drawn there is only a straight line between points.
+fn View.unsurveyed(self) -> Html {
+  area = @frame.area
+  var veils = List<Area>()
+  for gap in @gaps {
+    left = @frame.x(gap.from)
+    right = max(@frame.x(gap.to), left + least_veil)
+    if edit veils.last() is some(last) and left <= last.right() + 1.0 {
+      last.width = right - last.left
+    } else {
+      veils.push(Area { ..area, left, width: right - left })
+    }
+  }
+
+  var parts = List<Html>()
+  for veil in veils {
+    parts.push(svg.rectangle("veil", veil))
+    if veil.width >= 90.0 {
+      parts.push(
+        svg.text("gap middle", veil.left + veil.width / 2.0, area.bottom() - 30.0, "not surveyed")
+      )
+    }
+  }
+
+  Html.join(parts)
+}
+
 fn View.scenery(self, lands: [Land]) -> List<Html> {
   bottom = @frame.area.bottom()
   treetops = @closed(skyline(lands.map(land => @spot(land.distance, land.top))), bottom)
@@ -108,6 +142,7 @@ fn View.scenery(self, lands: [Land]) -> List<Html> {
   [
     svg.polygon("trees", treetops),
     svg.polygon("ground", ground),
+    @unsurveyed(),
     @oval("zone", distance => zone_at(@hop, distance, 100)),
     @oval("required", distance => required_at(@hop, distance)),
     svg.clipped("too-high", svg.polygon("", too_high), [svg.polygon("intrusion", treetops)]),
@@ -144,7 +179,41 @@ fn View.curvature(self) -> List<Html> {
   parts
 }
 
-pub fn draw(hop: Hop, beam: Beam, area: Area) -> Html {
+fn View.crest(self, ridge: Ridge) -> Spot {
+  point = @hop.survey.points[ridge.crest]
+  @spot(point.distance, point.top() + bulge_at(@hop, point.distance))
+}
+
+pub fn ridge_class(ridge: Ridge) -> Str {
+  if ridge.spare < 0 { "blocked" } else { "ridge" }
+}
+
+fn View.labels(self, limiting: [Ridge]) -> List<Label> {
+  path = @hop.survey
+  var found = [("A", 0, @beam.a), ("B", path.length(), @beam.b)].map(
+    ((letter, distance, height)) => Label {
+      target: @spot(distance, beam_at(@hop, @beam, distance)),
+      badge_class: "site",
+      badge: letter,
+      words: "{report.metres(height)} mast",
+    }
+  )
+  for index, ridge in limiting {
+    found.push(Label {
+      target: @crest(ridge),
+      badge_class: ridge_class(ridge),
+      badge: "{index + 1}",
+      words: "{unicode.truncate(report.ridge_name(path, ridge), 30)}: {report.room(ridge.spare)}",
+    })
+  }
+
+  found
+}
+
+// Draws the whole profile in `area`, which is moved down to make room for the labels.
+pub fn draw(plan: Plan, limiting: [Ridge], area: Area) -> Block {
+  hop = plan.hop
+  beam = plan.poles.beam(plan.shown_masts())
   lands = outline(hop)
   var low = hop.survey.site_a().ground, high = low
   for point in hop.survey.points { low = min(low, point.ground) }
@@ -158,9 +227,12 @@ pub fn draw(hop: Hop, beam: Beam, area: Area) -> Html {
 
   padding = (high - low).ceil_div(20)
   frame = Frame(area, hop.survey.length(), low - 2 * padding, high + padding)
-  view = View { hop, beam, frame }
-  Html.join(
-    [frame.draw("profile", "Height above sea level (m)", view.scenery(lands) + view.curvature())]
-      + view.masts()
-  )
+  view = View { hop, gaps: plan.gaps, beam, frame }
+  picture =
+    frame.draw("profile", "Height above sea level (m)", view.scenery(lands) + view.curvature())
+  (tags, headroom) = labels.draw(view.labels(limiting), area)
+  Block {
+    markup: svg.moved_down(headroom, [picture, Html.join(view.masts()), tags]),
+    bottom: frame.bottom() + headroom,
+  }
 }

@@ -27,4 +27,12 @@ polyline { fill: none; stroke-linejoin: round }
 .beam { stroke: #123f73; stroke-width: 1.2 }
 .mast { stroke: #22292f; stroke-width: 3.5 }
 .antenna { fill: #fff; stroke: #22292f; stroke-width: 2 }
+.veil { fill: url(#hatching); stroke: #d99a36 }
+.gap { font-size: 13px; font-weight: bold; fill: #8a5200 }
+.site { fill: #22292f }
+.ridge { fill: #6b3fa0 }
+.badge { font-size: 12px; font-weight: bold; fill: #fff }
+.label { font-size: 13px }
+.label, .gap { stroke: #fff; stroke-width: 5; stroke-linejoin: round; paint-order: stroke }
+.leader { stroke: #56616b; stroke-dasharray: 2 3 }
 </style>

@@ -52,6 +52,10 @@ pub fn clipped(id: Literal, shape: Html, content: [Html]) -> Html {
 
 pub fn group(id: Str, content: [Html]) -> Html { "<g id='{id}'>\n{content}</g>\n" }
 
+pub fn moved_down(distance: F64, content: [Html]) -> Html {
+  "<g transform='translate(0 {number(distance)})'>\n{content}</g>\n"
+}
+
 // Round values from `low` to `high` for an axis, with at most `most` steps between them.
 pub fn ticks(low: Int, high: Int, most: Int) -> List<Int> {
   var power = 1

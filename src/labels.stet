@@ -1,0 +1,83 @@
+// Labels that stand in rows above a view, each with a line down to what it names.
+import markup
+import unicode
+import ./svg { Area, Spot }
+
+pub data Label { target: Spot, badge_class: Text, badge: Text, words: Text }
+
+const row_height = 24.0
+const badge_radius = 10.0
+const words_offset = 15.0
+
+// The words go to the right of the badge if there's room, and otherwise to its left.
+data Placement { row: Size, left: F64, right: F64, is_flipped: Bool }
+
+// Puts each label in the lowest row where it touches no other.
+fn place(labels: [Label], right_edge: F64) -> List<Placement> {
+  var placed = List<Placement>()
+  for label in labels {
+    // An SVG file can't measure its text, so this allows for wide letters.
+    length = words_offset + 7.6 * F64(unicode.display_width(label.words))
+    x = label.target.x
+    is_flipped = x + length > right_edge
+    (left, right) = if is_flipped {
+      (x - length, x + words_offset)
+    } else {
+      (x - words_offset, x + length)
+    }
+
+    var row: Size = 0
+    while placed.any(other => other.row == row and other.left < right and left < other.right) {
+      row += 1
+    }
+
+    placed.push(Placement { row, left, right, is_flipped })
+  }
+
+  placed
+}
+
+pub fn badge(class: Str, centre: Spot, mark: Str) -> Html {
+  Html.join([
+    svg.circle(class, centre, badge_radius),
+    svg.text("badge middle", centre.x, centre.y + 4.3, mark),
+  ])
+}
+
+// Returns the labels, and the height that they take above the area.
+pub fn draw(labels: [Label], area: Area) -> (Html, F64) {
+  var leaders = List<Html>(), tags = List<Html>(), rows = 0
+  for index, placement in place(labels, area.right()) {
+    label = labels[index]
+    centre = Spot { x: label.target.x, y: area.top - 16.0 - row_height * F64(placement.row) }
+    leaders.push(svg.line("leader", [centre, label.target]))
+    tags.push(badge(label.badge_class, centre, label.badge))
+    (class, offset) = if placement.is_flipped {
+      ("label end", -words_offset)
+    } else {
+      ("label", words_offset)
+    }
+
+    tags.push(svg.text(class, centre.x + offset, centre.y + 4.5, label.words))
+    rows = max(rows, placement.row + 1)
+  }
+
+  (svg.group("labels", leaders + tags), row_height * F64(rows))
+}
+
+test "labels never overlap, or pass the right edge" (spots: List<(u8, u8)>) {
+  labels = spots.map(((x, letters)) => Label {
+    target: Spot { x: F64(x) * 4.0, y: 0.0 },
+    badge_class: "",
+    badge: "1",
+    words: "x".repeat(letters % 60),
+  })
+
+  placed = place(labels, 1020.0)
+  for index, one in placed {
+    expect one.right <= 1020.0 + words_offset
+    expect placed[..index].all(
+      other => other.row != one.row or other.right <= one.left or one.right <= other.left
+    )
+  }
+}
