@@ -5,7 +5,7 @@ import ./plan { Plan }
 import ./profile
 import ./report
 import ./ridges { Ridge }
-import ./svg { Area, Block }
+import ./svg { Area, Block, Spot }
 
 const style: Html = embed "style.html"
 
@@ -44,13 +44,22 @@ fn heading(plan: Plan) -> Block {
 pub fn draw(plan: Plan, limiting: [Ridge]) -> Text {
   top = heading(plan)
   area = Area { left, top: top.bottom + 24.0, width, height: 300.0 }
-  side = profile.draw(plan, limiting, area)
-  height = side.bottom + 24.0
+  whole = profile.draw_whole(plan, limiting, area)
+  close_up =
+    profile.draw_close_up(plan, limiting, Area { ..area, top: whole.bottom + 42.0, height: 210.0 })
+  parts: List<Html> = [
+    top.markup,
+    whole.markup,
+    svg.text("section", left, whole.bottom + 28.0, "Close-up along the beam"),
+    profile.legend(plan, Spot { x: left + 280.0, y: whole.bottom + 28.0 }),
+    close_up.markup,
+  ]
+  height = close_up.bottom + 24.0
   paper = svg.rectangle("paper", Area { left: 0.0, top: 0.0, width: F64(page_width), height })
   page: Html = """
     <svg xmlns='http://www.w3.org/2000/svg' width='{page_width}' height='{height}' viewBox='0 0 {page_width} {height}'>
     <title>{report.title(plan)}: {report.status(plan)}</title>
-    {style}{hatching}{paper}{top.markup}{side.markup}</svg>
+    {style}{hatching}{paper}{parts}</svg>
 
     """
   page.xml()

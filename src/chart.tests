@@ -53,7 +53,7 @@ test "any hop is drawn, to the exaggeration that's stated" (
 
   page = chart_of(hop_over(csv, link), Poles { section, max_sections, stock: none })
   expect not page.contains("NaN") and not page.contains("inf")
-  _ = check_exaggeration(page, "profile", length)
+  for view in ["profile", "close-up"] { _ = check_exaggeration(page, view, length) }
 }
 
 test "the masts and the land are drawn to the scale of the axis" {
@@ -92,4 +92,23 @@ test "a long gap is veiled, and the chart doesn't say that the path is clear" {
   expect page.contains(">UNCONFIRMED<") and not page.contains("CLEAR")
   [veil] = elements(page, "profile", "veil") else panic("gaps that touch share a veil")
   expect attribute(veil, "x") == 197.0 and attribute(veil, "width") == 856.0
+}
+
+test "the close-up shows the room that's required, and the crest under it" {
+  link = Link { ..bare, fresnel_percent: 60, margin: 1000 }
+  page = chart_of(hop_over("0,0,0\n500,4,6\n1000,0,0", link))
+  expect page.contains("Build 15 m (5 sections) at A and 15 m")
+  scale = check_exaggeration(page, "close-up", 1_000_000)
+  beam = attribute(elements(page, "close-up", "antenna")[0], "cy")
+
+  // The lower edge of each oval comes second, and the land's outline has only one edge.
+  for (class, depth) in [
+    ("zone", 5.589),
+    ("required", 4.353),
+    ("trees", 4.985),
+    ("ground", 10.985),
+  ] {
+    edges = elements(page, "close-up", class)[0].split_text(" 625,").list()
+    expect (number(edges[edges.size - 1].cut(' ').0) - beam - depth * scale).abs() < 0.05
+  }
 }

@@ -1,4 +1,4 @@
-// The side view of a hop: the ground, the trees, the masts, the beam and the room that it needs.
+// The side views of a hop: the ground, the trees, the masts, the beam and the room that it needs.
 import markup
 import unicode
 import ./frame { Frame }
@@ -8,7 +8,7 @@ import ./plan { Plan }
 import ./radio { Percent }
 import ./report
 import ./ridges { Ridge }
-import ./survey { Distance, Gap }
+import ./survey { Distance, Gap, Point }
 import ./svg { Area, Block, Spot }
 
 // The land at one distance, raised by the earth's bulge.
@@ -19,6 +19,8 @@ const curve_steps = 120
 
 // Even the shortest gap is drawn this many pixels wide.
 const least_veil = 3.0
+
+const most_marks = 250
 
 fn bulge_at(hop: Hop, distance: Distance) -> Int {
   hop.link.earth_bulge(distance, hop.survey.length() - distance)
@@ -86,9 +88,18 @@ fn skyline(spots: [Spot]) -> List<Spot> {
   kept
 }
 
-type View { hop: read Hop, gaps: [Gap], beam: Beam, frame: Frame }
+// In mountains the Fresnel zone is only a few pixels thick on the whole profile. So there's also a
+// close-up, whose heights are measured from the beam.
+type Kind = whole | close_up
 
-fn View.spot(self, distance: Distance, height: Int) -> Spot { @frame.spot(distance, height) }
+type View { kind: Kind, hop: read Hop, gaps: [Gap], beam: Beam, frame: Frame }
+
+fn View.spot(self, distance: Distance, height: Int) -> Spot {
+  match @kind {
+    :whole => @frame.spot(distance, height)
+    :close_up => @frame.spot(distance, height - beam_at(@hop, @beam, distance))
+  }
+}
 
 fn View.curve(self, height: fn(Distance) -> Int) -> List<Spot> {
   stations(@hop).map(distance => @spot(distance, height(distance)))
@@ -134,7 +145,19 @@ fn View.unsurveyed(self) -> Html {
   Html.join(parts)
 }
 
-fn View.scenery(self, lands: [Land]) -> List<Html> {
+fn View.treetop(self, point: Point) -> Spot {
+  @spot(point.distance, point.top() + bulge_at(@hop, point.distance))
+}
+
+// A dot on the treetops at each surveyed point, unless there are too many to tell apart.
+fn View.survey_marks(self) -> Html {
+  points = @hop.survey.points
+  if points.size > most_marks { return "" }
+  Html.join(points.map(point => svg.circle("surveyed", @treetop(point), 1.6)))
+}
+
+fn View.scenery(self, clip_id: Literal) -> List<Html> {
+  lands = outline(@hop)
   bottom = @frame.area.bottom()
   treetops = @closed(skyline(lands.map(land => @spot(land.distance, land.top))), bottom)
   ground = @closed(skyline(lands.map(land => @spot(land.distance, land.ground))), bottom)
@@ -142,22 +165,21 @@ fn View.scenery(self, lands: [Land]) -> List<Html> {
   [
     svg.polygon("trees", treetops),
     svg.polygon("ground", ground),
-    @unsurveyed(),
     @oval("zone", distance => zone_at(@hop, distance, 100)),
     @oval("required", distance => required_at(@hop, distance)),
-    svg.clipped("too-high", svg.polygon("", too_high), [svg.polygon("intrusion", treetops)]),
+    svg.clipped(clip_id, svg.polygon("", too_high), [svg.polygon("intrusion", treetops)]),
+    @unsurveyed(),
+    @survey_marks(),
     svg.line("beam", @around_beam(_ => 0)),
   ]
 }
 
 fn View.masts(self) -> List<Html> {
   path = @hop.survey
-  [path.site_a(), path.site_b()].map(site => {
+  [path.site_a(), path.site_b()].flat_map(site => {
     antenna = @spot(site.distance, beam_at(@hop, @beam, site.distance))
-    Html.join([
-      svg.line("mast", [@spot(site.distance, site.ground), antenna]),
-      svg.circle("antenna", antenna, 4.0),
-    ])
+    foot = Spot { ..antenna, y: min(@spot(site.distance, site.ground).y, @frame.area.bottom()) }
+    [svg.line("mast", [foot, antenna]), svg.circle("antenna", antenna, 4.0)]
   })
 }
 
@@ -179,11 +201,6 @@ fn View.curvature(self) -> List<Html> {
   parts
 }
 
-fn View.crest(self, ridge: Ridge) -> Spot {
-  point = @hop.survey.points[ridge.crest]
-  @spot(point.distance, point.top() + bulge_at(@hop, point.distance))
-}
-
 pub fn ridge_class(ridge: Ridge) -> Str {
   if ridge.spare < 0 { "blocked" } else { "ridge" }
 }
@@ -200,7 +217,7 @@ fn View.labels(self, limiting: [Ridge]) -> List<Label> {
   )
   for index, ridge in limiting {
     found.push(Label {
-      target: @crest(ridge),
+      target: @treetop(path.points[ridge.crest]),
       badge_class: ridge_class(ridge),
       badge: "{index + 1}",
       words: "{unicode.truncate(report.ridge_name(path, ridge), 30)}: {report.room(ridge.spare)}",
@@ -211,13 +228,12 @@ fn View.labels(self, limiting: [Ridge]) -> List<Label> {
 }
 
 // Draws the whole profile in `area`, which is moved down to make room for the labels.
-pub fn draw(plan: Plan, limiting: [Ridge], area: Area) -> Block {
+pub fn draw_whole(plan: Plan, limiting: [Ridge], area: Area) -> Block {
   hop = plan.hop
   beam = plan.poles.beam(plan.shown_masts())
-  lands = outline(hop)
   var low = hop.survey.site_a().ground, high = low
   for point in hop.survey.points { low = min(low, point.ground) }
-  for land in lands { high = max(high, land.top) }
+  for land in outline(hop) { high = max(high, land.top) }
   for distance in stations(hop) {
     high = max(
       high,
@@ -227,12 +243,72 @@ pub fn draw(plan: Plan, limiting: [Ridge], area: Area) -> Block {
 
   padding = (high - low).ceil_div(20)
   frame = Frame(area, hop.survey.length(), low - 2 * padding, high + padding)
-  view = View { hop, gaps: plan.gaps, beam, frame }
-  picture =
-    frame.draw("profile", "Height above sea level (m)", view.scenery(lands) + view.curvature())
+  view = View { kind: :whole, hop, gaps: plan.gaps, beam, frame }
+  picture = frame.draw(
+    "profile",
+    "Height above sea level (m)",
+    view.scenery("profile-intrusion") + view.curvature(),
+  )
   (tags, headroom) = labels.draw(view.labels(limiting), area)
   Block {
     markup: svg.moved_down(headroom, [picture, Html.join(view.masts()), tags]),
     bottom: frame.bottom() + headroom,
   }
+}
+
+pub fn draw_close_up(plan: Plan, limiting: [Ridge], area: Area) -> Block {
+  hop = plan.hop
+  middle = hop.survey.length() / 2
+  radius = max(max(zone_at(hop, middle, 100), required_at(hop, middle)), 1000)
+  frame = Frame(area, hop.survey.length(), -2 * radius, radius * 5 / 4)
+  view = View {
+    kind: :close_up,
+    hop,
+    gaps: plan.gaps,
+    beam: plan.poles.beam(plan.shown_masts()),
+    frame,
+  }
+
+  grid = frame.levels().map(level => {
+    svg.line("grid", [frame.spot(0, level), frame.spot(hop.survey.length(), level)])
+  })
+
+  var parts: List<Html> = [
+    frame.draw("close-up", "Height above the beam (m)", view.scenery("close-up-intrusion") + grid),
+  ]
+  parts.append(view.masts())
+
+  // A badge sits just under its crest, or at the edge if the crest is out of the frame.
+  for index, ridge in limiting {
+    crest = view.treetop(hop.survey.points[ridge.crest])
+    centre = Spot { ..crest, y: (crest.y + 22.0).clamp(area.top + 14.0, area.bottom() - 14.0) }
+    parts.push(labels.badge(ridge_class(ridge), centre, "{index + 1}"))
+  }
+
+  Block { markup: Html.join(parts), bottom: frame.bottom() }
+}
+
+// What the colours in both views mean, in one row.
+pub fn legend(plan: Plan, start: Spot) -> Html {
+  entries: List<(Text, Text, F64)> = [
+    ("ground", "Ground", 90.0),
+    ("trees", "Trees", 80.0),
+    ("zone", "First Fresnel zone", 150.0),
+    ("intrusion", "In the way", 110.0),
+    ("required", "Must stay clear: {report.clearance_rule(plan.hop.link)}", 0.0),
+  ]
+  var parts = List<Html>(), x = start.x
+  for (class, words, width) in entries {
+    parts.push(svg.rectangle(class, Area {
+      left: x,
+      top: start.y - 11.0,
+      width: 18.0,
+      height: 12.0,
+    }))
+
+    parts.push(svg.text("axis", x + 24.0, start.y, words))
+    x += width
+  }
+
+  svg.group("legend", parts)
 }

@@ -1,6 +1,7 @@
 // A plan in words, for the terminal and for the chart.
 import ./masts { Masts, Poles }
 import ./plan { Plan }
+import ./radio { Link }
 import ./ridges { Ridge }
 import ./survey { Metres, Point, Survey, is_dense }
 import ./trade
@@ -76,6 +77,10 @@ pub fn title(plan: Plan) -> Text {
 
 pub fn subtitle(plan: Plan) -> Text {
   "{kilometres(plan.hop.survey.length())} at {decimal(plan.hop.link.frequency)} MHz"
+}
+
+pub fn clearance_rule(link: Link) -> Text {
+  "{link.fresnel_percent}% of the zone's radius, plus {metres(link.margin)}"
 }
 
 // A ridge takes its crest's name, or else that of the closest named point nearby.

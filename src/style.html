@@ -35,4 +35,6 @@ polyline { fill: none; stroke-linejoin: round }
 .label { font-size: 13px }
 .label, .gap { stroke: #fff; stroke-width: 5; stroke-linejoin: round; paint-order: stroke }
 .leader { stroke: #56616b; stroke-dasharray: 2 3 }
+.section { font-size: 17px; font-weight: bold }
+.surveyed { fill: #23452a }
 </style>
