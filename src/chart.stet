@@ -1,11 +1,13 @@
 // The whole page: the verdict at the top, and the views under it.
 import markup
-import unicode
+import ./labels
 import ./plan { Plan }
 import ./profile
 import ./report
 import ./ridges { Ridge }
 import ./svg { Area, Block, Spot }
+import ./trade { Trade }
+import ./trade_chart
 
 const style: Html = embed "style.html"
 
@@ -27,7 +29,7 @@ fn heading(plan: Plan) -> Block {
   warning = report.gap_warning(plan)
   banner = Area { left, top: 86.0, width, height: if warning is none { 42.0 } else { 64.0 } }
   var parts: List<Html> = [
-    svg.text("title", left, 46.0, unicode.truncate(report.title(plan), 80)),
+    svg.text("title", left, 46.0, report.title(plan)),
     svg.text("subtitle", left, 71.0, report.subtitle(plan)),
     svg.rectangle("{colour} tint", banner),
     svg.rectangle(colour, Area { ..banner, width: 160.0 }),
@@ -41,20 +43,57 @@ fn heading(plan: Plan) -> Block {
   Block { markup: svg.group("heading", parts), bottom: banner.bottom() }
 }
 
-pub fn draw(plan: Plan, limiting: [Ridge]) -> Text {
+// The limiting ridges, and then what the plan was made from, so that a printed chart stands alone.
+fn findings(plan: Plan, limiting: [Ridge], start: Spot) -> Block {
+  path = plan.hop.survey
+  var parts: List<Html> = [
+    svg.text("strong", start.x, start.y, report.ridges_heading(plan, limiting)),
+  ]
+  var y = start.y
+  for index, ridge in limiting {
+    y += 26.0
+    parts.push(
+      labels.badge(
+        profile.ridge_class(ridge),
+        Spot { x: start.x + 10.0, y: y - 5.0 },
+        "{index + 1}",
+      )
+    )
+    parts.push(svg.text("", start.x + 28.0, y, report.ridge_line(path, ridge)))
+  }
+
+  y += 40.0
+  parts.push(svg.text("strong", start.x, y, "Planned with:"))
+  for line in report.assumptions(plan) {
+    y += 22.0
+    parts.push(svg.text("", start.x, y, line))
+  }
+
+  Block { markup: svg.group("findings", parts), bottom: y }
+}
+
+pub fn draw(plan: Plan, trade: Trade, limiting: [Ridge]) -> Text {
   top = heading(plan)
   area = Area { left, top: top.bottom + 24.0, width, height: 300.0 }
   whole = profile.draw_whole(plan, limiting, area)
   close_up =
     profile.draw_close_up(plan, limiting, Area { ..area, top: whole.bottom + 42.0, height: 210.0 })
+  square = Area { left, top: close_up.bottom + 42.0, width: 400.0, height: 400.0 }
+  pairs = trade_chart.draw(plan, trade, limiting, square)
+  key = trade_chart.legend(plan, Spot { x: square.right() + 50.0, y: square.top + 14.0 })
+  notes = findings(plan, limiting, Spot { x: square.right() + 50.0, y: key.bottom + 40.0 })
   parts: List<Html> = [
     top.markup,
     whole.markup,
     svg.text("section", left, whole.bottom + 28.0, "Close-up along the beam"),
     profile.legend(plan, Spot { x: left + 280.0, y: whole.bottom + 28.0 }),
     close_up.markup,
+    svg.text("section", left, close_up.bottom + 28.0, "Which pairs of masts work"),
+    pairs.markup,
+    key.markup,
+    notes.markup,
   ]
-  height = close_up.bottom + 24.0
+  height = max(pairs.bottom, notes.bottom) + 24.0
   paper = svg.rectangle("paper", Area { left: 0.0, top: 0.0, width: F64(page_width), height })
   page: Html = """
     <svg xmlns='http://www.w3.org/2000/svg' width='{page_width}' height='{height}' viewBox='0 0 {page_width} {height}'>

@@ -1,6 +1,6 @@
 // These tests read the finished SVG, which has one element on each line.
-import ./helpers { bare, hop_over, poles }
-import ./hop { Hop }
+import ./helpers { Steps, bare, hop_along, hop_over, poles }
+import ./hop { Beam, Hop }
 import ./masts { Poles, SectionLength }
 import ./radio { Link }
 import ./survey { Distance, Elevation, Metres, TreeHeight }
@@ -8,7 +8,8 @@ import ./trade { Trade }
 
 fn chart_of(hop: Hop, kit: Poles = poles, max_gap: Distance = 500_000) -> Text {
   plan = Plan(hop, kit, max_gap)
-  draw(plan, ridges.find(plan, Trade(hop, kit)))
+  trade = Trade(hop, kit)
+  draw(plan, trade, ridges.find(plan, trade))
 }
 
 fn after(text: Str, marker: Str) -> Str { text.cut_text(marker).1 else panic("no {marker}") }
@@ -90,6 +91,7 @@ test "a long gap is veiled, and the chart doesn't say that the path is clear" {
   expect chart_of(valley, max_gap: 400_000).contains(">CLEAR<")
   page = chart_of(valley, max_gap: 399_999)
   expect page.contains(">UNCONFIRMED<") and not page.contains("CLEAR")
+  expect not page.contains("class='clear") and not page.contains(">Works<")
   [veil] = elements(page, "profile", "veil") else panic("gaps that touch share a veil")
   expect attribute(veil, "x") == 197.0 and attribute(veil, "width") == 856.0
 }
@@ -111,4 +113,47 @@ test "the close-up shows the room that's required, and the crest under it" {
     edges = elements(page, "close-up", class)[0].split_text(" 625,").list()
     expect (number(edges[edges.size - 1].cut(' ').0) - beam - depth * scale).abs() < 0.05
   }
+}
+
+// The pairs of heights in whole metres that have a mark of this class, read against the axes.
+fn marked(page: Str, class: Str) -> List<(Int, Int)> {
+  [first, .., last] = elements(page, "trade", "tick middle") else panic("an axis has two labels")
+  bottom = attribute(elements(page, "trade", "tick end")[0], "y") - 4.0
+  scale = (attribute(last, "x") - attribute(first, "x")) / number(content(last))
+  elements(page, "trade", class).map(
+    mark => (
+      ((attribute(mark, "cx") - attribute(first, "x")) / scale).round().to_int()
+        else panic("a height"),
+      ((bottom - attribute(mark, "cy")) / scale).round().to_int() else panic("a height"),
+    )
+  )
+}
+
+test "each pair of masts is marked for what it is" (steps: Steps, spare_sections: FewSections) {
+  hop = hop_along(steps)
+  kit = Poles { section: 5000, max_sections: 6, stock: 4 + spare_sections }
+  var works = List<(Int, Int)>(), too_many = List<(Int, Int)>(), too_low = List<(Int, Int)>()
+  for a in 5..=30 by 5 {
+    for b in 5..=30 by 5 {
+      if not hop.is_cleared_by(Beam { a: a * 1000, b: b * 1000 }) {
+        too_low.push((a, b))
+      } else if a + b > 5 * (4 + spare_sections) {
+        too_many.push((a, b))
+      } else {
+        works.push((a, b))
+      }
+    }
+  }
+
+  page = chart_of(hop, kit, max_gap: 2_000_000)
+  expect marked(page, "clear") == works
+  expect marked(page, "out-of-stock") == too_many
+  expect marked(page, "obstructed") == too_low
+}
+
+test "the suggested pair is ringed, and each ridge has its stretch of the boundary" {
+  page = chart_of(hop_over("0,0,0\n200,12,0\n500,0,0\n800,7,0\n1000,0,0"))
+  expect page.contains("Build 15 m (5 sections) at A and 6 m (2 sections) at B.")
+  expect marked(page, "chosen") == [(15, 6)]
+  expect elements(page, "trade-ridges", "ridge").size == 2
 }

@@ -94,7 +94,7 @@ fn run(options: Options) -> u8 {
 
   trade = Trade(planned.hop, planned.poles)
   limiting = ridges.find(planned, trade)
-  picture = chart.draw(planned, limiting)
+  picture = chart.draw(planned, trade, limiting)
   io.save_or_print(out, add => add(picture)) catch e { fail unwritten(e) }
   io.print_error(report.summary(planned, limiting))
   if planned.verdict is :clear(_) { 0 } else { 1 }

@@ -1,6 +1,5 @@
 // The side views of a hop: the ground, the trees, the masts, the beam and the room that it needs.
 import markup
-import unicode
 import ./frame { Frame }
 import ./hop { Beam, Hop }
 import ./labels { Label }
@@ -220,7 +219,7 @@ fn View.labels(self, limiting: [Ridge]) -> List<Label> {
       target: @treetop(path.points[ridge.crest]),
       badge_class: ridge_class(ridge),
       badge: "{index + 1}",
-      words: "{unicode.truncate(report.ridge_name(path, ridge), 30)}: {report.room(ridge.spare)}",
+      words: "{report.ridge_name(path, ridge)}: {report.room(ridge.spare)}",
     })
   }
 

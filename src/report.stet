@@ -1,4 +1,5 @@
 // A plan in words, for the terminal and for the chart.
+import unicode
 import ./masts { Masts, Poles }
 import ./plan { Plan }
 import ./radio { Link }
@@ -16,8 +17,11 @@ pub fn metres(length: Int) -> Text { "{decimal(length)} m" }
 // A distance along the path, to the nearest metre.
 pub fn kilometres(distance: Int) -> Text { "{decimal((distance + 500) / 1000)} km" }
 
-pub fn site_name(letter: Str, site: Point) -> Text {
-  if site.name.is_empty() { "site {letter}" } else { "{site.name} ({letter})" }
+// A long name is cut, so that it can't push what follows it off the chart.
+fn short_name(point: Point) -> Text { unicode.truncate(point.name, 32) }
+
+fn site_name(letter: Str, site: Point) -> Text {
+  if site.name.is_empty() { "site {letter}" } else { "{short_name(site)} ({letter})" }
 }
 
 pub fn status(plan: Plan) -> Str {
@@ -83,6 +87,17 @@ pub fn clearance_rule(link: Link) -> Text {
   "{link.fresnel_percent}% of the zone's radius, plus {metres(link.margin)}"
 }
 
+pub fn assumptions(plan: Plan) -> List<Text> {
+  poles = plan.poles
+  stock = if poles.stock is some(count) { " and {count} in all" } else { "" }
+  [
+    "Pole sections of {metres(poles.section)}, up to {poles.max_sections} in a mast{stock}",
+    "Clearance of {clearance_rule(plan.hop.link)}",
+    "Earth's curve for k = {decimal(plan.hop.link.k_factor)}",
+    "{plan.hop.survey.points.size} surveyed points, which should be at most {metres(plan.max_gap)} apart",
+  ]
+}
+
 // A ridge takes its crest's name, or else that of the closest named point nearby.
 pub fn ridge_name(path: Survey, ridge: Ridge) -> Text {
   crest = path.points[ridge.crest]
@@ -90,7 +105,7 @@ pub fn ridge_name(path: Survey, ridge: Ridge) -> Text {
     return site_name(if ridge.crest == 0 { "A" } else { "B" }, crest)
   }
 
-  if not crest.name.is_empty() { return crest.name }
+  if not crest.name.is_empty() { return short_name(crest) }
 
   var named = List<Point>()
   for index in 1..path.points.size - 1 {
@@ -101,7 +116,7 @@ pub fn ridge_name(path: Survey, ridge: Ridge) -> Text {
   }
 
   closest = named.min_by(point => (point.distance - crest.distance).abs()) else return "Ridge"
-  "Near {closest.name}"
+  "Near {short_name(closest)}"
 }
 
 // This is rounded to 10 cm on the safe side, so a shortfall never shows as nothing.

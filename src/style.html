@@ -37,4 +37,9 @@ polyline { fill: none; stroke-linejoin: round }
 .leader { stroke: #56616b; stroke-dasharray: 2 3 }
 .section { font-size: 17px; font-weight: bold }
 .surveyed { fill: #23452a }
+.strong { font-weight: bold }
+.boundary { fill: none; stroke: #6b3fa0; stroke-width: 2; stroke-linejoin: round }
+.obstructed { fill: #c5cbd1 }
+.out-of-stock { fill: #fff; stroke: #56616b }
+.chosen { fill: none; stroke: #22292f; stroke-width: 2 }
 </style>

@@ -1,0 +1,179 @@
+// The chart of which pairs of mast heights work, with mast A across and mast B up.
+import markup
+import ./hop { Beam }
+import ./labels
+import ./masts { Outcome }
+import ./plan { Plan }
+import ./profile { ridge_class }
+import ./report
+import ./ridges { Ridge }
+import ./svg { Area, Block, Spot }
+import ./trade { Trade }
+
+// A square, with the heights from 0 to `span` along both sides.
+type Plot { area: Area, span: Int }
+
+fn Plot.pixels(self, height: Int) -> F64 { F64(height) * @area.width / F64(@span) }
+
+fn Plot.spot(self, beam: Beam) -> Spot {
+  Spot { x: @area.left + @pixels(beam.a), y: @area.bottom() - @pixels(beam.b) }
+}
+
+// Nothing is coloured as working while the survey has a long gap.
+fn working_class(plan: Plan) -> Str {
+  if plan.gaps.is_empty() { "clear" } else { "unconfirmed" }
+}
+
+fn mark_class(plan: Plan, outcome: Outcome) -> Str {
+  match outcome {
+    :works => working_class(plan)
+    :out_of_stock => "out-of-stock"
+    :obstructed => "obstructed"
+  }
+}
+
+fn Plot.axes(self, plan: Plan) -> List<Html> {
+  area = @area
+
+  // The labels are at whole sections, unless the chart reaches far beyond the tallest mast.
+  section = plan.poles.section
+  heights = if @span <= 2 * plan.poles.max_sections * section {
+    svg.ticks(0, @span / section, 10).map(count => count * section)
+  } else {
+    svg.ticks(0, @span, 8)
+  }
+
+  var parts: List<Html> = [svg.rectangle("sky", area)]
+  for height in heights {
+    spot = @spot(Beam { a: height, b: height })
+    parts.push(svg.line("grid", [Spot { ..spot, y: area.top }, Spot { ..spot, y: area.bottom() }]))
+    parts.push(svg.line("grid", [Spot { ..spot, x: area.left }, Spot { ..spot, x: area.right() }]))
+    parts.push(svg.text("tick middle", spot.x, area.bottom() + 19.0, report.decimal(height)))
+    parts.push(svg.text("tick end", area.left - 8.0, spot.y + 4.0, report.decimal(height)))
+  }
+
+  parts.push(svg.rectangle("border", area))
+  parts.push(
+    svg.text("axis middle", area.left + area.width / 2.0, area.bottom() + 38.0, "Mast at A (m)")
+  )
+  parts.push(
+    svg.upright_text("axis", area.left - 56.0, area.top + area.height / 2.0, "Mast at B (m)")
+  )
+  parts
+}
+
+fn Plot.region(self, plan: Plan, trade: Trade) -> Html {
+  edge = trade.boundary.map(rest => @spot(rest.beam))
+
+  // The boundary's ends may fall just inside the plot, so the shading is closed well outside it.
+  far = 3 * @span
+  [first, .., last] = trade.boundary else panic("a boundary has many steps")
+  corners = [
+    Beam { a: last.beam.a, b: far },
+    Beam { a: far, b: far },
+    Beam { a: far, b: first.beam.b },
+  ]
+  outline = edge + corners.map(corner => @spot(corner))
+  svg.clipped("trade", svg.rectangle("", @area), [
+    svg.polygon("{working_class(plan)} tint", outline),
+    svg.polygon("boundary", outline),
+  ])
+}
+
+fn Plot.marks(self, plan: Plan) -> List<Html> {
+  poles = plan.poles
+  radius = (@pixels(poles.section) * 0.3).clamp(0.5, 6.0)
+  var parts = poles.pairs().map(pair => {
+    svg.circle(
+      mark_class(plan, masts.outcome(plan.hop, poles, pair)),
+      @spot(poles.beam(pair)),
+      radius,
+    )
+  })
+
+  parts.push(svg.circle("chosen", @spot(poles.beam(plan.shown_masts())), radius + 5.0))
+  parts
+}
+
+// Each ridge's number goes beside the middle of the stretch of boundary that it sets.
+fn Plot.badges(self, trade: Trade, limiting: [Ridge]) -> List<Html> {
+  var parts = List<Html>()
+  for index, ridge in limiting {
+    stretch = trade.boundary.filter(rest => {
+      ridge.first <= rest.point <= ridge.last and max(rest.beam.a, rest.beam.b) <= trade.reach
+    })
+
+    middle = stretch.get(stretch.size / 2) else continue
+    spot = @spot(middle.beam)
+    parts.push(
+      labels.badge(ridge_class(ridge), Spot { x: spot.x - 9.0, y: spot.y + 9.0 }, "{index + 1}")
+    )
+  }
+
+  parts
+}
+
+pub fn draw(plan: Plan, trade: Trade, limiting: [Ridge], area: Area) -> Block {
+  plot = Plot { area, span: trade.reach + min(plan.poles.section / 2, trade.reach / 10) }
+  parts = plot.axes(plan) + [plot.region(plan, trade)] + plot.marks(plan)
+  Block {
+    markup: Html.join([
+      svg.group("trade", parts),
+      svg.group("trade-ridges", plot.badges(trade, limiting)),
+    ]),
+    bottom: area.bottom() + 44.0,
+  }
+}
+
+// What the marks mean, with one on each line.
+pub fn legend(plan: Plan, start: Spot) -> Block {
+  works = if plan.gaps.is_empty() {
+    "Works"
+  } else {
+    "Passes the surveyed points, but the gaps are unknown"
+  }
+
+  var entries: List<(Text, Text)> = [(working_class(plan), works)]
+  if plan.poles.stock is some(stock) {
+    entries.push(("out-of-stock", "Tall enough, but takes more than the {stock} sections in stock"))
+  }
+
+  entries.push(("obstructed", "Too low"))
+  entries.push(
+    (
+      "chosen",
+      match plan.verdict {
+        :clear(_) => "Suggested: the fewest sections"
+        :unconfirmed(_) => "Drawn above: the fewest sections that could do"
+        :blocked => "Drawn above: the closest that can be built"
+      },
+    )
+  )
+
+  var parts = List<Html>(), y = start.y
+  for (class, words) in entries {
+    parts.push(
+      svg.circle(
+        class,
+        Spot { x: start.x + 10.0, y: y - 5.0 },
+        if class == "chosen" { 9.0 } else { 6.0 },
+      )
+    )
+    parts.push(svg.text("", start.x + 28.0, y, words))
+    y += 24.0
+  }
+
+  parts.push(svg.line("boundary", [
+    Spot { x: start.x, y: y - 11.0 },
+    Spot { x: start.x + 20.0, y: y + 1.0 },
+  ]))
+  parts.push(
+    svg.text(
+      "",
+      start.x + 28.0,
+      y,
+      "The lowest heights that would do, numbered by the ridge that sets them",
+    )
+  )
+  Block { markup: svg.group("trade-legend", parts), bottom: y }
+}
