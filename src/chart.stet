@@ -14,7 +14,7 @@ const style: Html = embed "style.html"
 // style.html fills the long gaps with this.
 const hatching: Html = """
   <pattern id='hatching' width='8' height='8' patternUnits='userSpaceOnUse' patternTransform='rotate(45)'>
-  <rect width='8' height='8' fill='#fff' opacity='0.7'/><rect width='1.5' height='8' fill='#d99a36' opacity='0.7'/>
+  <rect width='8' height='8' fill='#fff' opacity='0.5'/><rect width='1.5' height='8' fill='#d99a36' opacity='0.45'/>
   </pattern>
 
   """
@@ -26,7 +26,7 @@ const width = 1070.0
 fn heading(plan: Plan) -> Block {
   status = report.status(plan)
   colour = status.lower_ascii()
-  warning = report.gap_warning(plan)
+  warning = report.warning(plan)
   banner = Area { left, top: 86.0, width, height: if warning is none { 42.0 } else { 64.0 } }
   var parts: List<Html> = [
     svg.text("title", left, 46.0, report.title(plan)),

@@ -83,7 +83,7 @@ test "each limiting ridge is labelled with the room that it leaves" {
   expect elements(page, "labels", "badge middle").map(badge => Text(content(badge)))
     == ["A", "B", "1", "2"]
   expect page.contains(">Ridge: 1.1 m short<") and page.contains(">Ridge: 1.9 m to spare<")
-  expect elements(page, "labels", "blocked").size == 1
+  expect elements(page, "labels", "blocked outlined").size == 1
 }
 
 test "a long gap is veiled, and the chart doesn't say that the path is clear" {
@@ -155,5 +155,5 @@ test "the suggested pair is ringed, and each ridge has its stretch of the bounda
   page = chart_of(hop_over("0,0,0\n200,12,0\n500,0,0\n800,7,0\n1000,0,0"))
   expect page.contains("Build 15 m (5 sections) at A and 6 m (2 sections) at B.")
   expect marked(page, "chosen") == [(15, 6)]
-  expect elements(page, "trade-ridges", "ridge").size == 2
+  expect elements(page, "trade-ridges", "ridge outlined").size == 2
 }

@@ -39,7 +39,7 @@ fn place(labels: [Label], right_edge: F64) -> List<Placement> {
 
 pub fn badge(class: Str, centre: Spot, mark: Str) -> Html {
   Html.join([
-    svg.circle(class, centre, badge_radius),
+    svg.circle("{class} outlined", centre, badge_radius),
     svg.text("badge middle", centre.x, centre.y + 4.3, mark),
   ])
 }

@@ -120,3 +120,13 @@ test "the chart never replaces the survey, and a lost chart is reported" with sc
     expect ran.exit_code == 3 and ran.stderr.starts_with("radiopath: the chart wasn't written")
   })
 }
+
+test "level ground that the zone would reach between two points gets a warning" with scenarios {
+  with_tool(() => {
+    field = "distance_m,ground_m,trees_m\n0,0,0\n200,0,0"
+    ran = run_command("- --mhz 433", input: field)
+    caution = "Take care: between surveyed points, near 0.1 km, the beam may be 1.6 m short."
+    expect ran.exit_code == 0 and ran.stderr.contains(caution) and ran.stdout.contains(caution)
+    expect not run_command("- --mhz 5800", input: field).stderr.contains("Take care")
+  })
+}

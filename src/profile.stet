@@ -1,17 +1,14 @@
 // The side views of a hop: the ground, the trees, the masts, the beam and the room that it needs.
 import markup
 import ./frame { Frame }
+import ./geometry { beam_at, bulge_at, outline, required_at, zone_at }
 import ./hop { Beam, Hop }
 import ./labels { Label }
 import ./plan { Plan }
-import ./radio { Percent }
 import ./report
 import ./ridges { Ridge }
 import ./survey { Distance, Gap, Point }
 import ./svg { Area, Block, Spot }
-
-// The land at one distance, raised by the earth's bulge.
-data Land { distance: Distance, ground: Int, top: Int }
 
 // Curves are drawn in this many straight pieces.
 const curve_steps = 120
@@ -21,55 +18,12 @@ const least_veil = 3.0
 
 const most_marks = 250
 
-fn bulge_at(hop: Hop, distance: Distance) -> Int {
-  hop.link.earth_bulge(distance, hop.survey.length() - distance)
-}
-
-fn zone_at(hop: Hop, distance: Distance, percent: Percent) -> Int {
-  hop.link.fresnel_radius(distance, hop.survey.length() - distance, percent)
-}
-
-fn required_at(hop: Hop, distance: Distance) -> Int {
-  zone_at(hop, distance, hop.link.fresnel_percent) + hop.link.margin
-}
-
-fn between(start: Int, end: Int, part: Int, whole: Int) -> Int {
-  start + (end - start) * part / whole
-}
-
-fn beam_at(hop: Hop, beam: Beam, distance: Distance) -> Int {
-  path = hop.survey
-  between(path.site_a().ground + beam.a, path.site_b().ground + beam.b, distance, path.length())
-}
-
 // The distances at which curves are drawn. They crowd toward the ends, where the oval bends most.
 fn stations(hop: Hop) -> List<Distance> {
   length = hop.survey.length()
   List.filled_by(curve_steps + 1, step => {
     length * (step * step * (3 * curve_steps - 2 * step)) / curve_steps.pow(3)
   })
-}
-
-// Every surveyed point, with more between those that are far apart, so that the land curves too.
-fn outline(hop: Hop) -> List<Land> {
-  points = hop.survey.points
-  var lands: List<Land> = [Land { distance: 0, ground: points[0].ground, top: points[0].top() }]
-  for index in 1..points.size {
-    from = points[index - 1]
-    to = points[index]
-    pieces = max((to.distance - from.distance) * 40 / hop.survey.length(), 1)
-    for piece in 1..=pieces {
-      distance = between(from.distance, to.distance, piece, pieces)
-      bulge = bulge_at(hop, distance)
-      lands.push(Land {
-        distance,
-        ground: between(from.ground, to.ground, piece, pieces) + bulge,
-        top: between(from.top(), to.top(), piece, pieces) + bulge,
-      })
-    }
-  }
-
-  lands
 }
 
 // Keeps the highest spot in each column of pixels, so that a dense survey makes a small file and

@@ -1,5 +1,6 @@
 // A plan in words, for the terminal and for the chart.
 import unicode
+import ./geometry
 import ./masts { Masts, Poles }
 import ./plan { Plan }
 import ./radio { Link }
@@ -17,8 +18,8 @@ pub fn metres(length: Int) -> Text { "{decimal(length)} m" }
 // A distance along the path, to the nearest metre.
 pub fn kilometres(distance: Int) -> Text { "{decimal((distance + 500) / 1000)} km" }
 
-// A long name is cut, so that it can't push what follows it off the chart.
-fn short_name(point: Point) -> Text { unicode.truncate(point.name, 32) }
+// A name is put on one line and cut, so that it can't push what follows it off the chart.
+fn short_name(point: Point) -> Text { unicode.truncate(point.name.words().list().join(" "), 32) }
 
 fn site_name(letter: Str, site: Point) -> Text {
   if site.name.is_empty() { "site {letter}" } else { "{short_name(site)} ({letter})" }
@@ -66,12 +67,20 @@ fn why_blocked(plan: Plan) -> Text {
     + " Equal masts would have to be {metres(trade.equal_height(plan.hop).round_up(100))} tall."
 }
 
-pub fn gap_warning(plan: Plan) -> Text? {
+fn gap_warning(plan: Plan) -> Text? {
   longest = try plan.gaps.max_by(gap => gap.to - gap.from)
   count = plan.gaps.size.with_noun("unsurveyed gap", "unsurveyed gaps")
   which = if plan.gaps.size == 1 { "It" } else { "The longest" }
   "{count} of over {metres(plan.max_gap)}. {which} runs from {kilometres(longest.from)}"
     + " to {kilometres(longest.to)}."
+}
+
+// What the survey leaves in doubt.
+pub fn warning(plan: Plan) -> Text? {
+  :clear(pair) = plan.verdict else return gap_warning(plan)
+  worst = try geometry.worst_intrusion(plan.hop, plan.poles.beam(pair))
+  "Take care: between surveyed points, near {kilometres(worst.distance)}, the beam may be"
+    + " {room(-worst.depth)}. Survey a point there."
 }
 
 pub fn title(plan: Plan) -> Text {
@@ -102,7 +111,9 @@ pub fn assumptions(plan: Plan) -> List<Text> {
 pub fn ridge_name(path: Survey, ridge: Ridge) -> Text {
   crest = path.points[ridge.crest]
   if path.is_site(ridge.crest) {
-    return site_name(if ridge.crest == 0 { "A" } else { "B" }, crest)
+    what = if crest.trees > 0 { "Trees" } else { "Ground" }
+    letter = if ridge.crest == 0 { "A" } else { "B" }
+    return "{what} by mast {letter}"
   }
 
   if not crest.name.is_empty() { return short_name(crest) }
@@ -137,7 +148,7 @@ pub fn ridges_heading(plan: Plan, limiting: [Ridge]) -> Text {
 
 pub fn summary(plan: Plan, limiting: [Ridge]) -> Text {
   var lines: List<Text> = ["{title(plan)}, {subtitle(plan)}", "{status(plan)}: {advice(plan)}"]
-  if gap_warning(plan) is some(warning) { lines.push(warning) }
+  if warning(plan) is some(words) { lines.push(words) }
   lines.push(ridges_heading(plan, limiting))
   for index, ridge in limiting {
     lines.push("  {index + 1}. {ridge_line(plan.hop.survey, ridge)}")

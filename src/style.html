@@ -23,7 +23,7 @@ polyline { fill: none; stroke-linejoin: round }
 .earth { fill: #b39c74 }
 .zone { fill: #4c9be0; fill-opacity: 0.16; stroke: #4c9be0; stroke-width: 0.6 }
 .required { fill: #2277cc; fill-opacity: 0.35 }
-.intrusion { fill: #d62d2d }
+.intrusion { fill: #e2574c }
 .beam { stroke: #123f73; stroke-width: 1.2 }
 .mast { stroke: #22292f; stroke-width: 3.5 }
 .antenna { fill: #fff; stroke: #22292f; stroke-width: 2 }
@@ -31,6 +31,7 @@ polyline { fill: none; stroke-linejoin: round }
 .gap { font-size: 13px; font-weight: bold; fill: #8a5200 }
 .site { fill: #22292f }
 .ridge { fill: #6b3fa0 }
+.outlined { stroke: #fff; stroke-width: 1.5 }
 .badge { font-size: 12px; font-weight: bold; fill: #fff }
 .label { font-size: 13px }
 .label, .gap { stroke: #fff; stroke-width: 5; stroke-linejoin: round; paint-order: stroke }

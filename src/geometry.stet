@@ -1,0 +1,67 @@
+// The shape of a hop at any distance, taking the land to run straight between surveyed points.
+// That's a guess, so it's used for drawing and for warning, and never for the verdict.
+import ./hop { Beam, Hop }
+import ./radio { Percent }
+import ./survey { Distance }
+
+// The land at one distance, raised by the earth's bulge.
+pub data Land { distance: Distance, ground: Int, top: Int }
+
+pub fn bulge_at(hop: Hop, distance: Distance) -> Int {
+  hop.link.earth_bulge(distance, hop.survey.length() - distance)
+}
+
+pub fn zone_at(hop: Hop, distance: Distance, percent: Percent) -> Int {
+  hop.link.fresnel_radius(distance, hop.survey.length() - distance, percent)
+}
+
+pub fn required_at(hop: Hop, distance: Distance) -> Int {
+  zone_at(hop, distance, hop.link.fresnel_percent) + hop.link.margin
+}
+
+fn between(start: Int, end: Int, part: Int, whole: Int) -> Int {
+  start + (end - start) * part / whole
+}
+
+pub fn beam_at(hop: Hop, beam: Beam, distance: Distance) -> Int {
+  path = hop.survey
+  between(path.site_a().ground + beam.a, path.site_b().ground + beam.b, distance, path.length())
+}
+
+// Every surveyed point, with more between them, since the earth and the zone curve there.
+pub fn outline(hop: Hop) -> List<Land> {
+  points = hop.survey.points
+  var lands: List<Land> = [Land { distance: 0, ground: points[0].ground, top: points[0].top() }]
+  for index in 1..points.size {
+    from = points[index - 1]
+    to = points[index]
+    pieces = max((to.distance - from.distance) * 40 / hop.survey.length(), 4)
+    for piece in 1..=pieces {
+      distance = between(from.distance, to.distance, piece, pieces)
+      bulge = bulge_at(hop, distance)
+      lands.push(Land {
+        distance,
+        ground: between(from.ground, to.ground, piece, pieces) + bulge,
+        top: between(from.top(), to.top(), piece, pieces) + bulge,
+      })
+    }
+  }
+
+  lands
+}
+
+// The interpolation is only good to a few millimetres, so less than this isn't worth a warning.
+const least_intrusion = 10
+
+pub data Intrusion { distance: Distance, depth: Int }
+
+// Where the land reaches furthest into the required clearance. The zone swells between points, so
+// this can happen even though every surveyed point is cleared.
+pub fn worst_intrusion(hop: Hop, beam: Beam) -> Intrusion? {
+  intrusions = outline(hop).filter_map(land => {
+    depth = land.top + required_at(hop, land.distance) - beam_at(hop, beam, land.distance)
+    if depth >= least_intrusion { Intrusion { distance: land.distance, depth } } else { none }
+  })
+
+  intrusions.max_by(intrusion => intrusion.depth)
+}
