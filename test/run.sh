@@ -19,12 +19,38 @@ expect_text() {
   grep -qF -- "$2" "$1" || { echo "expected '$2' in $1, but got: $(cat "$1")"; exit 1; }
 }
 
-printf 'distance_m,ground_m,trees_m\n0,0,0\n90,0,0\n' > flat.csv
-expect_exit 0 "$PROGRAM" flat.csv --mhz 5800
-expect_text err CLEAR
+example="$(dirname "$0")/../examples/two-ridges.csv"
+
+expect_exit 0 "$PROGRAM" "$example" --mhz 5800 -o hop.svg
+diff - err <<'END'
+From Tallo Gaun school (A) to Mathlo Gaun health post (B), 7.2 km at 5800 MHz
+CLEAR: Build 12 m (4 sections) at A and 12 m (4 sections) at B.
+Limiting ridges, with masts of 12 m and 12 m:
+  1. Deurali pass at 1.7 km: 1.9 m to spare
+  2. Salla Danda at 5.6 km: 1.1 m to spare
+END
+expect_text hop.svg 'Vertical exaggeration ×4<'
+
+expect_exit 1 "$PROGRAM" "$example" --mhz 2400 --section 2.5 --max-sections 8 --stock 10
+expect_text out '>BLOCKED<'
+
+grep -v '^4.00,' "$example" > gap.csv
+expect_exit 1 "$PROGRAM" - --mhz 5800 < gap.csv
+expect_text out '>UNCONFIRMED<'
+expect_text err 'It runs from 3.9 km to 5 km.'
 
 expect_exit 2 "$PROGRAM" missing --mhz 5800
 expect_text err 'no such file or folder'
 
 expect_exit 0 "$PROGRAM" --help
 expect_text out usage
+
+# The longest path, with a point every 5 m and the most pairs of masts. Every pair works, so each
+# is checked against every point.
+awk 'BEGIN {
+  print "distance_m,ground_m,trees_m"
+  for (i = 0; i <= 100000; i++) print i * 5 "," (i % 100000 ? i % 97 - 1000 : 9000) ",0"
+}' > long.csv
+expect_exit 0 "$PROGRAM" long.csv --mhz 5800 --max-sections 100
+test "$(grep -c "<circle class='clear'" out)" -eq 10001  # and one in the legend
+test "$(wc -c < out)" -lt 1000000
