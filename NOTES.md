@@ -22,3 +22,25 @@
 5. The pairs of masts that the chart marks as working are exactly those that do.
 6. The chart always states its vertical exaggeration, and the figure is the one it's drawn to.
 7. A mistake in my survey is refused with its line number, and never guessed at or skipped.
+
+## Other rules
+- The antenna is at the very top of its mast, and a mast has at least one section.
+- The sites are surveyed points too, so an antenna has to be the margin above the trees beside it.
+- Of pairs with as few sections, the one whose taller mast is shortest wins, and then the one with
+  the shorter mast at A.
+- A blocked hop is drawn with the buildable masts that come closest. If even the tallest fail, the
+  chart of pairs reaches beyond them, to show what the hop would take.
+- A hop that's both blocked and has a long gap is BLOCKED, and the gap is still reported.
+- Only surveyed points decide the verdict. If land that ran straight between two of them would reach
+  into the required clearance, a CLEAR hop also gets a "Take care" line.
+- A ridge is limiting if the lowest working beam rests on it for some charted heights of more than
+  one section, or if it's the tightest point for the masts that are drawn. Limiting points count as
+  one ridge if they're within 2% of the path's length, or the treetops dip less than 3 m between them.
+- An unnamed ridge is called after a named point within 2% of the path's length. Names are cut at 32
+  characters.
+- Room to spare is rounded down to 10 cm, and a shortfall is rounded up.
+- A survey is UTF-8 with commas, and its lengths are read to the nearest millimetre. A blank height,
+  an unknown column, and a distance that repeats or goes back are all refused.
+- A path is at most 500 km, ground is from -1,000 to 9,000 m, and trees are at most 1,000 m. The
+  frequency is from 30 to 300,000 MHz, so 5.8, meant as gigahertz, is refused.
+- `--out` can't name the survey's file.
