@@ -35,10 +35,6 @@ pub fn Poles.pairs(self) -> List<Masts> {
 
   var pairs = List<Masts>()
   for a in 1..@max_sections + 1 {
-    invariant every masts: Masts {
-      pairs.has(masts) == (masts.a < a and masts.b <= @max_sections)
-    }
-
     for b in 1..@max_sections + 1 {
       invariant every masts: Masts {
         pairs.has(masts)

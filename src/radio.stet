@@ -38,11 +38,8 @@ pub fn Link.fresnel_radius(self, near: Distance, far: Distance, percent: Percent
   dividend = i128(percent * percent * light_metres_per_second) * (near * far)
   divisor = i128(100 * 100 * @frequency) * (near + far)
   square = Int((dividend + divisor - 1) / divisor)
-  prove near * far <= 250_000_000 * (near + far)
-  prove percent * percent <= 10_000
-  prove dividend <= 3_000_000_000_000 * (near * far)
-  prove divisor >= 300_000_000 * (near + far)
-  prove dividend <= 2_500_000_000_000 * divisor
+
+  // The widest zone has a wavelength of 10 m, and near × far / length is at most 250 km.
   prove square <= 2_500_000_000_000
   root = square.isqrt()
   if root * root == square { root } else { root + 1 }

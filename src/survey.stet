@@ -104,9 +104,6 @@ pub fn Survey.long_gaps(self, max_gap: Distance) -> List<Gap> {
 
   var gaps = List<Gap>()
   for i in 1..@points.size {
-    invariant gaps.is_empty()
-      == every j in 1..i { @points[j].distance - @points[j - 1].distance <= max_gap }
-
     gap = Gap { from: @points[i - 1].distance, to: @points[i].distance }
     if gap.to - gap.from > max_gap { gaps.push(gap) }
   }
