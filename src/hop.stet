@@ -84,13 +84,15 @@ pub fn Hop.least_spare(self, beam: Beam) -> Int { @spare(@tightest(beam), beam) 
 // Antennas at heights a and b clear a point if the straight line between them is no lower than its
 // trees, raised by the earth's bulge, the required part of the Fresnel zone and the margin.
 pub spec fn clears(path: Survey, link: Link, a: Int, b: Int, point: Point) -> Bool {
+  first = path.points[0]
+  last = path.points[path.points.size - 1]
   near = point.distance
-  far = path.length() - near
+  far = last.distance - near
   if far < 0 { return false }
   needed = point.ground
     + point.trees
     + link.earth_bulge(near, far)
     + link.fresnel_radius(near, far, link.fresnel_percent)
     + link.margin
-  (path.site_a().ground + a) * far + (path.site_b().ground + b) * near >= needed * (near + far)
+  (first.ground + a) * far + (last.ground + b) * near >= needed * (near + far)
 }
