@@ -53,8 +53,7 @@ fn refusal(message: Str) -> Failure { Failure { exit_code: 2, message } }
 
 fn read_survey(file: Path?) -> Survey {
   contents = io.reader_or_stdin(file).read_all() catch e { fail refusal("{e}") }
-  text = contents.utf8() else fail refusal("the survey isn't UTF-8 text")
-  survey.parse(text) catch e {
+  survey.parse(survey.decode(contents)) catch e {
     fail refusal(match e {
       survey.Mistake(mistake) => "line {mistake.line}: {mistake.problem.message}"
       csv.ParseError(error) => "line {error.line}: {error.kind.message()}"

@@ -38,8 +38,9 @@ test "a survey that can't be used is refused" with scenarios {
       == refused("line 5: distance_m must be greater than in the row above")
     expect run_command("- --mhz 5800", input: hill.replace("Deurali", "\"Deurali"))
       == refused("line 4: a quote isn't closed")
-    write_file("latin.csv", [0xe9])
-    expect run_command("latin.csv --mhz 5800") == refused("the survey isn't UTF-8 text")
+    write_file("latin.csv", concat(["distance_m,ground_m,trees_m,name\n0,0,0,\n9,0,0,Caf", [0xe9]]))
+    expect run_command("latin.csv --mhz 5800")
+      == refused("line 3: this isn't UTF-8 text, so save the survey as CSV UTF-8")
   })
 }
 

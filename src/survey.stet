@@ -30,6 +30,7 @@ pub fn Survey.length(self) -> Distance { @site_b().distance }
 pub fn Survey.is_site(self, index: Size) -> Bool { index == 0 or index == @points.size - 1 }
 
 pub table Problem | message: Str {
+  not_utf8        | "this isn't UTF-8 text, so save the survey as CSV UTF-8"
   bad_header      | "the columns must be distance_m, ground_m, trees_m and, if you like, name"
   bad_distance    | "distance_m must be a number from 0 to 500000"
   bad_ground      | "ground_m must be a number from -1000 to 9000"
@@ -68,6 +69,14 @@ fn read_point(reader: csv.Reader) -> Point {
     ground: Elevation.of(read_length(reader, "ground_m", bad_ground)) else fail bad_ground,
     trees: TreeHeight.of(read_length(reader, "trees_m", bad_trees)) else fail bad_trees,
     name: unicode.trim(reader.get("name") else ""),
+  }
+}
+
+// A file's contents as text. A refusal names the line of the first byte that isn't UTF-8.
+pub fn decode(contents: [u8]) -> Str {
+  contents.utf8() else {
+    offset = contents.find_invalid_utf8() else panic("some byte isn't UTF-8")
+    fail Mistake { line: 1 + contents[..offset].count(byte => byte == '\n'), problem: :not_utf8 }
   }
 }
 

@@ -31,6 +31,15 @@ expect parse("{header}0,0,0\n9,0,0\n9,5,0") fails Mistake { line: 4, problem: :o
 expect parse("{header}0,0,0") fails Mistake { line: 2, problem: :too_few_points }
 expect parse("{header}0,0,0\n9,0") fails csv.ParseError { line: 3, kind: :wrong_cell_count }
 
+test "the first byte that isn't UTF-8 is refused with its line" {
+  (start, line) = each(("", 1), ("a\n", 2), ("a\r\nनाङ्गी\r\nb", 3), ("a\n\n\"b\nc", 4))
+  rest = each("", "\n", "b\nc\n")
+  bad: u8 = each(0x80, 0xe9, 0xff)
+  expect decode(concat([start, [bad], rest])) fails Mistake { line, problem: :not_utf8 }
+  expect decode(concat([start, [bad], rest, [0xff]])) fails Mistake { line, problem: :not_utf8 }
+  expect decode(start + rest) == start + rest
+}
+
 test "every length is read back to the millimetre" (
   distance: Distance,
   ground: Elevation,
