@@ -35,6 +35,7 @@ pub table Problem | message: Str {
   bad_distance    | "distance_m must be a number from 0 to 500000"
   bad_ground      | "ground_m must be a number from -1000 to 9000"
   bad_trees       | "trees_m must be a number from 0 to 1000 (write 0 where there are none)"
+  row_in_name     | "a quote in this name takes in the row below, so close it or remove it"
   not_from_zero   | "the first row is where mast A stands, so its distance_m must be 0"
   out_of_order    | "distance_m must be greater than in the row above"
   too_few_points  | "a survey needs at least a row for each of the two sites"
@@ -60,7 +61,18 @@ fn read_length(reader: csv.Reader, column: Str, mistake: Mistake) -> Int {
   metres.units
 }
 
+// Stray quotes on two rows, such as ditto marks, make one valid cell of all that's between them,
+// which would lose a point. Such a cell has a line break, and a whole row's commas.
+fn holds_a_row(cell: Str, columns: Size) -> Bool {
+  cell.has('\n') and cell.count(",") >= columns - 1
+}
+
 fn read_point(reader: csv.Reader) -> Point {
+  name = reader.get("name") else ""
+  if holds_a_row(name, reader.names.size) {
+    fail Mistake { line: reader.line, problem: :row_in_name }
+  }
+
   bad_distance = Mistake { line: reader.line, problem: :bad_distance }
   bad_ground = Mistake { line: reader.line, problem: :bad_ground }
   bad_trees = Mistake { line: reader.line, problem: :bad_trees }
@@ -68,7 +80,7 @@ fn read_point(reader: csv.Reader) -> Point {
     distance: Distance.of(read_length(reader, "distance_m", bad_distance)) else fail bad_distance,
     ground: Elevation.of(read_length(reader, "ground_m", bad_ground)) else fail bad_ground,
     trees: TreeHeight.of(read_length(reader, "trees_m", bad_trees)) else fail bad_trees,
-    name: unicode.trim(reader.get("name") else ""),
+    name: unicode.trim(name),
   }
 }
 

@@ -40,6 +40,50 @@ test "the first byte that isn't UTF-8 is refused with its line" {
   expect decode(start + rest) == start + rest
 }
 
+const named_header = "distance_m,ground_m,trees_m,name\n"
+
+test "ditto marks can't hide a ridge inside a name" {
+  expect parse("{named_header}0,0,0,Wood\n50,0,0,\"\n100,90,0,\"\n200,0,0,") fails Mistake {
+    line: 3,
+    problem: :row_in_name,
+  }
+
+  expect parse("name,{header}Wood,0,0,0\n\",50,90,0\n\",100,0,0\n,200,0,0") fails Mistake {
+    line: 3,
+    problem: :row_in_name,
+  }
+}
+
+test "a name may have commas, or take two lines" {
+  name = each("School, ward 4, Nangi, Myagdi", "School,\nNangi, Myagdi")
+  expect parse("{named_header}0,0,0,\"{name}\"\n9,0,0,").site_a().name == name
+}
+
+test "wherever two stray quotes fall, the survey is refused or keeps every point" {
+  text = each("{named_header}0,1,2,a\n3,4,5,\n6,7,8,b", "name,{header}a,0,1,2\n,3,4,5\nb,6,7,8")
+  for first in 0..=text.size {
+    for second in first..=text.size {
+      var damaged = copy text
+      damaged.insert(second, "\"")
+      damaged.insert(first, "\"")
+      path = parse(damaged) catch _ { continue }
+      expect path.points.map(point => (point.distance, point.ground, point.trees))
+        == [(0, 1000, 2000), (3000, 4000, 5000), (6000, 7000, 8000)]
+    }
+  }
+}
+
+test "a mistake's line counts blank lines, and those inside a name" {
+  start = "\r\n{named_header}0,0,0,\"Tallo\nGaun\"\r\n\n5,0,0,\n"
+  (row, problem) = each(
+    (",,,", Problem.bad_distance),
+    ("6,x,0,", Problem.bad_ground),
+    ("6,0,,", Problem.bad_trees),
+    ("5.0004,0,0,", Problem.out_of_order),
+  )
+  expect parse("{start}{row}\n9,0,0,") fails Mistake { line: 7, problem }
+}
+
 test "every length is read back to the millimetre" (
   distance: Distance,
   ground: Elevation,
