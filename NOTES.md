@@ -45,4 +45,4 @@
   quotes, such as ditto marks, make of the rows between them.
 - A path is at most 500 km, ground is from -1,000 to 9,000 m, and trees are at most 1,000 m. The
   frequency is from 30 to 300,000 MHz, so 5.8, meant as gigahertz, is refused.
-- `--out` can't name the survey's file.
+- `--out` can't name the survey's file, even if that's given as standard input by `< file`.

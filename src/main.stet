@@ -51,8 +51,14 @@ type Failure { exit_code: u8, message: Text }
 
 fn refusal(message: Str) -> Failure { Failure { exit_code: 2, message } }
 
-fn read_survey(file: Path?) -> Survey {
-  contents = io.reader_or_stdin(file).read_all() catch e { fail refusal("{e}") }
+// The survey's bytes, and the file that they came from, which `< file` gives standard input too.
+fn read_input(path: Path?) -> (List<u8>, io.Stat?) {
+  if path is some(name) { return (io.reader(name).read_all(), io.stat(name)) }
+  if io.open_stdin() is some(file) { return (file.read_all(), file.stat()) }
+  (io.read_stdin(), none)
+}
+
+fn read_survey(contents: [u8]) -> Survey {
   survey.parse(survey.decode(contents)) catch e {
     fail refusal(match e {
       survey.Mistake(mistake) => "line {mistake.line}: {mistake.problem.message}"
@@ -83,12 +89,14 @@ fn unwritten(error: io.Error) -> Failure {
 }
 
 fn run(options: Options) -> u8 {
-  input = options.survey.path()
+  (contents, input) = read_input(options.survey.path()) catch e { fail refusal("{e}") }
   out = options.out?.path()
-  planned = make_plan(read_survey(input), options)
+  planned = make_plan(read_survey(contents), options)
   if input is some(source) and out is some(target) {
-    is_survey = io.is_same_file(source, target) catch e { fail unwritten(e) }
-    if is_survey { fail refusal("--out would overwrite the survey") }
+    existing = io.stat(target) catch e { fail unwritten(e) }
+    if existing is some(file) and file.is_same_file(source) {
+      fail refusal("--out would overwrite the survey")
+    }
   }
 
   trade = Trade(planned.hop, planned.poles)

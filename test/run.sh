@@ -42,6 +42,19 @@ expect_text err 'It runs from 3.9 km to 5 km.'
 expect_exit 2 "$PROGRAM" missing --mhz 5800
 expect_text err 'no such file or folder'
 
+# The chart never replaces the survey, even by way of a link or of standard input.
+cat "$example" > own.csv
+ln -s own.csv link.csv
+expect_exit 2 "$PROGRAM" own.csv --mhz 5800 -o link.csv
+expect_text err 'would overwrite the survey'
+expect_exit 2 "$PROGRAM" - --mhz 5800 -o own.csv < own.csv
+expect_text err 'would overwrite the survey'
+cmp own.csv "$example"
+
+# It does replace an earlier chart.
+expect_exit 0 "$PROGRAM" - --mhz 5800 -o hop.svg < own.csv
+cat own.csv | expect_exit 0 "$PROGRAM" - --mhz 5800 -o hop.svg
+
 expect_exit 0 "$PROGRAM" --help
 expect_text out usage
 
