@@ -47,7 +47,8 @@ Options is cli.Cli {
   max_gap as "--max-gap METRES"
 }
 
-type Failure { exit_code: u8, message: Text }
+// A failure can't exit with the code of a verdict.
+type Failure { exit_code: u8, message: Text } where exit_code >= 2
 
 fn refusal(message: Str) -> Failure { Failure { exit_code: 2, message } }
 
@@ -67,7 +68,20 @@ fn read_survey(contents: [u8]) -> Survey {
   }
 }
 
+spec fn follows_options(planned: Plan, options: Options) -> Bool {
+  planned.hop.link.frequency == options.mhz.units
+    and planned.hop.link.k_factor == options.k_factor.units
+    and planned.hop.link.fresnel_percent == options.fresnel
+    and planned.hop.link.margin == options.margin.units
+    and planned.poles.section == options.section.units
+    and planned.poles.max_sections == options.max_sections
+    and planned.poles.stock == options.stock
+    and planned.max_gap == options.max_gap.units
+}
+
 fn make_plan(take path: Survey, options: Options) -> Plan {
+  claim result.hop.survey == old path and follows_options(result, options)
+
   link = Link {
     frequency: options.mhz.units,
     k_factor: options.k_factor.units,
@@ -107,7 +121,21 @@ fn run(options: Options) -> u8 {
   if planned.verdict is :clear(_) { 0 } else { 1 }
 }
 
+// The plan is for the survey and the command line that this run read.
+spec fn is_asked_for(planned: Plan) -> Bool {
+  (any read_survey(_) returned path { planned.hop.survey == path })
+    and any cli.read<Options>(_, _, _, _, _) returned options { follows_options(planned, options) }
+}
+
+claim before chart.draw(planned, _, _) { is_asked_for(planned) }
+claim before report.summary(planned, _) { is_asked_for(planned) }
+
 fn main() -> u8 {
+  // A script that trusts the exit code never sends anyone up with masts that aren't known to work.
+  claim if result == 0 {
+    any make_plan(_, _) returned planned { is_asked_for(planned) and planned.verdict is :clear(_) }
+  }
+
   options = cli.read<Options>("radiopath") catch e { return cli.report(e) }
   run(options) catch failure {
     io.report(failure.exit_code, "radiopath: {system.unquoted_line(failure.message)}")
