@@ -1,7 +1,7 @@
 // The verdict on a hop.
 import ./hop { Hop }
 import ./masts { Masts, Poles, is_usable }
-import ./survey { Distance, Gap, is_dense }
+import ./survey { Distance, Gap, are_long_gaps, is_dense, is_unsurveyed }
 
 pub type Verdict =
   | clear(Masts)
@@ -19,6 +19,7 @@ pub type Plan {
   claim if @verdict is :clear(_) { is_dense(@hop.survey, @max_gap) }
   claim if @verdict is :unconfirmed(_) { not is_dense(@hop.survey, @max_gap) }
   claim @gaps.is_empty() == is_dense(@hop.survey, @max_gap)
+  claim are_long_gaps(@hop.survey, @max_gap, @gaps)
 
   // Suggested masts can be built, and clear every surveyed point.
   claim if @verdict.masts() is some(chosen) { is_usable(@hop, @poles, chosen) }
@@ -47,6 +48,19 @@ pub fn Plan.new(take hop: Hop, poles: Poles, max_gap: Distance) -> Plan {
   }
 
   Plan { hop, poles, max_gap, gaps, verdict }
+}
+
+pub fn Plan.longest_gap(self) -> Gap? {
+  claim (result is none) == is_dense(@hop.survey, @max_gap)
+  claim if result is some(gap) { is_unsurveyed(@hop.survey, gap) }
+  claim if result is some(gap) {
+    points = @hop.survey.points
+    every i in 1..points.size {
+      points[i].distance - points[i - 1].distance <= gap.to - gap.from
+    }
+  }
+
+  @gaps.max_by(gap => gap.to - gap.from)
 }
 
 // The masts to draw: those that are suggested, or else the buildable pair that comes closest.

@@ -68,7 +68,7 @@ fn why_blocked(plan: Plan) -> Text {
 }
 
 fn gap_warning(plan: Plan) -> Text? {
-  longest = try plan.gaps.max_by(gap => gap.to - gap.from)
+  longest = try plan.longest_gap()
   count = plan.gaps.size.with_noun("unsurveyed gap", "unsurveyed gaps")
   which = if plan.gaps.size == 1 { "It" } else { "The longest" }
   "{count} of over {metres(plan.max_gap)}. {which} runs from {kilometres(longest.from)}"

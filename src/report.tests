@@ -1,3 +1,4 @@
+import ./helpers { hop_over, poles }
 import ./survey
 
 expect room(199) == "0.1 m to spare"
@@ -21,3 +22,16 @@ test "a ridge is named after its crest, a point nearby or a site" {
 
 expect short_name(Point { distance: 0, ground: 0, trees: 0, name: "Salla\r\nDanda" })
   == "Salla Danda"
+
+test "the warning names the longest gap, wherever it is, even on a blocked hop" {
+  (second, third, longest) = each(
+    (500, 800, "0 km to 0.5 km"),
+    (300, 800, "0.3 km to 0.8 km"),
+    (400, 700, "0.7 km to 1.2 km"),
+  )
+  (ground, verdict) = each((0, "UNCONFIRMED"), (90, "BLOCKED"))
+  hop = hop_over("0,50,0\n{second},{ground},0\n{third},0,0\n1200,0,0\n1300,50,0")
+  text = summary(Plan(hop, poles, 250_000), [])
+  expect text.lines()[1].starts_with("{verdict}: ")
+  expect text.lines()[2] == "3 unsurveyed gaps of over 250 m. The longest runs from {longest}."
+}

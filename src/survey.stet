@@ -122,6 +122,7 @@ pub data Gap { from: Distance, to: Distance }
 // The stretches that are longer than `max_gap`, in order.
 pub fn Survey.long_gaps(self, max_gap: Distance) -> List<Gap> {
   claim result.is_empty() == is_dense(self, max_gap)
+  claim are_long_gaps(self, max_gap, result)
 
   var gaps = List<Gap>()
   for i in 1..@points.size {
@@ -136,4 +137,20 @@ pub spec fn is_dense(path: Survey, max_gap: Int) -> Bool {
   every i in 1..path.points.size {
     path.points[i].distance - path.points[i - 1].distance <= max_gap
   }
+}
+
+// The gap runs from one surveyed point to the next.
+pub spec fn is_unsurveyed(path: Survey, gap: Gap) -> Bool {
+  any i in 1..path.points.size {
+    gap.from == path.points[i - 1].distance and gap.to == path.points[i].distance
+  }
+}
+
+// The list has every long gap, and nothing else.
+pub spec fn are_long_gaps(path: Survey, max_gap: Int, gaps: [Gap]) -> Bool {
+  (every gap in gaps { is_unsurveyed(path, gap) and gap.to - gap.from > max_gap })
+    and every i in 1..path.points.size {
+      gap = Gap { from: path.points[i - 1].distance, to: path.points[i].distance }
+      if gap.to - gap.from > max_gap { gaps.has(gap) }
+    }
 }
