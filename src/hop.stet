@@ -62,13 +62,23 @@ pub fn Hop.spare(self, index: Size, beam: Beam) -> Int {
   require index < @survey.points.size
   claim (result >= 0) == clears(@survey, @link, beam.a, beam.b, @survey.points[index])
 
+  // Both antennas could come down by just this much.
+  claim clears(@survey, @link, beam.a - result, beam.b - result, @survey.points[index])
+  claim not clears(@survey, @link, beam.a - result - 1, beam.b - result - 1, @survey.points[index])
+
   @scaled_spare(index, beam).floor_div(@survey.length())
 }
 
 // The index of the point that has the least to spare.
 pub fn Hop.tightest(self, beam: Beam) -> Size {
+  claim result < @survey.points.size
+  claim every index in 0..@survey.points.size { @spare(result, beam) <= @spare(index, beam) }
+
   var tightest: Size = 0, least = @scaled_spare(0, beam)
   for index in 1..@floors.size {
+    invariant tightest < index and least == @scaled_spare(tightest, beam)
+    invariant every seen in 0..index { least <= @scaled_spare(seen, beam) }
+
     spare = @scaled_spare(index, beam)
     if spare < least {
       tightest = index
@@ -95,4 +105,8 @@ pub spec fn clears(path: Survey, link: Link, a: Int, b: Int, point: Point) -> Bo
     + link.fresnel_radius(near, far, link.fresnel_percent)
     + link.margin
   (first.ground + a) * far + (last.ground + b) * near >= needed * (near + far)
+}
+
+pub spec fn clears_path(hop: Hop, a: Int, b: Int) -> Bool {
+  every point in hop.survey.points { clears(hop.survey, hop.link, a, b, point) }
 }

@@ -1,5 +1,5 @@
 // The trade between the two masts: how much lower one may be if the other is raised.
-import ./hop { Beam, Height, Hop }
+import ./hop { Beam, Height, Hop, clears, clears_path }
 import ./masts { Poles }
 
 // A beam that can't be lowered, and the index of the surveyed point that it rests on.
@@ -13,8 +13,23 @@ pub data Trade {
 // At this many steps each way, the boundary's corners are cut by about a pixel, on the safe side.
 const tilt_steps = 200
 
+// The beam clears the path, and a millimetre lower it wouldn't clear its point.
+pub spec fn is_resting(hop: Hop, rest: Rest) -> Bool {
+  clears_path(hop, rest.beam.a, rest.beam.b)
+    and rest.point < hop.survey.points.size
+    and not clears(
+      hop.survey,
+      hop.link,
+      rest.beam.a - 1,
+      rest.beam.b - 1,
+      hop.survey.points[rest.point],
+    )
+}
+
 // The lowest beam that clears the path with antenna B `tilt` higher above its site than antenna A.
 fn rest_at(hop: Hop, tilt: Int) -> Rest {
+  claim is_resting(hop, result) and result.beam.b - result.beam.a == tilt
+
   grounded = Beam { a: max(-tilt, 0), b: max(tilt, 0) }
   point = hop.tightest(grounded)
   lift = -hop.spare(point, grounded)
@@ -22,10 +37,17 @@ fn rest_at(hop: Hop, tilt: Int) -> Rest {
 }
 
 // The least height at which two equal masts would work.
-pub fn equal_height(hop: Hop) -> Height { rest_at(hop, 0).beam.a }
+pub fn equal_height(hop: Hop) -> Height {
+  claim clears_path(hop, result, result) and not clears_path(hop, result - 1, result - 1)
+
+  rest_at(hop, 0).beam.a
+}
 
 // If even the tallest masts fail, the trade reaches beyond them, to show what the hop would take.
 pub fn Trade.new(hop: Hop, poles: Poles) -> Trade {
+  claim every rest in result.boundary { is_resting(hop, rest) }
+  claim result.reach >= poles.max_sections * poles.section
+
   tallest = poles.max_sections * poles.section
   needed = equal_height(hop)
   reach = if needed <= tallest { tallest } else { needed * 3 / 2 }
@@ -33,4 +55,53 @@ pub fn Trade.new(hop: Hop, poles: Poles) -> Trade {
   var boundary = List<Rest>()
   for step in -tilt_steps..=tilt_steps { boundary.push(rest_at(hop, reach * step / tilt_steps)) }
   Trade { reach, boundary }
+}
+
+// The corners of the region to shade: the boundary, closed by masts that are `extra` taller than
+// those at its ends.
+pub fn Trade.outline(self, extra: Height) -> List<Beam> {
+  claim every hop: Hop {
+    if every rest in @boundary { is_resting(hop, rest) } {
+      every corner in result { clears_path(hop, corner.a, corner.b) }
+    }
+  }
+
+  [first, .., last] = @boundary else panic("a boundary has many steps")
+  closing: List<Beam> = [
+    Beam { a: last.beam.a, b: last.beam.b + extra },
+    Beam { a: last.beam.a + extra, b: last.beam.b + extra },
+    Beam { a: first.beam.a + extra, b: first.beam.b },
+  ]
+  @boundary.map(rest => rest.beam) + closing
+}
+
+// A pair clears the path if it's on or above the line between two that do, `part` of the way along.
+// So if a region's corners all clear the path, no pair inside it is too low.
+pub proof fn pairs_between_clear(
+  hop: Hop,
+  from: Beam,
+  to: Beam,
+  part: Int,
+  whole: Int,
+  pair: Beam,
+) {
+  require clears_path(hop, from.a, from.b) and clears_path(hop, to.a, to.b)
+  require 0 <= part <= whole and whole > 0
+  require pair.a * whole >= from.a * (whole - part) + to.a * part
+  require pair.b * whole >= from.b * (whole - part) + to.b * part
+  claim clears_path(hop, pair.a, pair.b)
+
+  // Over each point, the beam is no lower than the lower of the other two.
+  prove every point in hop.survey.points {
+    clears(hop.survey, hop.link, pair.a, pair.b, point)
+  } by {
+    near = point.distance
+    far = hop.survey.length() - near
+    lower = min(from.a * far + from.b * near, to.a * far + to.b * near)
+    prove far >= 0
+    prove (pair.a * far + pair.b * near) * whole
+      >= (from.a * far + from.b * near) * (whole - part) + (to.a * far + to.b * near) * part
+    prove (pair.a * far + pair.b * near) * whole >= lower * whole
+    prove pair.a * far + pair.b * near >= lower
+  }
 }

@@ -63,17 +63,8 @@ fn Plot.axes(self, plan: Plan) -> List<Html> {
 }
 
 fn Plot.region(self, plan: Plan, trade: Trade) -> Html {
-  edge = trade.boundary.map(rest => @spot(rest.beam))
-
   // The boundary's ends may fall just inside the plot, so the shading is closed well outside it.
-  far = 3 * @span
-  [first, .., last] = trade.boundary else panic("a boundary has many steps")
-  corners = [
-    Beam { a: last.beam.a, b: far },
-    Beam { a: far, b: far },
-    Beam { a: far, b: first.beam.b },
-  ]
-  outline = edge + corners.map(corner => @spot(corner))
+  outline = trade.outline(2 * @span).map(corner => @spot(corner))
   svg.clipped("trade", svg.rectangle("", @area), [
     svg.polygon("{working_class(plan)} tint", outline),
     svg.polygon("boundary", outline),
