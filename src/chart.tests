@@ -1,6 +1,6 @@
 // These tests read the finished SVG, which has one element on each line.
 import ./helpers { Steps, bare, hop_along, hop_over, poles }
-import ./hop { Beam, Hop }
+import ./hop { Beam, Height, Hop }
 import ./masts { Poles, SectionLength }
 import ./radio { Link }
 import ./survey { Distance, Elevation, Metres, TreeHeight }
@@ -156,4 +156,139 @@ test "the suggested pair is ringed, and each ridge has its stretch of the bounda
   expect page.contains("Build 15 m (5 sections) at A and 6 m (2 sections) at B.")
   expect marked(page, "chosen") == [(15, 6)]
   expect elements(page, "trade-ridges", "ridge outlined").size == 2
+}
+
+fn corners(shape: Str) -> List<Spot> {
+  after(shape, " points='")
+    .cut('\'').0
+    .words()
+    .map(pair => Spot { x: number(pair.cut(',').0), y: number(after(pair, ",")) })
+}
+
+// An axis as a reader sees it, from its labels.
+data Axis { zero: F64, pixels_per_unit: F64 }
+
+fn Axis.value(self, pixel: F64) -> F64 { (pixel - @zero) / @pixels_per_unit }
+
+fn Axis.shows(self, pixel: F64, value: F64) -> Bool {
+  (@zero + value * @pixels_per_unit - pixel).abs() < 0.05
+}
+
+// Each tick is a pixel and the value that it's labelled with. They all have to be on one scale.
+fn axis_through(ticks: [(F64, F64)]) -> Axis {
+  [first, .., last] = ticks else panic("an axis has two labels")
+  pixels_per_unit = (last.0 - first.0) / (last.1 - first.1)
+  axis = Axis { zero: first.0 - first.1 * pixels_per_unit, pixels_per_unit }
+  expect ticks.all(((pixel, value)) => axis.shows(pixel, value))
+  axis
+}
+
+// A view's axes, across and up. A label's baseline is 4 pixels under its level.
+fn axes(page: Str, id: Str) -> (Axis, Axis) {
+  across =
+    elements(page, id, "tick middle").map(tick => (attribute(tick, "x"), number(content(tick))))
+  up = elements(page, id, "tick end")
+    .map(tick => (attribute(tick, "y") - 4.0, number(content(tick))))
+  (axis_through(across), axis_through(up))
+}
+
+// The other tests read mast A across and mast B up.
+test "the chart of pairs says that mast A is across and mast B is up" {
+  page = chart_of(hop_over("0,0,0\n200,12,0\n1000,0,0"))
+  [across, up] = elements(page, "trade", "axis middle") else panic("there are two titles")
+  plot = elements(page, "trade", "sky")[0]
+  expect content(across) == "Mast at A (m)" and not across.contains("rotate")
+  expect attribute(across, "y") > attribute(plot, "y") + attribute(plot, "height")
+  expect content(up) == "Mast at B (m)" and up.contains("rotate(-90)")
+  expect number(after(up, "translate(").cut(' ').0) < attribute(plot, "x")
+}
+
+// A ray from a spot inside a polygon crosses an odd number of its sides.
+fn is_inside(polygon: [Spot], spot: Spot) -> Bool {
+  var crossings = 0, from = polygon[polygon.size - 1]
+  for to in polygon {
+    if (from.y > spot.y) != (to.y > spot.y)
+        and spot.x < from.x + (to.x - from.x) * (spot.y - from.y) / (to.y - from.y) {
+      crossings += 1
+    }
+
+    from = to
+  }
+
+  crossings % 2 == 1
+}
+
+fn millimetres(metres: F64) -> Height { (metres * 1000.0).round().to_int_clamped(0, 1_000_000_000) }
+
+// Whether the masts at a spot on the chart of pairs would work, if both were `lift` pixels taller.
+fn works_at(hop: Hop, scales: (Axis, Axis), spot: Spot, lift: F64) -> Bool {
+  (across, up) = scales
+  hop.is_cleared_by(Beam {
+    a: millimetres(across.value(spot.x + lift)),
+    b: millimetres(up.value(spot.y - lift)),
+  })
+}
+
+fn check_shading(hop: Hop, kit: Poles) {
+  page = chart_of(hop, kit, max_gap: 500_000_000)
+  scales = axes(page, "trade")
+  [region] = elements(page, "trade", "clear tint") else panic("one region is shaded")
+  shaded = corners(region)
+  expect corners(elements(page, "trade", "boundary")[0]) == shaded
+  expect shaded.all(corner => works_at(hop, scales, corner, 0.2))
+
+  plot = elements(page, "trade", "sky")[0]
+  (x, y, side) = (attribute(plot, "x"), attribute(plot, "y"), attribute(plot, "width"))
+  expect is_inside(shaded, Spot { x: x + side, y })
+  for column in 1..=20 {
+    for row in 1..=20 {
+      spot = Spot { x: x + side * F64(column) / 20.0, y: y + side * F64(20 - row) / 20.0 }
+      if is_inside(shaded, spot) {
+        expect works_at(hop, scales, spot, 0.2)
+      } else if (column - row).abs() <= 18 {
+        // The boundary cuts its corners by a pixel or so, and ends just short of the plot's.
+        expect not works_at(hop, scales, spot, -2.0)
+      }
+    }
+  }
+}
+
+test "the shading leans toward the mast that's nearer the ridge, however high that is" {
+  check_shading(hop_over("0,0,0\n{each(100, 900)},{each(11, 300)},0\n1000,0,0"), poles)
+}
+
+test "the shading covers the heights that work, and none that are too low" (
+  steps: Steps,
+  max_sections: FewSections,
+) {
+  check_shading(hop_along(steps), Poles { section: 5000, max_sections, stock: none })
+}
+
+test "the hop that needs the tallest masts of all is shaded too" {
+  link = Link { frequency: 30_000, k_factor: 100, fresnel_percent: 100, margin: 1_000_000 }
+  check_shading(hop_over("0,-1000,0\n250000,9000,1000\n500000,-1000,0", link), poles)
+}
+
+// Each mark's class, with the words beside it.
+fn key_of(page: Str) -> List<Text> {
+  lines = after(page, "<g id='trade-legend'>\n").cut_text("\n</g>").0.lines()
+  lines.chunks(2).map(entry => "{after(entry[0], "class='").cut('\'').0}: {content(entry[1])}")
+}
+
+test "the key says what each mark means" {
+  ridge = hop_over("0,0,0\n500,10,0\n1000,0,0")
+  expect key_of(chart_of(ridge, Poles { ..poles, stock: 8 })) == [
+    "clear: Works",
+    "out-of-stock: Tall enough, but takes more than the 8 sections in stock",
+    "obstructed: Too low",
+    "chosen: Suggested: the fewest sections",
+    "boundary: The lowest heights that would do, numbered by the ridge that sets them",
+  ]
+  expect key_of(chart_of(ridge, max_gap: 200_000))[..3] == [
+    "unconfirmed: Passes the surveyed points, but the gaps are unknown",
+    "obstructed: Too low",
+    "chosen: Drawn above: the fewest sections that could do",
+  ]
+  expect key_of(chart_of(ridge, Poles { ..poles, max_sections: 2 }))
+    .has("chosen: Drawn above: the closest that can be built")
 }
