@@ -131,3 +131,60 @@ test "level ground that the zone would reach between two points gets a warning" 
     expect not run_command("- --mhz 5800", input: field).stderr.contains("Take care")
   })
 }
+
+// Nothing here is the same from both ends, so that A and B can't change places unseen.
+const lopsided = """
+  distance_m,ground_m,trees_m,name
+  0,1000,0,Tallo
+  200,1004,6,Deurali
+  500,980,0,
+  800,1002,3,Salla
+  1000,1002,0,Mathlo
+  """
+
+// With the bulge, the zone and the margin, the beam has to be at 1012.81 m over Deurali and at
+// 1007.81 m over Salla. It's at 1013.4 m and 1008.6 m.
+test "the summary and the chart give each mast and each option its own figure" with scenarios {
+  with_tool(() => {
+    options = "--mhz 5800 --section 2.5 --max-sections 7 --stock 11 --fresnel 80 --margin 0.5 --k-factor 1.2"
+    ran = run_command("- {options} --max-gap 350", input: lopsided)
+    expect ran.exit_code == 0
+    expect ran.stderr.lines() == [
+      "From Tallo (A) to Mathlo (B), 1 km at 5800 MHz",
+      "CLEAR: Build 15 m (6 sections) at A and 5 m (2 sections) at B.",
+      "Limiting ridges, with masts of 15 m and 5 m:",
+      "  1. Deurali at 0.2 km: 0.5 m to spare",
+      "  2. Salla at 0.8 km: 0.7 m to spare",
+    ]
+    for words in [
+      "From Tallo (A) to Mathlo (B)",
+      "1 km at 5800 MHz",
+      "Build 15 m (6 sections) at A and 5 m (2 sections) at B.",
+      "Must stay clear: 80% of the zone&#39;s radius, plus 0.5 m",
+      "Limiting ridges, with masts of 15 m and 5 m:",
+      "Deurali at 0.2 km: 0.5 m to spare",
+      "Salla at 0.8 km: 0.7 m to spare",
+      "Pole sections of 2.5 m, up to 7 in a mast and 11 in all",
+      "Clearance of 80% of the zone&#39;s radius, plus 0.5 m",
+      "Earth&#39;s curve for k = 1.2",
+      "5 surveyed points, which should be at most 350 m apart",
+    ] {
+      expect ran.stdout.contains(">{words}</text>")
+    }
+
+    unsure = run_command("- {options}", input: lopsided)
+    for words in [
+      "need 15 m (6 sections) at A and 5 m (2 sections) at B.",
+      "2 unsurveyed gaps of over 200 m. The longest runs from 0.2 km to 0.5 km.",
+    ] {
+      expect unsure.stderr.contains(words) and unsure.stdout.contains(words)
+    }
+  })
+}
+
+test "the defaults are those that the README gives" with scenarios {
+  with_tool(() => {
+    defaults = "--section 3 --max-sections 6 --fresnel 60 --margin 1 --k-factor 1.333 --max-gap 200"
+    expect run_command("hill.csv --mhz 5800") == run_command("hill.csv --mhz 5800 {defaults}")
+  })
+}
