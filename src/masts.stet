@@ -70,6 +70,14 @@ pub fn suggest(hop: Hop, poles: Poles) -> Masts? {
     }
   }
 
+  claim every other: Masts {
+    if is_usable(hop, poles, other)
+        and result is some(chosen)
+        and chosen.a + chosen.b == other.a + other.b {
+      (max(chosen.a, chosen.b), chosen.a) <= (max(other.a, other.b), other.a)
+    }
+  }
+
   working = poles.pairs().filter(masts => outcome(hop, poles, masts) == :works)
   working.min_by(masts => (masts.total(), max(masts.a, masts.b), masts.a))
 }
@@ -80,10 +88,12 @@ pub spec fn clears_every_point(hop: Hop, poles: Poles, masts: Masts) -> Bool {
   }
 }
 
-// The masts can be built from the sections at hand, and their beam clears the path.
-pub spec fn is_usable(hop: Hop, poles: Poles, masts: Masts) -> Bool {
+pub spec fn can_build(poles: Poles, masts: Masts) -> Bool {
   masts.a <= poles.max_sections
     and masts.b <= poles.max_sections
     and (if poles.stock is some(stock) { masts.a + masts.b <= stock } else { true })
-    and clears_every_point(hop, poles, masts)
+}
+
+pub spec fn is_usable(hop: Hop, poles: Poles, masts: Masts) -> Bool {
+  can_build(poles, masts) and clears_every_point(hop, poles, masts)
 }

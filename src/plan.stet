@@ -1,6 +1,6 @@
 // The verdict on a hop.
 import ./hop { Hop }
-import ./masts { Masts, Poles, is_usable }
+import ./masts { Masts, Poles, can_build, is_usable }
 import ./survey { Distance, Gap, are_long_gaps, is_dense, is_unsurveyed }
 
 pub type Verdict =
@@ -32,6 +32,13 @@ pub type Plan {
   }
 
 pub fn Verdict.masts(self) -> Masts? {
+  // Plan's claims are worded with this.
+  claim if result is some(chosen) {
+    self == :clear(chosen) or self == :unconfirmed(chosen)
+  } else {
+    self == :blocked
+  }
+
   match self {
     :clear(chosen) | :unconfirmed(chosen) => chosen
     :blocked => none
@@ -66,6 +73,7 @@ pub fn Plan.longest_gap(self) -> Gap? {
 // The masts to draw: those that are suggested, or else the buildable pair that comes closest.
 pub fn Plan.shown_masts(self) -> Masts {
   claim if @verdict.masts() is some(chosen) { result == chosen }
+  claim can_build(@poles, result)
 
   if @verdict.masts() is some(chosen) { return chosen }
 

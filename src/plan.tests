@@ -60,3 +60,22 @@ test "the verdict agrees with a model in floating point" (
     }
   }
 }
+
+test "no masts that can be built come closer than those shown for a blocked hop" (
+  steps: Steps,
+  max_sections: FewSections,
+  spare_sections: FewSections,
+) {
+  kit = Poles { section: 1000, max_sections, stock: 1 + spare_sections }
+  plan = Plan(hop_along(steps), kit, 200_000)
+  if plan.verdict is not :blocked { return }
+
+  // The program rounds three times, by up to a millimetre each.
+  shown = plan.shown_masts()
+  best = model_spare(steps, 5.8, shown.a, shown.b) + 0.003
+  for a in 1..=max_sections {
+    for b in 1..=max_sections {
+      if a + b <= 1 + spare_sections { expect model_spare(steps, 5.8, a, b) <= best }
+    }
+  }
+}

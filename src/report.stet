@@ -30,6 +30,10 @@ pub fn status(plan: Plan) -> Str {
     is_dense(plan.hop.survey, plan.max_gap) and plan.verdict is :clear(_)
   }
 
+  claim (result == "CLEAR") == (plan.verdict is :clear(_))
+  claim (result == "UNCONFIRMED") == (plan.verdict is :unconfirmed(_))
+  claim (result == "BLOCKED") == (plan.verdict is :blocked)
+
   match plan.verdict {
     :clear(_) => "CLEAR"
     :unconfirmed(_) => "UNCONFIRMED"
