@@ -292,3 +292,105 @@ test "the key says what each mark means" {
   expect key_of(chart_of(ridge, Poles { ..poles, max_sections: 2 }))
     .has("chosen: Drawn above: the closest that can be built")
 }
+
+fn texts(page: Str, id: Str, class: Str) -> List<Text> {
+  elements(page, id, class).map(element => Text(content(element)))
+}
+
+fn centres(page: Str, id: Str, class: Str) -> List<Spot> {
+  elements(page, id, class)
+    .map(circle => Spot { x: attribute(circle, "cx"), y: attribute(circle, "cy") })
+}
+
+// Whether the spots are at these values, in order, when they're read against a view's axes.
+fn are_at(scales: (Axis, Axis), spots: [Spot], values: [(F64, F64)]) -> Bool {
+  (across, up) = scales
+  spots.size == values.size and every i in 0..spots.size {
+    across.shows(spots[i].x, values[i].0) and up.shows(spots[i].y, values[i].1)
+  }
+}
+
+test "each label names what it points to" {
+  page = chart_of(hop_over("0,0,0\n200,12,0\n500,0,0\n800,7,0\n1000,0,0"))
+  expect texts(page, "labels", "badge middle") == ["A", "B", "1", "2"]
+  expect texts(page, "labels", "label")
+    == ["15 m mast", "Ridge: 1.1 m to spare", "Ridge: 0.7 m to spare"]
+  expect texts(page, "labels", "label end") == ["6 m mast"]
+  targets = elements(page, "labels", "leader").map(leader => corners(leader)[1])
+  expect are_at(axes(page, "profile"), targets, [
+    (0.0, 15.0),
+    (1000.0, 6.0),
+    (200.0, 12.01),
+    (800.0, 7.01),
+  ])
+  expect texts(page, "profile", "axis middle").has("Distance from A (m)")
+}
+
+test "a ridge has the same number in the list and in each view" {
+  page = chart_of(hop_over("0,0,0\n200,12,0\n500,0,0\n800,7,0\n1000,0,0"))
+  for id in ["findings", "close-up", "trade-ridges"] {
+    expect texts(page, id, "badge middle") == ["1", "2"]
+  }
+
+  expect texts(page, "findings", "")[..2]
+    == ["Ridge at 0.2 km: 1.1 m to spare", "Ridge at 0.8 km: 0.7 m to spare"]
+
+  (along, _) = axes(page, "close-up")
+  (across, up) = axes(page, "trade")
+  for index, (distance, height) in [(200.0, 12.01), (800.0, 7.01)] {
+    expect along.shows(centres(page, "close-up", "ridge outlined")[index].x, distance)
+
+    // The badge is 9 pixels down and to the left of a pair whose beam just touches the ridge.
+    badge = centres(page, "trade-ridges", "ridge outlined")[index]
+    (a, b) = (across.value(badge.x + 9.0), up.value(badge.y - 9.0))
+    expect (a + (b - a) * distance / 1000.0 - height).abs() < 0.005
+  }
+}
+
+// At 5 km of 20, the earth bulges by 4.416 m, and at 10 km by 5.888 m.
+test "a long hop's land and beam are where the axes say, with the earth's curve" {
+  page = chart_of(hop_over("0,200,0\n5000,120,10\n10000,100,0\n20000,160,0"))
+  expect texts(page, "profile", "axis middle")
+    == ["Height above sea level (m)", "Distance from A (km)"]
+  expect texts(page, "profile", "note middle") == ["The earth&#39;s curve adds 5.89 m at mid-path"]
+  whole = axes(page, "profile")
+  expect are_at(whole, centres(page, "profile", "surveyed"), [
+    (0.0, 200.0),
+    (5.0, 134.416),
+    (10.0, 105.888),
+    (20.0, 160.0),
+  ])
+  poles_drawn = elements(page, "profile", "mast").flat_map(mast => corners(mast))
+  expect are_at(whole, poles_drawn, [(0.0, 200.0), (0.0, 203.0), (20.0, 160.0), (20.0, 163.0)])
+  expect corners(elements(page, "profile", "beam")[0])
+    .all(spot => whole.1.shows(spot.y, 203.0 - 2.0 * whole.0.value(spot.x)))
+
+  expect texts(page, "close-up", "axis middle")
+    == ["Height above the beam (m)", "Distance from A (km)"]
+  expect are_at(axes(page, "close-up"), centres(page, "close-up", "surveyed"), [
+    (0.0, -3.0),
+    (5.0, -58.584),
+    (10.0, -77.112),
+    (20.0, -3.0),
+  ])
+}
+
+// At mid-path, 60% of the zone is 3.353 m.
+test "what's coloured as in the way is the land above the required clearance" {
+  page = chart_of(hop_over("0,0,0\n500,10,6\n1000,0,0", Link {
+    ..bare,
+    fresnel_percent: 60,
+    margin: 1000,
+  }))
+
+  (id, beam) = each(("profile", 18.0), ("close-up", 0.0))
+  [clip, _, group, land, ..] =
+    after(page, "<clipPath id='{id}-intrusion-clip'>").lines() else panic("a clipped shape")
+  expect group.contains("url(#{id}-intrusion-clip)") and land.contains("class='intrusion'")
+  expect corners(land) == corners(elements(page, id, "trees")[0])
+
+  scales = axes(page, id)
+  edge = corners(clip)
+  expect are_at(scales, edge.filter(spot => scales.0.shows(spot.x, 500.0)), [(500.0, beam - 4.353)])
+  expect edge.last_items(2).all(spot => spot.y == attribute(elements(page, id, "sky")[0], "y"))
+}
