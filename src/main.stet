@@ -11,7 +11,7 @@ import ./radio { Link, Percent }
 import ./report
 import ./ridges
 import ./survey { Metres, Survey }
-import ./trade { Trade }
+import ./trade { Trade, is_resting }
 
 // In each of these, the units are those that the rest of the program counts in.
 type Megahertz = Decimal(3) where 30 <= it <= 300_000
@@ -129,6 +129,11 @@ spec fn is_asked_for(planned: Plan) -> Bool {
 
 claim before chart.draw(planned, _, _) { is_asked_for(planned) }
 claim before report.summary(planned, _) { is_asked_for(planned) }
+
+// The boundary on the chart of pairs is for the same hop as the verdict.
+claim before chart.draw(planned, charted, _) {
+  every rest in charted.boundary { is_resting(planned.hop, rest) }
+}
 
 fn main() -> u8 {
   // A script that trusts the exit code never sends anyone up with masts that aren't known to work.
