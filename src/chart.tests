@@ -55,6 +55,18 @@ test "any hop is drawn, to the exaggeration that's stated" (
   page = chart_of(hop_over(csv, link), Poles { section, max_sections, stock: none })
   expect not page.contains("NaN") and not page.contains("inf")
   for view in ["profile", "close-up"] { _ = check_exaggeration(page, view, length) }
+
+  // The scale leaves room for every treetop and both antennas.
+  sky = elements(page, "profile", "sky")[0]
+  for spot in centres(page, "profile", "surveyed") + centres(page, "profile", "antenna") {
+    expect 0.0 <= spot.y - attribute(sky, "y") <= attribute(sky, "height")
+  }
+
+  // Nothing is written off the page, where it would state nothing.
+  for text in page.lines().filter(line => line.starts_with("<text") and line.contains(" x='")) {
+    expect 0.0 < attribute(text, "x") < attribute(page, "width")
+    expect 0.0 < attribute(text, "y") < attribute(page, "height")
+  }
 }
 
 test "the masts and the land are drawn to the scale of the axis" {
@@ -117,16 +129,12 @@ test "the close-up shows the room that's required, and the crest under it" {
 
 // The pairs of heights in whole metres that have a mark of this class, read against the axes.
 fn marked(page: Str, class: Str) -> List<(Int, Int)> {
-  [first, .., last] = elements(page, "trade", "tick middle") else panic("an axis has two labels")
-  bottom = attribute(elements(page, "trade", "tick end")[0], "y") - 4.0
-  scale = (attribute(last, "x") - attribute(first, "x")) / number(content(last))
-  elements(page, "trade", class).map(
-    mark => (
-      ((attribute(mark, "cx") - attribute(first, "x")) / scale).round().to_int()
-        else panic("a height"),
-      ((bottom - attribute(mark, "cy")) / scale).round().to_int() else panic("a height"),
-    )
-  )
+  (across, up) = axes(page, "trade")
+  centres(page, "trade", class).map(mark => {
+    (a, b) = (across.value(mark.x).round(), up.value(mark.y).round())
+    expect across.shows(mark.x, a) and up.shows(mark.y, b)
+    (a.to_int() else panic("a height"), b.to_int() else panic("a height"))
+  })
 }
 
 test "each pair of masts is marked for what it is" (steps: Steps, spare_sections: FewSections) {
@@ -270,8 +278,8 @@ test "the hop that needs the tallest masts of all is shaded too" {
 }
 
 // Each mark's class, with the words beside it.
-fn key_of(page: Str) -> List<Text> {
-  lines = after(page, "<g id='trade-legend'>\n").cut_text("\n</g>").0.lines()
+fn key_of(page: Str, id: Str = "trade-legend") -> List<Text> {
+  lines = after(page, "<g id='{id}'>\n").cut_text("\n</g>").0.lines()
   lines.chunks(2).map(entry => "{after(entry[0], "class='").cut('\'').0}: {content(entry[1])}")
 }
 
@@ -360,6 +368,11 @@ test "a long hop's land and beam are where the axes say, with the earth's curve"
     (10.0, 105.888),
     (20.0, 160.0),
   ])
+  for class in ["earth", "grid"] {
+    curve = corners(elements(page, "profile", class)[0])
+    expect whole.1.shows(curve[curve.size / 2].y, whole.1.value(curve[0].y) + 5.888)
+  }
+
   poles_drawn = elements(page, "profile", "mast").flat_map(mast => corners(mast))
   expect are_at(whole, poles_drawn, [(0.0, 200.0), (0.0, 203.0), (20.0, 160.0), (20.0, 163.0)])
   expect corners(elements(page, "profile", "beam")[0])
@@ -393,4 +406,34 @@ test "what's coloured as in the way is the land above the required clearance" {
   edge = corners(clip)
   expect are_at(scales, edge.filter(spot => scales.0.shows(spot.x, 500.0)), [(500.0, beam - 4.353)])
   expect edge.last_items(2).all(spot => spot.y == attribute(elements(page, id, "sky")[0], "y"))
+}
+
+test "each view veils each gap, even one that's thinner than a pixel" {
+  rows = List
+    .filled_by(2001, metre => metre)
+    .filter(metre => metre != 501 and not 1000 < metre < 1200)
+    .map(metre => "{metre},0,0")
+  page = chart_of(hop_over(rows.join("\n")), max_gap: 1000)
+  for id in ["profile", "close-up"] {
+    expect elements(page, id, "veil").map(veil => (attribute(veil, "x"), attribute(veil, "width")))
+      == [(357.5, 3.0), (625.0, 107.0)]
+  }
+}
+
+test "a millimetre turns the banner and the ridge from clear to blocked" {
+  (crest, banner, badge) = each(("17.985", "clear", "ridge"), ("17.986", "blocked", "blocked"))
+  page = chart_of(hop_over("0,0,0\n500,{crest},0\n1000,0,0"))
+  expect texts(page, "heading", "status middle") == [banner.upper_ascii()]
+  expect elements(page, "heading", banner).size == 1
+  expect elements(page, "labels", "{badge} outlined").size == 1
+}
+
+test "the side views' key says what each colour means" {
+  expect key_of(chart_of(hop_over("0,0,0\n100,0,0")), "legend") == [
+    "ground: Ground",
+    "trees: Trees",
+    "zone: First Fresnel zone",
+    "intrusion: In the way",
+    "required: Must stay clear: 0% of the zone&#39;s radius, plus 0 m",
+  ]
 }
