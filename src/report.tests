@@ -1,4 +1,4 @@
-import ./helpers { hop_over, poles }
+import ./helpers { bare, hop_over, poles }
 import ./survey
 
 expect room(199) == "0.1 m to spare"
@@ -45,3 +45,29 @@ test "a blocked hop's ridges are listed with the closest masts, A first" {
     "  1. Ridge at 0.1 km: 13.3 m short",
   ]
 }
+
+test "a hop that's short of stock says how many sections it needs" {
+  plan = Plan(hop_over("0,0,0\n500,10,0\n1000,0,0"), Poles { ..poles, stock: 3 }, 500_000)
+  expect advice(plan) == "The hop needs at least 7 sections, and there are only 3."
+}
+
+// At mid-path the zone is 2.499 m and the bulge 1 mm, so 3 m masts leave room for 0.5 m of bushes.
+test "the warning about the land between points counts its trees" {
+  link = Link { ..bare, fresnel_percent: 100 }
+  expect warning(Plan(hop_over("0,0,0.5\n200,0,0.5", link), poles, 200_000)) is none
+  expect warning(Plan(hop_over("0,0,0.52\n200,0,0.52", link), poles, 200_000))
+    == "Take care: between surveyed points, near 0.1 km, the beam may be 0.1 m short. Survey a point there."
+}
+
+test "an unnamed ridge is called after the closest of the names nearby" {
+  path = survey.parse(
+    "distance_m,ground_m,trees_m,name\n0,0,0,\n485,0,0,Tallo\n500,0,0,\n505,0,0,Deurali\n515,0,0,Mathlo\n1000,0,0,"
+  )
+  expect ridge_name(path, Ridge { first: 2, last: 2, crest: 2, spare: 0 }) == "Near Deurali"
+}
+
+expect short_name(Point { distance: 0, ground: 0, trees: 0, name: "x".repeat(33) })
+  == "x".repeat(31) + "…"
+
+expect kilometres(1_234_499) == "1.234 km"
+expect kilometres(1_234_500) == "1.235 km"

@@ -22,9 +22,28 @@ test "two trees that stand close together are one ridge" {
   expect crests("0,0,0\n495,0,10\n500,0,0\n505,0,10\n1000,0,0") == [1]
 }
 
+test "it takes a dip of 3 m to make two ridges" {
+  expect crests("0,0,0\n300,10,0\n500,2,5\n700,10,0\n1000,0,0") == [1, 3]
+  expect crests("0,0,0\n300,10,0\n500,2,5.001\n700,10,0\n1000,0,0") == [1]
+}
+
+test "the trees at a site are never part of the hill beside them" {
+  expect crests("0,0,7\n500,10,0\n1000,0,0") == [0, 1]
+}
+
+test "a hill that only limits masts taller than those charted isn't listed" {
+  expect crests("0,0,0\n500,16,0\n700,0,0\n900,10,0\n1000,0,0") == [1]
+}
+
 test "a valley has no limiting ridge" { expect crests("0,50,0\n500,0,0\n1000,50,0") == [] }
 
 test "the trees at a site can be the limit" { expect crests("0,50,0\n500,0,0\n1000,50,7") == [2] }
+
+test "the trees at a site are named when they block masts of one section" {
+  wooded = hop_over("0,50,0\n500,0,0\n1000,50,3.001")
+  expect ridges_of(wooded, Poles { ..poles, stock: 2 })
+    == [Ridge { first: 2, last: 2, crest: 2, spare: -1 }]
+}
 
 test "a hop that's far out of reach still names both of its ridges" {
   expect crests("0,0,0\n200,300,0\n500,0,0\n800,280,0\n1000,0,0") == [1, 3]

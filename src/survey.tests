@@ -97,6 +97,9 @@ test "every length is read back to the millimetre" (
   }
 }
 
+expect parse("{header}0,0,0\n4.9996,-2.0006,7.0004").site_b()
+  == Point { distance: 5000, ground: -2001, trees: 7000 }
+
 test "a damaged survey doesn't crash or hang the reader" (position: u16, new_byte: u8?) {
   var input = copy "distance_m,ground_m,trees_m,name\n0,1.5,0,\"a, b\"\n90,-2,12,\n".bytes
   index = Int(position) % input.size
