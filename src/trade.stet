@@ -98,10 +98,8 @@ pub proof fn pairs_between_clear(
     near = point.distance
     far = hop.survey.length() - near
     lower = min(from.a * far + from.b * near, to.a * far + to.b * near)
-    prove far >= 0
     prove (pair.a * far + pair.b * near) * whole
       >= (from.a * far + from.b * near) * (whole - part) + (to.a * far + to.b * near) * part
     prove (pair.a * far + pair.b * near) * whole >= lower * whole
-    prove pair.a * far + pair.b * near >= lower
   }
 }
