@@ -53,18 +53,38 @@ A mistake in the survey or the options exits with 2, and a chart that can't be w
 
 These are proved, for any survey and options once they've been read:
 
-- Suggested masts are whole numbers of sections, within the limit for one mast and the stock.
-- Their beam passes over every surveyed point by at least its trees, the earth's bulge, the required
-  part of the Fresnel zone and the margin. The bulge and the zone are the textbook formulas, each
-  rounded up to the next millimetre.
-- If any pair that can be built does that, a pair is suggested, and none has fewer sections.
-- The verdict is never CLEAR if two neighbouring points are more than `--max-gap` apart.
+- The chart and the summary are given a plan for that survey, with the frequency, the clearance, the
+  k-factor, the poles and the gap limit that the options gave.
+- Suggested masts are whole numbers of sections, within the limit for one mast and the stock. So are
+  those that are picked to draw a blocked hop.
+- The suggested masts' beam passes over every surveyed point by at least its trees, the earth's
+  bulge, the required part of the Fresnel zone and the margin. The bulge and the zone are the
+  textbook formulas, each rounded up to the next millimetre.
+- If any pair that can be built does that, a pair is suggested, and none has fewer sections. A tie
+  is settled as NOTES.md says.
+- The verdict is never CLEAR if two neighbouring points are more than `--max-gap` apart. Every such
+  gap is found, and none is longer than the one that's picked as the longest.
+- Apart from `--help`, only a CLEAR hop exits with 0.
+- For the chart of pairs, a pair is judged to work exactly if it can be built and clears the path.
+  The corners of the region to shade all clear the path, and so does any pair between two that do.
+  The shading is about height alone, so it can cover pairs that can't be built.
 
-These are only tested: reading the survey and the options, the choice between pairs with as many
-sections, finding the limiting ridges, the warning about the land between points, and all of the
-wording and drawing. The tests measure the finished SVG, to check that each side view states the
-vertical exaggeration that it's drawn to, and that each pair of masts has the right mark. They also
-compare the verdict with a separate model. Overflow is checked at run time.
+The proofs start after the reading, and stop before a result is turned into words or pixels. So
+these are only tested:
+
+- **Reading** the survey and the options, and refusing a mistake with its line number.
+- **Wording:** that each height, gap and option is written in its own place, and the count of gaps.
+- **Drawing.** The tests read the finished SVG against its axes. They check each side view's stated
+  exaggeration, its land, masts and labels, and the marks, axis titles, key and shading on the chart
+  of pairs. That includes that the shading reaches the heights that work, to within two pixels,
+  except at the plot's top left and bottom right corners. They don't render it, so they don't check
+  the colours in src/style.html.
+- **Advice:** finding the limiting ridges, which masts come closest on a blocked hop and what it
+  would take, and the warning about the land between points.
+- **Saving** the chart, and never over the survey.
+
+The tests also compare the verdict with a separate model. Overflow, indexes and the ranges of numbers
+are checked at run time, so the proofs don't rule out a crash.
 
 Nothing can check what the survey missed, such as a tree between two points or a slope beside the
 path. NOTES.md has the open questions and the smaller rules.
