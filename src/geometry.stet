@@ -2,7 +2,7 @@
 // That's a guess, so it's used for drawing and for warning, and never for the verdict.
 import ./hop { Beam, Hop }
 import ./radio { Percent }
-import ./survey { Distance }
+import ./survey { Distance, Point }
 
 // The land at one distance, raised by the earth's bulge.
 pub data Land { distance: Distance, ground: Int, top: Int }
@@ -55,13 +55,40 @@ const least_intrusion = 10
 
 pub data Intrusion { distance: Distance, depth: Int }
 
+// How far the land reaches into the required clearance, at a distance between two neighbouring
+// points. The depth is negative if it stays clear.
+fn intrusion_at(hop: Hop, beam: Beam, from: Point, to: Point, distance: Distance) -> Intrusion {
+  top = between(from.top(), to.top(), distance - from.distance, to.distance - from.distance)
+  needed = top + bulge_at(hop, distance) + required_at(hop, distance)
+  Intrusion { distance, depth: needed - beam_at(hop, beam, distance) }
+}
+
+// The land and the beam are straight, while the earth and the zone both arch, so the depth has one
+// peak between two points. Each round drops the third of the stretch that's on the shallower side.
+fn deepest_between(hop: Hop, beam: Beam, from: Point, to: Point) -> Intrusion {
+  var start: Int = from.distance, end: Int = to.distance
+  var deepest = intrusion_at(hop, beam, from, to, start)
+  while start <= end {
+    third = (end - start) / 3
+    nearer = intrusion_at(hop, beam, from, to, start + third)
+    further = intrusion_at(hop, beam, from, to, end - third)
+    if nearer.depth < further.depth { start += third + 1 } else { end -= third + 1 }
+    if nearer.depth > deepest.depth { deepest = nearer }
+    if further.depth > deepest.depth { deepest = further }
+  }
+
+  deepest
+}
+
 // Where the land reaches furthest into the required clearance. The zone swells between points, so
 // this can happen even though every surveyed point is cleared.
 pub fn worst_intrusion(hop: Hop, beam: Beam) -> Intrusion? {
-  intrusions = outline(hop).filter_map(land => {
-    depth = land.top + required_at(hop, land.distance) - beam_at(hop, beam, land.distance)
-    if depth >= least_intrusion { Intrusion { distance: land.distance, depth } } else { none }
-  })
-
-  intrusions.max_by(intrusion => intrusion.depth)
+  points = hop.survey.points
+  List
+    .filled_by(
+      points.size - 1,
+      index => deepest_between(hop, beam, points[index], points[index + 1]),
+    )
+    .filter(intrusion => intrusion.depth >= least_intrusion)
+    .max_by(intrusion => intrusion.depth)
 }

@@ -73,7 +73,7 @@ expect kilometres(1_234_499) == "1.234 km"
 expect kilometres(1_234_500) == "1.235 km"
 
 // The antenna is just the margin above the bushes at its site, and the land falls by 1 in 20. At
-// 12 m out it has fallen 0.6 m, while 60% of the zone has swollen to 1.19 m.
+// 12 m out it has fallen 0.6 m, while 60% of the zone is 1.198 m and the bulge is 3 mm.
 test "the warning finds land that's in the way just beside a mast" {
   link = Link { ..bare, frequency: 900_000, fresnel_percent: 60, margin: 1000 }
   (rows, place) = each(
@@ -82,5 +82,5 @@ test "the warning finds land that's in the way just beside a mast" {
   )
   words = warning(Plan(hop_over(rows, link), poles, 2_000_000)) else ""
   expect words.starts_with("Take care: between surveyed points, near {place}")
-  expect words.contains("the beam may be 0.6 m short")
+  expect words.contains("the beam may be 0.7 m short")
 }
