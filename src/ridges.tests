@@ -63,3 +63,8 @@ test "the worst shortfall is always labelled, and only a blocked hop has one" (s
   expect found.all(ridge => ridge.spare >= least)
   if least < 0 { expect found.any(ridge => ridge.spare == least) }
 }
+
+test "two ridges stay two when the valley between them wasn't surveyed" {
+  expect crests("0,0,0\n200,12,0\n500,0,0\n800,7,0\n1000,0,0") == [1, 3]
+  expect crests("0,0,0\n200,12,0\n800,7,0\n1000,0,0") == [1, 2]
+}
