@@ -58,8 +58,20 @@ fn limiting_points(plan: Plan, trade: Trade, shown: Beam) -> List<Size> {
   points
 }
 
+// Each step from one point to the other is surveyed, or is too small to tell two ridges apart.
+spec fn is_known_land(plan: Plan, first: Int, last: Int) -> Bool {
+  points = plan.hop.survey.points
+  every i in 1..points.size {
+    step = points[i].distance - points[i - 1].distance
+    if first < i <= last { step <= plan.max_gap or step * 50 <= points[points.size - 1].distance }
+  }
+}
+
 // The limiting ridges, from site A to site B.
 pub fn find(plan: Plan, trade: Trade) -> List<Ridge> {
+  // One label never stands for land that nobody has seen.
+  claim every ridge in result { is_known_land(plan, ridge.first, ridge.last) }
+
   shown = plan.poles.beam(plan.shown_masts())
   var ridges = List<Ridge>()
   for point in limiting_points(plan, trade, shown) {
