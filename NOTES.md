@@ -35,7 +35,8 @@
   into the required clearance, a CLEAR hop also gets a "Take care" line.
 - A ridge is limiting if the lowest working beam rests on it for some charted heights of more than
   one section, or if it's the tightest point for the masts that are drawn. Limiting points count as
-  one ridge if they're within 2% of the path's length, or the treetops dip less than 3 m between them.
+  one ridge if they're within 2% of the path's length, or if there's no long gap between them and the
+  treetops dip less than 3 m.
 - An unnamed ridge is called after a named point within 2% of the path's length. Names are cut at 32
   characters.
 - Room to spare is rounded down to 10 cm, and a shortfall is rounded up.

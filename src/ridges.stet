@@ -12,7 +12,8 @@ pub data Ridge {
   spare: Int,
 }
 
-// Two limiting points are on one ridge if they're close, or if there's no real dip between them.
+// Two limiting points are on one ridge if they're close, or if the survey shows that there's no
+// real dip between them.
 const nearby_percent = 2
 const least_dip = 3000
 
@@ -33,9 +34,22 @@ fn has_dip_between(path: Survey, first: Size, last: Size) -> Bool {
   })
 }
 
-fn are_on_one_ridge(path: Survey, first: Size, last: Size) -> Bool {
+fn has_gap_between(plan: Plan, first: Size, last: Size) -> Bool {
+  points = plan.hop.survey.points
+  for index in first..last {
+    if points[index + 1].distance - points[index].distance > plan.max_gap { return true }
+  }
+
+  false
+}
+
+fn are_on_one_ridge(plan: Plan, first: Size, last: Size) -> Bool {
+  claim if result { is_known_land(plan, first, last) }
+
+  path = plan.hop.survey
   if path.is_site(first) or path.is_site(last) { return false }
-  are_nearby(path, first, last) or not has_dip_between(path, first, last)
+  if are_nearby(path, first, last) { return true }
+  not has_gap_between(plan, first, last) and not has_dip_between(path, first, last)
 }
 
 // The points that bear on a choice of masts, in order.
@@ -63,7 +77,9 @@ spec fn is_known_land(plan: Plan, first: Int, last: Int) -> Bool {
   points = plan.hop.survey.points
   every i in 1..points.size {
     step = points[i].distance - points[i - 1].distance
-    if first < i <= last { step <= plan.max_gap or step * 50 <= points[points.size - 1].distance }
+    if first < i <= last {
+      step <= plan.max_gap or step * 50 <= points[points.size - 1].distance
+    }
   }
 }
 
@@ -76,7 +92,7 @@ pub fn find(plan: Plan, trade: Trade) -> List<Ridge> {
   var ridges = List<Ridge>()
   for point in limiting_points(plan, trade, shown) {
     spare = plan.hop.spare(point, shown)
-    if edit ridges.last() is some(ridge) and are_on_one_ridge(plan.hop.survey, ridge.last, point) {
+    if edit ridges.last() is some(ridge) and are_on_one_ridge(plan, ridge.last, point) {
       ridge.last = point
       if spare < ridge.spare {
         ridge.crest = point

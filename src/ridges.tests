@@ -68,3 +68,8 @@ test "two ridges stay two when the valley between them wasn't surveyed" {
   expect crests("0,0,0\n200,12,0\n500,0,0\n800,7,0\n1000,0,0") == [1, 3]
   expect crests("0,0,0\n200,12,0\n800,7,0\n1000,0,0") == [1, 2]
 }
+
+test "it takes a gap that's over the limit to make two ridges" {
+  expect crests("0,0,0\n400,10,0\n600,10,0\n1000,0,0").size == 1
+  expect crests("0,0,0\n400,10,0\n600.001,10,0\n1000,0,0").size == 2
+}
