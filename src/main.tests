@@ -188,3 +188,14 @@ test "the defaults are those that the README gives" with scenarios {
     expect run_command("hill.csv --mhz 5800") == run_command("hill.csv --mhz 5800 {defaults}")
   })
 }
+
+// The first hides all that follows it in a terminal, and the second writes it from right to left.
+test "a name can't hide the verdict, or turn a figure round" with scenarios {
+  with_tool(() => {
+    code = each("\u{1b}[8m", "\u{202e}")
+    name = each("Tallo", "Deurali", "Mathlo")
+    ran = run_command("- --mhz 5800", input: hill.replace(name, name + code))
+    expect ran.exit_code == 0 and ran.stderr.contains(name)
+    expect not ran.stderr.contains(code) and not ran.stdout.contains(code)
+  })
+}
