@@ -38,7 +38,7 @@
   one ridge if they're within 2% of the path's length, or if there's no long gap between them and the
   treetops dip less than 3 m.
 - An unnamed ridge is called after a named point within 2% of the path's length. Names are cut at 32
-  characters.
+  characters, and a control character or a direction mark in one is shown as U+FFFD.
 - Room to spare is rounded down to 10 cm, and a shortfall is rounded up.
 - A survey is UTF-8 with commas, and its lengths are read to the nearest millimetre. A blank height,
   an unknown column, and a distance that repeats or goes back are all refused.

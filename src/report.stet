@@ -1,4 +1,5 @@
 // A plan in words, for the terminal and for the chart.
+import printf
 import unicode
 import ./geometry
 import ./masts { Masts, Poles }
@@ -18,8 +19,10 @@ pub fn metres(length: Int) -> Text { "{decimal(length)} m" }
 // A distance along the path, to the nearest metre.
 pub fn kilometres(distance: Int) -> Text { "{decimal((distance + 500) / 1000)} km" }
 
-// A name is put on one line and cut, so that it can't push what follows it off the chart.
-fn short_name(point: Point) -> Text { unicode.truncate(point.name.words().list().join(" "), 32) }
+// A name is made one short, plain line, so that it can't hide or garble what follows it.
+fn short_name(point: Point) -> Text {
+  unicode.truncate(printf.replace_control_chars(point.name.words().list().join(" ")), 32)
+}
 
 fn site_name(letter: Str, site: Point) -> Text {
   if site.name.is_empty() { "site {letter}" } else { "{short_name(site)} ({letter})" }

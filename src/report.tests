@@ -23,6 +23,10 @@ test "a ridge is named after its crest, a point nearby or a site" {
 expect short_name(Point { distance: 0, ground: 0, trees: 0, name: "Salla\r\nDanda" })
   == "Salla Danda"
 
+// Nepali spelling needs the invisible joiner.
+expect short_name(Point { distance: 0, ground: 0, trees: 0, name: "र्\u{200d}याले" })
+  == "र्\u{200d}याले"
+
 test "the warning names the longest gap, wherever it is, even on a blocked hop" {
   (second, third, longest) = each(
     (500, 800, "0 km to 0.5 km"),
