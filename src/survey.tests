@@ -54,6 +54,14 @@ test "ditto marks can't hide a ridge inside a name" {
   }
 }
 
+test "ditto marks can't hide a row that lacks its last comma, or follows a lone CR" {
+  hidden = each("\n100,90,0 ", "\r100,90,0,")
+  expect parse("{named_header}0,0,0,Wood\n50,0,0,\"{hidden}\"\n200,0,0,") fails Mistake {
+    line: 3,
+    problem: :row_in_name,
+  }
+}
+
 test "a name may have commas, or take two lines" {
   name = each("School, ward 4, Nangi, Myagdi", "School,\nNangi, Myagdi")
   expect parse("{named_header}0,0,0,\"{name}\"\n9,0,0,").site_a().name == name
