@@ -67,8 +67,23 @@ test "a name may have commas, or take two lines" {
   expect parse("{named_header}0,0,0,\"{name}\"\n9,0,0,").site_a().name == name
 }
 
+fn row_with(numbers: Str, name: Str?, name_column: Int) -> Text {
+  var cells = numbers.split(',').map(cell => Text(cell))
+  if name is some(cell) { cells.insert(name_column, cell) }
+  cells.join(",")
+}
+
 test "wherever two stray quotes fall, the survey is refused or keeps every point" {
-  text = each("{named_header}0,1,2,a\n3,4,5,\n6,7,8,b", "name,{header}a,0,1,2\n,3,4,5\nb,6,7,8")
+  name_column = each(0..4)
+  ending = each("\n", "\r\n", "\r")
+  middle_name: Str? = each("", none)  // A row with no name may have lost that cell altogether.
+  rows: List<Text> = [
+    row_with("0,1,2", "a", name_column),
+    row_with("3,4,5", middle_name, name_column),
+    row_with("6,7,8", "b", name_column),
+  ]
+  (above, below) = each((ending, "\n"), ("\n", ending))
+  text = "{row_with(header.trim(), "name", name_column)}\n{rows[0]}{above}{rows[1]}{below}{rows[2]}"
   for first in 0..=text.size {
     for second in first..=text.size {
       var damaged = copy text
