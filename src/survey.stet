@@ -61,10 +61,15 @@ fn read_length(reader: csv.Reader, column: Str, mistake: Mistake) -> Int {
   metres.units
 }
 
+const line_breaks = ascii_set("\r\n")
+const separators = ascii_set(",\r\n")
+
 // Stray quotes on two rows, such as ditto marks, make one valid cell of all that's between them,
-// which would lose a point. Such a cell has a line break, and a whole row's commas.
+// which would lose a point. Such a cell has a line break, and a whole row's commas or numbers.
 fn holds_a_row(cell: Str, columns: Size) -> Bool {
-  cell.has('\n') and cell.count(",") >= columns - 1
+  if cell.find_in(line_breaks) is none { return false }
+  numbers = cell.split_in(separators).filter_map(piece => piece.trim().to_float())
+  cell.count(",") >= columns - 1 or numbers.size >= number_columns.size
 }
 
 fn read_point(reader: csv.Reader) -> Point {
