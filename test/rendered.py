@@ -1,0 +1,71 @@
+#!/usr/bin/env python3
+"""Has a browser lay out charts, and checks what the SVG's source can't show."""
+import html
+import itertools
+import json
+import os
+import re
+import shutil
+import subprocess
+import sys
+from pathlib import Path
+
+
+def run(*command, **options):
+    return subprocess.run(command, capture_output=True, encoding="utf-8", timeout=300, **options)
+
+
+if not (shutil.which("chromium") and shutil.which("fc-list") and run("fc-list", "Liberation Sans").stdout):
+    Path(os.environ["SKIP_FILE"]).write_text("Chromium or the font Liberation Sans isn't installed")
+    sys.exit()
+
+
+def chart(rows, options=""):
+    survey = "distance_m,ground_m,trees_m,name\n" + "\n".join(rows)
+    ran = run(os.environ["PROGRAM"], "-", "--mhz", "5800", *options.split(), input=survey)
+    assert ran.stdout.endswith("</svg>\n"), ran.stderr
+    return ran.stdout
+
+
+def two_ridges(name, options=""):
+    rows = [f"0,0,0,{name}", f"200,9,0,{name}", "400,0,0,", f"570,8,0,{name}", f"1000,0,0,{name}"]
+    return chart(rows, options)
+
+
+def measure(charts, function):
+    """What a JavaScript function returns for each chart's svg element."""
+    page = Path("charts.html").resolve()
+    page.write_text(
+        f"""<meta charset=utf-8><style>text {{ font-family: "Liberation Sans" !important }}</style>
+        {"".join(charts)}<script>
+        document.body.textContent = JSON.stringify([...document.querySelectorAll("svg")].map({function}))
+        </script>""",
+        encoding="utf-8",
+    )
+    flags = "--headless --no-sandbox --disable-gpu --disable-background-networking --dump-dom"
+    ran = run("chromium", *flags.split(), f"--user-data-dir={page.parent}/browser", page.as_uri())
+    assert ran.returncode == 0, ran.stderr
+    results = json.loads(html.unescape(re.search("<body>(.*)</body>", ran.stdout, re.S)[1]))
+    assert len(results) == len(charts)
+    return results
+
+
+def check_lettering(charts):
+    faults = []
+    boxes = """svg => [...svg.querySelectorAll("text")].map(text => {
+        const page = svg.getBoundingClientRect(), box = text.getBoundingClientRect()
+        return { words: text.textContent, fits: page.left <= box.left && box.right <= page.right, ...box.toJSON() }
+    })"""
+    for texts in measure(charts, boxes):
+        faults += [f"off the page: {text['words']}" for text in texts if not text["fits"]]
+        for a, b in itertools.combinations(texts, 2):
+            # Two figures read as one unless there's about a space between them.
+            across = a["left"] < b["right"] + 3 and b["left"] < a["right"] + 3
+            if across and a["top"] < b["bottom"] and b["top"] < a["bottom"]:
+                faults.append(f"{a['words']} runs into {b['words']}")
+
+    assert not faults, f"{len(faults)} faults:\n" + "\n".join(faults[:10])
+
+
+# Names in capitals, and sections of ten feet.
+check_lettering([two_ridges("MOHARE DANDA COMMUNITY WOODLAND", "--section 3.048 --max-sections 10")])
