@@ -28,7 +28,7 @@ def chart(rows, options=""):
 
 
 def two_ridges(name, options=""):
-    rows = [f"0,0,0,{name}", f"200,9,0,{name}", "400,0,0,", f"570,8,0,{name}", f"1000,0,0,{name}"]
+    rows = [f"0,0,0,{name}", f"200,9,0,{name}", "400,0,0,", "570,8,0,", f"1000,0,0,{name}"]
     return chart(rows, options)
 
 
@@ -69,3 +69,14 @@ def check_lettering(charts):
 
 # Names in capitals, and sections of ten feet.
 check_lettering([two_ridges("MOHARE DANDA COMMUNITY WOODLAND", "--section 3.048 --max-sections 10")])
+
+# The longest name in each character, and axes with short and long figures.
+names = ['"' + (chr(code) * 33).replace('"', '""') + '"' for code in range(33, 127)]
+check_lettering(
+    [two_ridges(name) for name in names]
+    + [
+        two_ridges("", f"--section {section} --max-sections {count}")
+        for section in [0.305, 1.25, 2.5, 3, 3.048, 12.192]
+        for count in [1, 4, 5, 6, 9, 10, 11, 20, 50, 100]
+    ]
+)
