@@ -29,7 +29,7 @@ fn heading(plan: Plan) -> Block {
   warning = report.warning(plan)
   banner = Area { left, top: 86.0, width, height: if warning is none { 42.0 } else { 64.0 } }
   var parts: List<Html> = [
-    svg.text("title", left, 46.0, report.title(plan)),
+    svg.fitted_text("title", Spot { x: left, y: 46.0 }, report.title(plan), 24.0, width),
     svg.text("subtitle", left, 71.0, report.subtitle(plan)),
     svg.rectangle("{colour} tint", banner),
     svg.rectangle(colour, Area { ..banner, width: 160.0 }),

@@ -75,7 +75,7 @@ pub fn Frame.draw(self, id: Literal, height_title: Str, content: [Html]) -> Html
     parts.push(svg.text("tick middle", x, area.bottom() + 19.0, decimal(distance / per_unit)))
   }
 
-  parts.push(svg.upright_text("axis", area.left - 56.0, area.top + area.height / 2.0, height_title))
+  parts.push(svg.upright_text("axis", area.left - 62.0, area.top + area.height / 2.0, height_title))
   parts.push(
     svg.text(
       "axis middle",

@@ -1,6 +1,5 @@
 // Labels that stand in rows above a view, each with a line down to what it names.
 import markup
-import unicode
 import ./svg { Area, Spot }
 
 pub data Label { target: Spot, badge_class: Text, badge: Text, words: Text }
@@ -8,6 +7,7 @@ pub data Label { target: Spot, badge_class: Text, badge: Text, words: Text }
 const row_height = 24.0
 const badge_radius = 10.0
 const words_offset = 15.0
+const font_size = 13.0  // as in style.html
 
 // The words go to the right of the badge if there's room, and otherwise to its left.
 data Placement { row: Size, left: F64, right: F64, is_flipped: Bool }
@@ -16,8 +16,7 @@ data Placement { row: Size, left: F64, right: F64, is_flipped: Bool }
 fn place(labels: [Label], right_edge: F64) -> List<Placement> {
   var placed = List<Placement>()
   for label in labels {
-    // An SVG file can't measure its text, so this allows for wide letters.
-    length = words_offset + 7.6 * F64(unicode.display_width(label.words))
+    length = words_offset + svg.text_width(label.words, font_size)
     x = label.target.x
     is_flipped = x + length > right_edge
     (left, right) = if is_flipped {

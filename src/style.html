@@ -4,7 +4,7 @@ polyline { fill: none; stroke-linejoin: round }
 .middle { text-anchor: middle }
 .end { text-anchor: end }
 .paper { fill: #fff }
-.title { font-size: 24px; font-weight: bold }
+.title { font-weight: bold }
 .subtitle { font-size: 16px; fill: #56616b }
 .status { font-size: 17px; font-weight: bold; fill: #fff }
 .advice { font-size: 16px }

@@ -1,5 +1,6 @@
 // Shapes and text for an SVG picture. Positions are in pixels, and looks come from style.html.
 import markup
+import unicode
 
 pub data Spot { x: F64, y: F64 }
 
@@ -19,6 +20,27 @@ fn coordinates(spots: [Spot]) -> Text {
 
 pub fn text(class: Str, x: F64, y: F64, words: Str) -> Html {
   "<text class='{class}' x='{number(x)}' y='{number(y)}'>{words}</text>\n"
+}
+
+// About the most that a character takes, even in bold, as a part of the font's size.
+table letter_width(letter: Char) -> F64 {
+  'M' or 'W' or 'm' or 'w' or '@' or '%' or '…' => 1.0
+  ' ' or '.' or ',' or ':' or '(' or ')' or 'i' or 'j' or 'l' => 0.35
+  '0'..='9' => 0.58
+  'a'..='z' => 0.64
+  else      => 0.8
+}
+
+// An SVG file can't measure its text, so this errs on the wide side.
+pub fn text_width(words: Str, font_size: F64) -> F64 {
+  font_size
+    * words.char_list().sum(letter => letter_width(letter) * F64(unicode.display_width("{letter}")))
+}
+
+// Text that's set smaller than `font_size` if that's what it takes to fit in `width`.
+pub fn fitted_text(class: Str, start: Spot, words: Str, font_size: F64, width: F64) -> Html {
+  size = min(font_size, width / text_width(words, 1.0))
+  "<text class='{class}' x='{number(start.x)}' y='{number(start.y)}' style='font-size: {size.floor()}px'>{words}</text>\n"
 }
 
 // Text that reads upward, centred on a spot.

@@ -32,10 +32,10 @@ fn mark_class(plan: Plan, outcome: Outcome) -> Str {
   }
 }
 
-fn Plot.axes(self, plan: Plan) -> List<Html> {
-  area = @area
+const tick_font_size = 12.0  // as in style.html
 
-  // The labels are at whole sections, unless the chart reaches far beyond the tallest mast.
+// The labels are at whole sections, unless the chart reaches far beyond the tallest mast.
+fn Plot.labelled_heights(self, plan: Plan) -> List<Int> {
   section = plan.poles.section
   heights = if @span <= 2 * plan.poles.max_sections * section {
     svg.ticks(0, @span / section, 10).map(count => count * section)
@@ -43,8 +43,18 @@ fn Plot.axes(self, plan: Plan) -> List<Html> {
     svg.ticks(0, @span, 8)
   }
 
+  // Long figures, as for sections of ten feet, only fit at every other step.
+  step = heights[1]
+  is_crowded = heights.any(
+    height => svg.text_width("{report.decimal(height)} ", tick_font_size) > @pixels(step)
+  )
+  if is_crowded { heights.filter(height => height % (2 * step) == 0) } else { heights }
+}
+
+fn Plot.axes(self, plan: Plan) -> List<Html> {
+  area = @area
   var parts: List<Html> = [svg.rectangle("sky", area)]
-  for height in heights {
+  for height in @labelled_heights(plan) {
     spot = @spot(Beam { a: height, b: height })
     parts.push(svg.line("grid", [Spot { ..spot, y: area.top }, Spot { ..spot, y: area.bottom() }]))
     parts.push(svg.line("grid", [Spot { ..spot, x: area.left }, Spot { ..spot, x: area.right() }]))
@@ -57,7 +67,7 @@ fn Plot.axes(self, plan: Plan) -> List<Html> {
     svg.text("axis middle", area.left + area.width / 2.0, area.bottom() + 38.0, "Mast at A (m)")
   )
   parts.push(
-    svg.upright_text("axis", area.left - 56.0, area.top + area.height / 2.0, "Mast at B (m)")
+    svg.upright_text("axis", area.left - 62.0, area.top + area.height / 2.0, "Mast at B (m)")
   )
   parts
 }
@@ -86,7 +96,8 @@ fn Plot.marks(self, plan: Plan) -> List<Html> {
   parts
 }
 
-// Each ridge's number goes beside the middle of the stretch of boundary that it sets.
+// Each ridge's number goes beside the middle of the stretch of boundary that it sets, but keeps
+// off the axes' figures.
 fn Plot.badges(self, trade: Trade, limiting: [Ridge]) -> List<Html> {
   var parts = List<Html>()
   for index, ridge in limiting {
@@ -96,9 +107,12 @@ fn Plot.badges(self, trade: Trade, limiting: [Ridge]) -> List<Html> {
 
     middle = stretch.get(stretch.size / 2) else continue
     spot = @spot(middle.beam)
-    parts.push(
-      labels.badge(ridge_class(ridge), Spot { x: spot.x - 9.0, y: spot.y + 9.0 }, "{index + 1}")
-    )
+    centre = Spot {
+      x: max(spot.x - 9.0, @area.left + 3.0),
+      y: min(spot.y + 9.0, @area.bottom() - 3.0),
+    }
+
+    parts.push(labels.badge(ridge_class(ridge), centre, "{index + 1}"))
   }
 
   parts
