@@ -80,3 +80,28 @@ check_lettering(
         for count in [1, 4, 5, 6, 9, 10, 11, 20, 50, 100]
     ]
 )
+
+
+def check_colours(charts):
+    paints = """svg => [...svg.querySelectorAll("[class]:not(text, [class=''])")].map(shape => {
+        const { fill, fillOpacity, stroke } = getComputedStyle(shape)
+        return [shape.getAttribute("class"), [fill, fillOpacity, stroke]]
+    })"""
+    paint = {kind: tuple(look) for shapes in measure(charts, paints) for kind, look in shapes}
+    for kind, (fill, _, stroke) in paint.items():
+        assert fill != "rgb(0, 0, 0)" and (fill, stroke) != ("none", "none"), f"{kind} has no style"
+
+    # Whatever a key tells apart looks different.
+    for key in ["ground trees zone required intrusion", "clear unconfirmed out-of-stock obstructed chosen"]:
+        assert len({paint[kind] for kind in key.split()}) == len(key.split()), key
+
+    # Green is for go, and red for stop.
+    for kind, strongest in [("clear", 1), ("unconfirmed", 0), ("blocked", 0), ("intrusion", 0)]:
+        channels = [int(channel) for channel in re.findall(r"\d+", paint[kind][0])]
+        assert channels.index(max(channels)) == strongest, kind
+
+    # The land shows through the zone.
+    assert all(0 < float(paint[kind][1]) < 0.5 for kind in ["zone", "required"])
+
+
+check_colours([two_ridges("", options) for options in ["", "--max-gap 500", "--max-gap 500 --stock 4"]])
