@@ -73,3 +73,10 @@ test "it takes a gap that's over the limit to make two ridges" {
   expect crests("0,0,0\n400,10,0\n600,10,0\n1000,0,0").size == 1
   expect crests("0,0,0\n400,10,0\n600.001,10,0\n1000,0,0").size == 2
 }
+
+// The ridge beside mast A sets all of the boundary that's charted.
+test "the trees at a site are named when they're the worst shortfall, even off the boundary" {
+  wooded = hop_over("0,0,0\n10,17.99,0\n1000,0,15.1")
+  expect ridges_of(wooded, Poles { ..poles, stock: 11 }).map(ridge => (ridge.crest, ridge.spare))
+    == [(1, -21), (2, -100)]
+}
