@@ -80,3 +80,9 @@ test "the trees at a site are named when they're the worst shortfall, even off t
   expect ridges_of(wooded, Poles { ..poles, stock: 11 }).map(ridge => (ridge.crest, ridge.spare))
     == [(1, -21), (2, -100)]
 }
+
+// Masts of 9 m and 12 m clear the outer two, and miss the middle one by 2 mm.
+test "a ridge that costs a section is listed, however little it stands out" {
+  expect crests("0,0,0\n200,9.585,0\n350,0,0\n500,10.487,0\n650,0,0\n800,11.385,0\n1000,0,0")
+    == [1, 3, 5]
+}
