@@ -1,6 +1,7 @@
-import ./helpers { Steps, hop_along, hop_over, poles }
+import ./helpers { Steps, bare, hop_along, hop_over, poles }
 import ./hop { Hop }
 import ./masts { Masts, Poles }
+import ./survey { Metres }
 
 fn ridges_of(hop: Hop, kit: Poles = poles) -> List<Ridge> {
   find(Plan(hop, kit, 200_000), Trade(hop, kit))
@@ -85,4 +86,27 @@ test "the trees at a site are named when they're the worst shortfall, even off t
 test "a ridge that costs a section is listed, however little it stands out" {
   expect crests("0,0,0\n200,9.585,0\n350,0,0\n500,10.487,0\n650,0,0\n800,11.385,0\n1000,0,0")
     == [1, 3, 5]
+}
+
+type Offset = Int where 0 <= it <= 200
+type Excess = Int where 10 <= it <= 100
+
+test "a ridge is listed if it alone rules out any pair of masts" (
+  pair: Masts,
+  offsets: [Offset; 3],
+  excess: Excess,
+) {
+  // Three ridges just touch the pair's beam, and the middle one is `excess` higher.
+  kit = Poles { ..poles, max_sections: max(pair.a, pair.b) }
+  beam = kit.beam(pair)
+  var rows = "0,0,0"
+  for index, offset in offsets {
+    metre = 100 + 300 * index + offset
+    bulge = bare.earth_bulge(metre * 1000, (1000 - metre) * 1000)
+    touching = (beam.a * (1000 - metre) + beam.b * metre) / 1000 - bulge
+    top = if index == 1 { touching + excess } else { touching }
+    rows.add("\n{metre},{Metres.units(top)},0\n{metre + 50},-50,0")
+  }
+
+  expect ridges_of(hop_over("{rows}\n1000,0,0"), kit).any(ridge => ridge.crest == 3)
 }
