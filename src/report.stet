@@ -128,9 +128,7 @@ pub fn ridge_name(path: Survey, ridge: Ridge) -> Text {
   var named = List<Point>()
   for index in 1..path.points.size - 1 {
     point = path.points[index]
-    if not point.name.is_empty() and ridges.are_nearby(path, ridge.crest, index) {
-      named.push(point)
-    }
+    if not point.name.is_empty() and path.are_nearby(ridge.crest, index) { named.push(point) }
   }
 
   closest = named.min_by(point => (point.distance - crest.distance).abs()) else return "Ridge"

@@ -14,14 +14,7 @@ pub data Ridge {
 
 // Two limiting points are on one ridge if they're close, or if the survey shows that there's no
 // real dip between them.
-const nearby_percent = 2
 const least_dip = 3000
-
-// Whether two points are so close that they'd share a name on a map of the whole path.
-pub fn are_nearby(path: Survey, first: Size, second: Size) -> Bool {
-  apart = (path.points[second].distance - path.points[first].distance).abs()
-  apart * 100 <= path.length() * nearby_percent
-}
 
 fn has_dip_between(path: Survey, first: Size, last: Size) -> Bool {
   start = path.points[first]
@@ -48,7 +41,7 @@ fn are_on_one_ridge(plan: Plan, first: Size, last: Size) -> Bool {
 
   path = plan.hop.survey
   if path.is_site(first) or path.is_site(last) { return false }
-  if are_nearby(path, first, last) { return true }
+  if path.are_nearby(first, last) { return true }
   not has_gap_between(plan, first, last) and not has_dip_between(path, first, last)
 }
 

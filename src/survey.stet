@@ -29,6 +29,14 @@ pub fn Survey.site_b(self) -> read Point { @points[@points.size - 1] }
 pub fn Survey.length(self) -> Distance { @site_b().distance }
 pub fn Survey.is_site(self, index: Size) -> Bool { index == 0 or index == @points.size - 1 }
 
+const nearby_percent = 2
+
+// Whether two points are so close that they'd share a name on a map of the whole path.
+pub fn Survey.are_nearby(self, first: Size, second: Size) -> Bool {
+  apart = (@points[second].distance - @points[first].distance).abs()
+  apart * 100 <= @length() * nearby_percent
+}
+
 pub table Problem | message: Str {
   not_utf8        | "this isn't UTF-8 text, so save the survey as CSV UTF-8"
   bad_header      | "the columns must be distance_m, ground_m, trees_m and, if you like, name"

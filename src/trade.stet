@@ -5,12 +5,14 @@ import ./masts { Poles }
 // A beam that can't be lowered, and the index of the surveyed point that it rests on.
 pub data Rest { beam: Beam, point: Size }
 
+fn Rest.tilt(self) -> Int { @beam.b - @beam.a }
+
 pub data Trade {
   reach: Height,         // the greatest mast height that's worth charting
   boundary: List<Rest>,  // from a tall mast at A round to a tall mast at B
 }
 
-// At this many steps each way, the boundary's corners are cut by about a pixel, on the safe side.
+// At this many steps each way, the boundary's bends are cut by about a pixel, on the safe side.
 const tilt_steps = 200
 
 // The beam clears the path, and a millimetre lower it wouldn't clear its point.
@@ -36,6 +38,16 @@ fn rest_at(hop: Hop, tilt: Int) -> Rest {
   Rest { beam: Beam { a: grounded.a + lift, b: grounded.b + lift }, point }
 }
 
+// Where the beam passes from one ridge to another, it may rest on a third for just a few tilts. So
+// this closes in on each such corner of the boundary.
+fn rests_between(hop: Hop, from: Rest, to: Rest) -> List<Rest> {
+  claim every rest in result { is_resting(hop, rest) }
+
+  if to.tilt() - from.tilt() <= 1 or hop.survey.are_nearby(from.point, to.point) { return [] }
+  middle = rest_at(hop, (from.tilt() + to.tilt()) / 2)
+  rests_between(hop, from, middle) + [middle] + rests_between(hop, middle, to)
+}
+
 // The least height at which two equal masts would work.
 pub fn equal_height(hop: Hop) -> Height {
   claim clears_path(hop, result, result) and not clears_path(hop, result - 1, result - 1)
@@ -53,7 +65,12 @@ pub fn Trade.new(hop: Hop, poles: Poles) -> Trade {
   reach = if needed <= tallest { tallest } else { needed * 3 / 2 }
 
   var boundary = List<Rest>()
-  for step in -tilt_steps..=tilt_steps { boundary.push(rest_at(hop, reach * step / tilt_steps)) }
+  for step in -tilt_steps..=tilt_steps {
+    next = rest_at(hop, reach * step / tilt_steps)
+    if boundary.last() is some(last) { boundary.append(rests_between(hop, last, next)) }
+    boundary.push(next)
+  }
+
   Trade { reach, boundary }
 }
 
