@@ -135,11 +135,19 @@ claim before chart.draw(planned, charted, _) {
   every rest in charted.boundary { is_resting(planned.hop, rest) }
 }
 
+// No pair that can be built is off the chart of pairs.
+claim before chart.draw(planned, charted, _) {
+  charted.reach >= planned.poles.max_sections * planned.poles.section
+}
+
 fn main() -> u8 {
   // A script that trusts the exit code never sends anyone up with masts that aren't known to work.
   claim if result == 0 {
     any make_plan(_, _) returned planned { is_asked_for(planned) and planned.verdict is :clear(_) }
   }
+
+  // Nor does it take an old chart for this one, after a save that failed.
+  claim if result <= 1 { io.save_or_print returned _ }
 
   options = cli.read<Options>("radiopath") catch e { return cli.report(e) }
   run(options) catch failure {

@@ -31,6 +31,15 @@ pub type Plan {
     }
   }
 
+  // A tie goes to the pair whose taller mast is shortest, and then to the shorter mast at A.
+  claim every other: Masts {
+    if is_usable(@hop, @poles, other)
+        and @verdict.masts() is some(chosen)
+        and chosen.a + chosen.b == other.a + other.b {
+      (max(chosen.a, chosen.b), chosen.a) <= (max(other.a, other.b), other.a)
+    }
+  }
+
 pub fn Verdict.masts(self) -> Masts? {
   // Plan's claims are worded with this.
   claim if result is some(chosen) {
