@@ -10,7 +10,15 @@
   many stack in one mast, and optionally on how many there are in all. Mixed lengths aren't planned.
 - **Should a steep hop get a wider zone?** We use the textbook formula, with map distances and with
   clearance measured straight up. On a beam that climbs at 10° the zone really reaches about 2%
-  further down than that, and at 20° about 10%. Raise `--fresnel` for such a hop.
+  further down than that, and at 20° about 10%. On 3 km at 20°, that's 0.37 m at 5800 MHz and 0.57 m
+  at 2400 MHz, which comes out of the margin. Raise `--fresnel` for such a hop.
+- **Should the hop's length be given separately?** The last row is taken as site B, so a survey that
+  has lost its last rows is planned as a shorter hop, and may be CLEAR. An option for the length would
+  make the missing end a gap.
+- **Should the shading on the chart of pairs stop at what can be built?** It's about height alone, to
+  show what the hop would take, so even a BLOCKED chart has a green region.
+- **Should `--out` refuse to replace a file that isn't a chart?** It replaces any but the survey's
+  own, and can't know where a pipe came from, so `cat hop.csv | radiopath - -o hop.csv` loses it.
 
 ## Rules that must always hold
 1. The masts that I'm told to build clear every surveyed point, trees and the earth's curve
@@ -32,7 +40,7 @@
   chart of pairs reaches beyond them, to show what the hop would take.
 - A hop that's both blocked and has a long gap is BLOCKED, and the gap is still reported.
 - Only surveyed points decide the verdict. If land that ran straight between two of them would reach
-  into the required clearance, a CLEAR hop also gets a "Take care" line.
+  into the required clearance, a CLEAR hop also gets a "Take care" line. That's good to about 2 cm.
 - A ridge is limiting if the lowest working beam rests on it for some charted heights of more than
   one section, or if it's the tightest point for the masts that are drawn. Limiting points count as
   one ridge if they're within 2% of the path's length, or if there's no long gap between them and the

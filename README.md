@@ -64,7 +64,9 @@ These are proved, for any survey and options once they've been read:
   is settled as NOTES.md says.
 - The verdict is never CLEAR if two neighbouring points are more than `--max-gap` apart. Every such
   gap is found, and none is longer than the one that's picked as the longest.
-- Apart from `--help`, only a CLEAR hop exits with 0.
+- Apart from `--help`, only a CLEAR hop exits with 0, and no run exits with 0 or 1 unless it wrote
+  its output.
+- No labelled ridge reaches across a long gap, unless that's at most 2% of the path.
 - For the chart of pairs, a pair is judged to work exactly if it can be built and clears the path.
   The corners of the region to shade all clear the path, and so does any pair between two that do.
   The shading is about height alone, so it can cover pairs that can't be built.
@@ -77,11 +79,11 @@ these are only tested:
 - **Drawing.** The tests read the finished SVG against its axes. They check each side view's stated
   exaggeration, its land, masts and labels, and the marks, axis titles, key and shading on the chart
   of pairs. That includes that the shading reaches the heights that work, to within two pixels,
-  except at the plot's top left and bottom right corners. They don't render it, so they don't check
-  the colours in src/style.html.
+  except at the plot's top left and bottom right corners. Where Chromium is installed, a script
+  checks the colours, and that long names and figures fit. It only tries Latin letters, in one font.
 - **Advice:** finding the limiting ridges, which masts come closest on a blocked hop and what it
   would take, and the warning about the land between points.
-- **Saving** the chart, and never over the survey.
+- **Saving** the chart, and not over the file that the survey was read from.
 
 The tests also compare the verdict with a separate model. Overflow, indexes and the ranges of numbers
 are checked at run time, so the proofs don't rule out a crash.
