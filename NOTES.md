@@ -1,22 +1,6 @@
 # Notes
 
 ## Open questions about the spec
-- **What is "the required margin"?** The spec gives no figure. We ask for 60% of the first Fresnel
-  zone's radius, which is the usual rule, plus 1 m for tree growth and survey error. `--fresnel` and
-  `--margin` change them.
-- **How long is "a long unsurveyed gap"?** We say more than 200 m between neighbouring points.
-  `--max-gap` changes it.
-- **What are "the available pole sections"?** We take them to be of one length, with a limit on how
-  many stack in one mast, and optionally on how many there are in all. Mixed lengths aren't planned.
-- **Should a steep hop get a wider zone?** We use the textbook formula, with map distances and with
-  clearance measured straight up. On a beam that climbs at 10° the zone really reaches about 2%
-  further down than that, and at 20° about 10%. On 3 km at 20°, that's 0.37 m at 5800 MHz and 0.57 m
-  at 2400 MHz, which comes out of the margin. Raise `--fresnel` for such a hop.
-- **Should the hop's length be given separately?** The last row is taken as site B, so a survey that
-  has lost its last rows is planned as a shorter hop, and may be CLEAR. An option for the length would
-  make the missing end a gap.
-- **Should the shading on the chart of pairs stop at what can be built?** It's about height alone, to
-  show what the hop would take, so even a BLOCKED chart has a green region.
 - **Should `--out` refuse to replace a file that isn't a chart?** It replaces any but the survey's
   own, and can't know where a pipe came from, so `cat hop.csv | radiopath - -o hop.csv` loses it.
 
@@ -38,6 +22,10 @@
   the shorter mast at A.
 - A blocked hop is drawn with the buildable masts that come closest. If even the tallest fail, the
   chart of pairs reaches beyond them, to show what the hop would take.
+- The shading on the chart of pairs is about height alone, so even a BLOCKED chart has some. The key
+  explains it, with a swatch that's green, or amber like the shading if there's a long gap.
+- In the close-up, a ridge's badge never covers its crest or anything that's "In the way". It stands
+  above the frame, with a dashed line to the crest, or to the frame's edge if the crest is beyond that.
 - A hop that's both blocked and has a long gap is BLOCKED, and the gap is still reported.
 - Only surveyed points decide the verdict. If land that ran straight between two of them would reach
   into the required clearance, a CLEAR hop also gets a "Take care" line. That's good to about 2 cm.

@@ -33,7 +33,7 @@ where there are none. The `name` column is optional.
 |-|-|-|
 | `--mhz` | required | the radio's frequency |
 | `-o`, `--out` | standard output | where the chart goes. The summary goes to standard error |
-| `--section` | 3 | the metres that one pole section adds |
+| `--section` | 3 | the metres that one pole section adds. They're all of this length |
 | `--max-sections` | 6 | the most sections in one mast, up to 100 |
 | `--stock` | no limit | the sections that there are for both masts together |
 | `--fresnel` | 60 | the percentage of the first Fresnel zone's radius that has to be clear |
@@ -48,6 +48,15 @@ where there are none. The `name` column is optional.
 | BLOCKED | 1 | No masts that can be built clear the surveyed points. |
 
 A mistake in the survey or the options exits with 2, and a chart that can't be written with 3.
+
+## What to check yourself
+
+- **Check site B and the length in the summary's first line.** A survey that has lost its last rows
+  is planned as a shorter hop, which may be CLEAR.
+- **Raise `--fresnel` for a steep hop.** The zone is the textbook one, with map distances and with
+  clearance measured straight up. On a beam that climbs at 10° it really reaches about 2% further
+  down, and at 20° about 10%, so use 66 there in place of 60. On 3 km at 20°, the error is 0.37 m at
+  5800 MHz and 0.57 m at 2400 MHz, which otherwise comes out of the margin.
 
 ## What's proved, and what isn't
 
