@@ -44,6 +44,29 @@ test "a survey that can't be used is refused" with scenarios {
   })
 }
 
+const header = "distance_m,ground_m,trees_m,name"
+
+test "a name with a line break is refused where its row starts, with no chart" with scenarios {
+  with_tool(() => {
+    problem = "a name must be on one line, so look for a stray quote or a line break"
+    write_file("hop.csv", "{header}\n0,0,0,School\n50,0,0,\"\n100,90,\"\n150,0,0,Post\n")
+    expect run_command("hop.csv --mhz 5800 -o hop.svg") == refused("line 3: {problem}")
+    input = "{header}\n0,0,0,School\n\n50,0,0,Field\n150,0,0,\"Health post\n\"\n"
+    expect run_command("- --mhz 5800 -o hop.svg", input) == refused("line 5: {problem}")
+    expect read_file("hop.svg") is none
+  })
+}
+
+test "a name on one line is read whole, commas and all" with scenarios {
+  with_tool(() => {
+    input = "{header}\r\n0,0,0,\"School, wards 1, 2, 3\"\r\n150,0,0,Post\r\n"
+    ran = run_command("- --mhz 5800 -o hop.svg", input)
+    expect ran.exit_code == 0 and ran.stdout == ""
+    expect ran.stderr.lines()[0]
+      == "From School, wards 1, 2, 3 (A) to Post (B), 0.15 km at 5800 MHz"
+  })
+}
+
 // The exit code and the verdict's line.
 fn verdict(options: Str) -> (Int, Text) {
   ran = run_command("hill.csv {options}")

@@ -62,6 +62,14 @@ test "ditto marks can't hide a row that lacks its last comma, or follows a lone 
   }
 }
 
+// These two rows would make one point, at 50 m and with the name "0".
+test "stray quotes can't hide a row inside a number" {
+  expect parse("{named_header}0,200,0,\n50,\"\n100\",290,0\n150,200,0,") fails Mistake {
+    line: 3,
+    problem: :bad_ground,
+  }
+}
+
 test "a name may have commas, or take two lines" {
   name = each("School, ward 4, Nangi, Myagdi", "School,\nNangi, Myagdi")
   expect parse("{named_header}0,0,0,\"{name}\"\n9,0,0,").site_a().name == name
