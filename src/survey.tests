@@ -104,6 +104,35 @@ test "wherever two stray quotes fall, the survey is refused or keeps every point
   }
 }
 
+// Each row that's left if any of these cells are lost, but not all.
+fn remnants(row: Str) -> List<Text> {
+  var rows = List<Text>()
+  for cell in row.split(',') {
+    rows.append(rows.map(start => "{start},{cell}") + [Text(cell)])
+  }
+
+  rows
+}
+
+fn with_a_quote(row: Str) -> List<Text> {
+  List.filled_by(row.size + 1, at => "{row[..at]}\"{row[at..]}")
+}
+
+test "whatever cells two rows have lost, every row is a point or the survey is refused" {
+  name_column = each(0..4)
+  ending = each("\n", "\r\n", "\r")
+  start = "{row_with(header.trim(), "name", name_column)}\n{row_with("0,0,0", "a", name_column)}"
+  end = row_with("99,0,0", "b", name_column)
+  uppers = remnants(row_with("3,4,5", "", name_column)).filter(row => not row.is_empty())
+  lowers = remnants(row_with("6,7,8", "", name_column)).filter(row => not row.is_empty())
+  for upper in uppers + uppers.flat_map(with_a_quote) {
+    for lower in lowers + lowers.flat_map(with_a_quote) {
+      path = parse("{start}\n{upper}{ending}{lower}\n{end}") catch _ { continue }
+      expect path.points.map(point => point.distance) == [0, 3000, 6000, 99_000]
+    }
+  }
+}
+
 test "a mistake's line counts blank lines, and those inside a name" {
   start = "\r\n{named_header}0,0,0,\"Tallo\nGaun\"\r\n\n5,0,0,\n"
   (row, problem) = each(
