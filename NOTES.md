@@ -14,6 +14,7 @@
 5. The pairs of masts that the chart marks as working are exactly those that do.
 6. The chart always states its vertical exaggeration, and the figure is the one it's drawn to.
 7. A mistake in my survey is refused with its line number, and never guessed at or skipped.
+8. Every row of my survey is a point of the plan, or else the survey is refused.
 
 ## Other rules
 - The antenna is at the very top of its mast, and a mast has at least one section.
@@ -38,8 +39,6 @@
 - Room to spare is rounded down to 10 cm, and a shortfall is rounded up.
 - A survey is UTF-8 with commas, and its lengths are read to the nearest millimetre. A blank height,
   an unknown column, and a distance that repeats or goes back are all refused.
-- A name that has a line break is refused if it has three or more commas, or as many parts that are
-  just numbers, since that's what two stray quotes, such as ditto marks, make of the rows between them.
 - A path is at most 500 km, ground is from -1,000 to 9,000 m, and trees are at most 1,000 m. The
   frequency is from 30 to 300,000 MHz, so 5.8, meant as gigahertz, is refused.
 - `--out` can't name the survey's file, even if that's given as standard input by `< file`.

@@ -29,6 +29,10 @@ where there are none. The `name` column is optional.
     150,2251,12,Pine wood
     300,2240,0,Health post
 
+A name must be on one line, and needs quotes around it if it has commas. One with a line break (LF or
+CR) anywhere in it is refused, with the line where its row starts, and so is a number. That's because
+two stray quotes, such as ditto marks, would otherwise hide the rows between them.
+
 | Option | Default | Meaning |
 |-|-|-|
 | `--mhz` | required | the radio's frequency |

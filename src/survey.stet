@@ -43,7 +43,7 @@ pub table Problem | message: Str {
   bad_distance    | "distance_m must be a number from 0 to 500000"
   bad_ground      | "ground_m must be a number from -1000 to 9000"
   bad_trees       | "trees_m must be a number from 0 to 1000 (write 0 where there are none)"
-  row_in_name     | "a quote in this name takes in the row below, so close it or remove it"
+  broken_name     | "a name must be on one line, so look for a stray quote or a line break"
   not_from_zero   | "the first row is where mast A stands, so its distance_m must be 0"
   out_of_order    | "distance_m must be greater than in the row above"
   too_few_points  | "a survey needs at least a row for each of the two sites"
@@ -61,30 +61,24 @@ fn is_valid_header(names: [Text]) -> Bool {
     and names.all(name => name == "name" or number_columns.has(name))
 }
 
+const line_breaks = ascii_set("\r\n")
+
+// Stray quotes on two rows, such as ditto marks, make one valid cell of all that's between them,
+// which would lose a point. Nothing tells that from a cell on two lines, so both are refused.
+fn has_line_break(cell: Str) -> Bool { cell.find_in(line_breaks) is not none }
+
 // Reads metres to the nearest millimetre, since mapping programs write many more decimals.
 fn read_length(reader: csv.Reader, column: Str, mistake: Mistake) -> Int {
   cell = reader.get(column) else panic("the header was checked")
+  if has_line_break(cell) { fail mistake }
   number = cell.trim().to_float() else fail mistake
   metres = Metres.from_float(number, :half_even) else fail mistake
   metres.units
 }
 
-const line_breaks = ascii_set("\r\n")
-const separators = ascii_set(",\r\n")
-
-// Stray quotes on two rows, such as ditto marks, make one valid cell of all that's between them,
-// which would lose a point. Such a cell has a line break, and a whole row's commas or numbers.
-fn holds_a_row(cell: Str, columns: Size) -> Bool {
-  if cell.find_in(line_breaks) is none { return false }
-  numbers = cell.split_in(separators).filter_map(piece => piece.trim().to_float())
-  cell.count(",") >= columns - 1 or numbers.size >= number_columns.size
-}
-
 fn read_point(reader: csv.Reader) -> Point {
   name = reader.get("name") else ""
-  if holds_a_row(name, reader.names.size) {
-    fail Mistake { line: reader.line, problem: :row_in_name }
-  }
+  if has_line_break(name) { fail Mistake { line: reader.line, problem: :broken_name } }
 
   bad_distance = Mistake { line: reader.line, problem: :bad_distance }
   bad_ground = Mistake { line: reader.line, problem: :bad_ground }

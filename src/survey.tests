@@ -45,12 +45,12 @@ const named_header = "distance_m,ground_m,trees_m,name\n"
 test "ditto marks can't hide a ridge inside a name" {
   expect parse("{named_header}0,0,0,Wood\n50,0,0,\"\n100,90,0,\"\n200,0,0,") fails Mistake {
     line: 3,
-    problem: :row_in_name,
+    problem: :broken_name,
   }
 
   expect parse("name,{header}Wood,0,0,0\n\",50,90,0\n\",100,0,0\n,200,0,0") fails Mistake {
     line: 3,
-    problem: :row_in_name,
+    problem: :broken_name,
   }
 }
 
@@ -58,7 +58,7 @@ test "ditto marks can't hide a row that lacks its last comma, or follows a lone 
   hidden = each("\n100,90,0 ", "\r100,90,0,")
   expect parse("{named_header}0,0,0,Wood\n50,0,0,\"{hidden}\"\n200,0,0,") fails Mistake {
     line: 3,
-    problem: :row_in_name,
+    problem: :broken_name,
   }
 }
 
@@ -70,9 +70,18 @@ test "stray quotes can't hide a row inside a number" {
   }
 }
 
-test "a name may have commas, or take two lines" {
-  name = each("School, ward 4, Nangi, Myagdi", "School,\nNangi, Myagdi")
+test "a name may have commas" {
+  name = each("School, ward 4, Nangi, Myagdi", "100,90,0,")
   expect parse("{named_header}0,0,0,\"{name}\"\n9,0,0,").site_a().name == name
+}
+
+test "a line break anywhere in a name is refused" {
+  name = each("", "School,Nangi, Myagdi")
+  ending = each("\n", "\r\n", "\r")
+  for at in 0..=name.size {
+    text = "{named_header}0,0,0,\"{name[..at]}{ending}{name[at..]}\"\n9,0,0,"
+    expect parse(text) fails Mistake { line: 2, problem: :broken_name }
+  }
 }
 
 fn row_with(numbers: Str, name: Str?, name_column: Int) -> Text {
@@ -133,12 +142,13 @@ test "whatever cells two rows have lost, every row is a point or the survey is r
   }
 }
 
-test "a mistake's line counts blank lines, and those inside a name" {
-  start = "\r\n{named_header}0,0,0,\"Tallo\nGaun\"\r\n\n5,0,0,\n"
+test "a mistake's line counts blank lines" {
+  start = "\r\n{named_header}0,0,0,\"Tallo Gaun\"\r\n\r\n\n5,0,0,\n"
   (row, problem) = each(
     (",,,", Problem.bad_distance),
     ("6,x,0,", Problem.bad_ground),
     ("6,0,,", Problem.bad_trees),
+    ("6,0,0,\"Mathlo\nGaun\"", Problem.broken_name),
     ("5.0004,0,0,", Problem.out_of_order),
   )
   expect parse("{start}{row}\n9,0,0,") fails Mistake { line: 7, problem }
