@@ -64,8 +64,9 @@ A mistake in the survey or the options exits with 2, and a chart that can't be w
 
 ## What's proved, and what isn't
 
-These are proved, for any survey and options once they've been read:
+These are proved, for any survey and options:
 
+- A survey that's accepted has as many points as rows, and no row takes more than one line.
 - The chart and the summary are given a plan for that survey, with the frequency, the clearance, the
   k-factor, the poles and the gap limit that the options gave.
 - Suggested masts are whole numbers of sections, within the limit for one mast and the stock. So are
@@ -84,10 +85,10 @@ These are proved, for any survey and options once they've been read:
   The corners of the region to shade all clear the path, and so does any pair between two that do.
   The shading is about height alone, so it can cover pairs that can't be built.
 
-The proofs start after the reading, and stop before a result is turned into words or pixels. So
-these are only tested:
+The proofs leave out most of the reading, and stop before a result is turned into words or pixels.
+So these are only tested:
 
-- **Reading** the survey and the options, and refusing a mistake with its line number.
+- **Reading** the survey's values and the options, and refusing a mistake with its line number.
 - **Wording:** that each height, gap and option is written in its own place, and the count of gaps.
 - **Drawing.** The tests read the finished SVG against its axes. They check each side view's stated
   exaggeration, its land, masts and labels, and the marks, axis titles, key and shading on the chart

@@ -99,14 +99,35 @@ pub fn decode(contents: [u8]) -> Str {
   }
 }
 
+// The cells of each row under the header.
+spec fn rows_of(text: [u8]) -> List<List<List<u8>>> {
+  csv.table_of(csv.after_records(csv.without_bom(text, true), ',', false, 1), ',')
+}
+
+spec fn is_one_line(row: [List<u8>]) -> Bool {
+  every cell in row { not cell.has('\n') and not cell.has('\r') }
+}
+
 // Fails with a Mistake, or with a csv.ParseError if the text isn't CSV.
 pub fn parse(text: Str) -> Survey {
+  // No row is skipped, and none hides inside another.
+  claim if succeeds { result.points.size == rows_of(text).size }
+  claim if succeeds {
+    every row in rows_of(text) { is_one_line(row) }
+  }
+
   var reader = csv.named_reader(text, ',')
   reader.rename_columns(name => name.trim().lower_ascii())
   if not is_valid_header(reader.names) { fail Mistake { line: reader.line, problem: :bad_header } }
 
   var points = List<Point>()
   while reader.next() {
+    invariant not reader.is_exact() and reader.separator_byte() == ','
+    invariant is_valid_header(reader.names) and csv.are_nonempty_names_unique(reader.names)
+    invariant points.size <= rows_of(text).size
+    invariant rows_of(text)[points.size..] == csv.table_of(reader.remaining(), ',')
+    invariant every i in 0..points.size { is_one_line(rows_of(text)[i]) }
+
     point = read_point(reader)
     if points.last() is some(previous) {
       if point.distance <= previous.distance {
