@@ -145,6 +145,39 @@ test "the chart never replaces the survey, and a lost chart is reported" with sc
   })
 }
 
+const wood = "{header}\n0,2260,0,School\n150,2251,12,Pine wood\n300,2240,0,Health post\n"
+const not_a_chart = "--out would replace a file that isn't a chart"
+
+test "the chart doesn't replace a survey that was piped in" with scenarios {
+  with_tool(() => {
+    write_file("hop.csv", wood)
+    write_file("hop.svg", "")
+    expect run_command("- --mhz 5800 -o hop.csv", input: wood) == refused(not_a_chart)
+    expect read_file("hop.csv") == wood
+
+    // It does replace an empty file, and then an earlier chart.
+    for (options, exit_code, line) in [
+      ("", 0, "CLEAR: Build 15 m (5 sections) at A and 18 m (6 sections) at B."),
+      ("--stock 6", 1, "BLOCKED: The hop needs at least 11 sections, and there are only 6."),
+    ] {
+      ran = run_command("hop.csv --mhz 5800 {options} -o hop.svg")
+      expect ran.exit_code == exit_code and ran.stdout == "" and ran.stderr.lines()[1] == line
+      expect read_file("hop.svg") == run_command("hop.csv --mhz 5800 {options}").stdout
+    }
+  })
+}
+
+test "the chart doesn't replace another hop's survey, whatever that's called" with scenarios {
+  with_tool(() => {
+    name = each("west.csv", "west.svg")
+    west = "{header}\n0,0,0,School\n150,0,0,Post\n"
+    write_file("east.csv", wood)
+    write_file(name, west)
+    expect run_command("east.csv --mhz 5800 -o {name}") == refused(not_a_chart)
+    expect read_file(name) == west
+  })
+}
+
 test "level ground that the zone would reach between two points gets a warning" with scenarios {
   with_tool(() => {
     field = "distance_m,ground_m,trees_m\n0,0,0\n200,0,0"
