@@ -140,6 +140,22 @@ claim before chart.draw(planned, charted, _) {
   charted.reach >= planned.poles.max_sections * planned.poles.section
 }
 
+// This run has seen that there's no file at `target`, or one that's empty or begins as a chart
+// does.
+spec fn has_nothing_to_lose(target: Path) -> Bool {
+  (any io.stat(path) returned found { path == target and found?.kind != :file })
+    or every contents: List<u8> {
+      if io.holds(target.display(), contents) { contents.size == 0 or contents.starts_with("<svg") }
+    }
+}
+
+// The only file that's ever changed is one that was first found to hold nothing else.
+claim never uses files except [files.read, io.save_or_print]
+
+claim before io.save_or_print(out, _) {
+  io.save_or_print never called and if out is some(target) { has_nothing_to_lose(target) }
+}
+
 fn main() -> u8 {
   // A script that trusts the exit code never sends anyone up with masts that aren't known to work.
   claim if result == 0 {
