@@ -1,8 +1,7 @@
 # Notes
 
 ## Open questions about the spec
-- **Should `--out` refuse to replace a file that isn't a chart?** It replaces any but the survey's
-  own, and can't know where a pipe came from, so `cat hop.csv | radiopath - -o hop.csv` loses it.
+None.
 
 ## Rules that must always hold
 1. The masts that I'm told to build clear every surveyed point, trees and the earth's curve
@@ -15,6 +14,7 @@
 6. The chart always states its vertical exaggeration, and the figure is the one it's drawn to.
 7. A mistake in my survey is refused with its line number, and never guessed at or skipped.
 8. Every row of my survey is a point of the plan, or else the survey is refused.
+9. `--out` never changes an existing file unless it's empty or begins with `<svg`.
 
 ## Other rules
 - The antenna is at the very top of its mast, and a mast has at least one section.
@@ -42,3 +42,4 @@
 - A path is at most 500 km, ground is from -1,000 to 9,000 m, and trees are at most 1,000 m. The
   frequency is from 30 to 300,000 MHz, so 5.8, meant as gigahertz, is refused.
 - `--out` can't name the survey's file, even if that's given as standard input by `< file`.
+- `--out /dev/stdout` is a link like any other, so it's refused after `>> survey.csv`.

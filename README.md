@@ -53,6 +53,11 @@ two stray quotes, such as ditto marks, would otherwise hide the rows between the
 
 A mistake in the survey or the options exits with 2, and a chart that can't be written with 3.
 
+`--out` replaces an existing file only if that's empty or begins with `<svg`, as every chart does. So
+another program's SVG may be replaced too. The file's name makes no difference, and a link is judged
+by the file that it leads to. Any other file is left untouched, with exit code 2, or 3 if it can't be
+read. A shell's `> file` gets no such check.
+
 ## What to check yourself
 
 - **Check site B and the length in the summary's first line.** A survey that has lost its last rows
@@ -80,6 +85,9 @@ These are proved, for any survey and options:
   gap is found, and none is longer than the one that's picked as the longest.
 - Apart from `--help`, only a CLEAR hop exits with 0, and no run exits with 0 or 1 unless it wrote
   its output.
+- Saving the chart is the only change to any file. It comes only after the run has seen that `--out`
+  leads to no regular file, or to one that's empty or begins with `<svg`. That doesn't cover what
+  another program writes there while the chart is being saved.
 - No labelled ridge reaches across a long gap, unless that's at most 2% of the path.
 - For the chart of pairs, a pair is judged to work exactly if it can be built and clears the path.
   The corners of the region to shade all clear the path, and so does any pair between two that do.
@@ -97,7 +105,8 @@ So these are only tested:
   checks the colours, and that long names and figures fit. It only tries Latin letters, in one font.
 - **Advice:** finding the limiting ridges, which masts come closest on a blocked hop and what it
   would take, and the warning about the land between points.
-- **Saving** the chart, and not over the file that the survey was read from.
+- **Saving:** that an empty file or an earlier chart is replaced, the message and the exit code for any
+  other, and links, devices and pipes.
 
 The tests also compare the verdict with a separate model. Overflow, indexes and the ranges of numbers
 are checked at run time, so the proofs don't rule out a crash.

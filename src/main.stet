@@ -102,6 +102,23 @@ fn unwritten(error: io.Error) -> Failure {
   Failure { exit_code: 3, message: "the chart wasn't written: {error}" }
 }
 
+const chart_start = "<svg"
+
+// Only a regular file is read, since reading a pipe or a device could wait forever.
+fn may_replace(target: Path) -> Bool {
+  if io.stat(target)?.kind != :file { return true }
+  file = io.open(target)
+  file.size() == 0 or file.read_exact(0, chart_start.size) == chart_start.bytes
+}
+
+fn write_chart(out: Path?, picture: Str) {
+  if out is some(target) and not (may_replace(target) catch e { fail unwritten(e) }) {
+    fail refusal("--out would replace a file that isn't a chart")
+  }
+
+  io.save_or_print(out, add => add(picture)) catch e { fail unwritten(e) }
+}
+
 fn run(options: Options) -> u8 {
   (contents, input) = read_input(options.survey.path()) catch e { fail refusal("{e}") }
   out = options.out?.path()
@@ -116,7 +133,7 @@ fn run(options: Options) -> u8 {
   trade = Trade(planned.hop, planned.poles)
   limiting = ridges.find(planned, trade)
   picture = chart.draw(planned, trade, limiting)
-  io.save_or_print(out, add => add(picture)) catch e { fail unwritten(e) }
+  write_chart(out, picture)
   io.print_error(report.summary(planned, limiting))
   if planned.verdict is :clear(_) { 0 } else { 1 }
 }

@@ -1,5 +1,6 @@
 // These tests run the real main on a simulated machine.
-import server/scenarios { CommandResult, read_file, run_command, write_file }
+import file_details
+import server/scenarios { CommandResult, main_host, read_file, run_command, write_file }
 
 const hill = """
   distance_m,ground_m,trees_m,name
@@ -175,6 +176,43 @@ test "the chart doesn't replace another hop's survey, whatever that's called" wi
     write_file(name, west)
     expect run_command("east.csv --mhz 5800 -o {name}") == refused(not_a_chart)
     expect read_file(name) == west
+  })
+}
+
+test "a file is replaced only if it's empty or begins with <svg" with scenarios {
+  with_tool(() => {
+    printed = run_command("hill.csv --mhz 5800")
+    for contents in ["", "<svg", "<svg>another program's</svg>"] {
+      write_file("out.csv", contents)
+      expect run_command("hill.csv --mhz 5800 -o out.csv")
+        == CommandResult { ..printed, stdout: "" }
+      expect read_file("out.csv") == printed.stdout
+    }
+
+    for contents in ["\n", "<", "<sv", "<svx", "<SVG", " <svg", "\u{feff}<svg", "<?xml?><svg"] {
+      write_file("out.svg", contents)
+      expect run_command("hill.csv --mhz 5800 -o out.svg") == refused(not_a_chart)
+      expect read_file("out.svg") == contents
+    }
+  })
+}
+
+test "a file that can be written but not read is left alone" with scenarios {
+  with_tool(() => {
+    contents = each("", "<svg/>", hill)
+    write_file("out.svg", contents)
+    main_host().edit_disk(disk => {
+      with Fs, Disk, FileInfo, FileControl = edit disk {
+        file_details.chmod("out.svg", 0o200) catch e { panic("{e}") }
+      }
+    })
+
+    expect run_command("hill.csv --mhz 5800 -o out.svg") == CommandResult {
+      exit_code: 3,
+      stderr: "radiopath: the chart wasn't written: \"out.svg\": access is denied\n",
+    }
+
+    expect read_file("out.svg") == contents
   })
 }
 

@@ -55,6 +55,34 @@ cmp own.csv "$example"
 expect_exit 0 "$PROGRAM" - --mhz 5800 -o hop.svg < own.csv
 cat own.csv | expect_exit 0 "$PROGRAM" - --mhz 5800 -o hop.svg
 
+# It replaces nothing else, and a link is judged by the file that it leads to.
+ln -s own.csv link.svg
+for name in own.csv link.svg; do
+  cat own.csv | expect_exit 2 "$PROGRAM" - --mhz 5800 -o "$name"
+  expect_text err "would replace a file that isn't a chart"
+done
+expect_exit 2 sh -c '"$@" >> own.csv' sh "$PROGRAM" "$example" --mhz 5800 -o /dev/stdout
+cmp own.csv "$example"
+
+echo '<svg/>' > old.svg
+for name in old.svg new.svg; do
+  ln -s "$name" "to-$name"
+  expect_exit 0 "$PROGRAM" own.csv --mhz 5800 -o "to-$name"
+  test -L "to-$name"
+  cmp "$name" hop.svg
+done
+
+# A folder, a device and a pipe aren't read.
+expect_exit 3 "$PROGRAM" own.csv --mhz 5800 -o .
+expect_exit 0 "$PROGRAM" own.csv --mhz 5800 -o /dev/null
+expect_exit 0 "$PROGRAM" own.csv --mhz 5800 -o /dev/stdout
+cmp out hop.svg
+cat own.csv | "$PROGRAM" - --mhz 5800 -o /dev/stdout 2> err | cmp - hop.svg
+mkfifo pipe
+timeout 60 cmp pipe hop.svg &
+expect_exit 0 timeout 60 "$PROGRAM" own.csv --mhz 5800 -o pipe
+wait $!
+
 expect_exit 0 "$PROGRAM" --help
 expect_text out usage
 
