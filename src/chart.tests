@@ -283,6 +283,16 @@ fn key_of(page: Str, id: Str = "trade-legend") -> List<Text> {
   lines.chunks(2).map(entry => "{after(entry[0], "class='").cut('\'').0}: {content(entry[1])}")
 }
 
+const shading_words = "Heights that clear the surveyed points, whether or not they can be built"
+
+test "the key explains the shading in its own colour, whatever the verdict" {
+  kit = Poles { ..poles, max_sections: each(2, 6), stock: each(none, 4) }
+  (max_gap, class) = each((500_000, "clear tint"), (200_000, "unconfirmed tint"))
+  page = chart_of(hop_over("0,0,0\n500,10,0\n1000,0,0"), kit, max_gap)
+  expect elements(page, "trade", class).size == 1
+  expect key_of(page).has("{class}: {shading_words}")
+}
+
 test "the key says what each mark means" {
   ridge = hop_over("0,0,0\n500,10,0\n1000,0,0")
   expect key_of(chart_of(ridge, Poles { ..poles, stock: 8 })) == [
@@ -290,6 +300,7 @@ test "the key says what each mark means" {
     "out-of-stock: Tall enough, but takes more than the 8 sections in stock",
     "obstructed: Too low",
     "chosen: Suggested: the fewest sections",
+    "clear tint: {shading_words}",
     "boundary: The lowest heights that would do, numbered by the ridge that sets them",
   ]
   expect key_of(chart_of(ridge, max_gap: 200_000))[..3] == [

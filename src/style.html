@@ -12,6 +12,7 @@ polyline { fill: none; stroke-linejoin: round }
 .unconfirmed { fill: #a86400 }
 .blocked { fill: #b92525 }
 .tint { fill-opacity: 0.1 }
+#trade-legend .tint { stroke: #8a949c; stroke-width: 0.6 }
 .tick, .note { font-size: 12px }
 .axis { font-size: 13px; fill: #56616b }
 .exaggeration { font-size: 13px; font-weight: bold }

@@ -24,6 +24,8 @@ fn working_class(plan: Plan) -> Str {
   if plan.gaps.is_empty() { "clear" } else { "unconfirmed" }
 }
 
+fn shading_class(plan: Plan) -> Text { "{working_class(plan)} tint" }
+
 fn mark_class(plan: Plan, outcome: Outcome) -> Str {
   match outcome {
     :works => working_class(plan)
@@ -76,7 +78,7 @@ fn Plot.region(self, plan: Plan, trade: Trade) -> Html {
   // The boundary's ends may fall just inside the plot, so the shading is closed well outside it.
   outline = trade.outline(2 * @span).map(corner => @spot(corner))
   svg.clipped("trade", svg.rectangle("", @area), [
-    svg.polygon("{working_class(plan)} tint", outline),
+    svg.polygon(shading_class(plan), outline),
     svg.polygon("boundary", outline),
   ])
 }
@@ -130,7 +132,7 @@ pub fn draw(plan: Plan, trade: Trade, limiting: [Ridge], area: Area) -> Block {
   }
 }
 
-// What the marks mean, with one on each line.
+// What the marks and the shading mean, with one on each line.
 pub fn legend(plan: Plan, start: Spot) -> Block {
   works = if plan.gaps.is_empty() {
     "Works"
@@ -167,6 +169,12 @@ pub fn legend(plan: Plan, start: Spot) -> Block {
     parts.push(svg.text("", start.x + 28.0, y, words))
     y += 24.0
   }
+
+  swatch = Area { left: start.x, top: y - 12.0, width: 20.0, height: 14.0 }
+  shaded = "Heights that clear the surveyed points, whether or not they can be built"
+  parts.push(svg.rectangle(shading_class(plan), swatch))
+  parts.push(svg.text("", start.x + 28.0, y, shaded))
+  y += 24.0
 
   parts.push(svg.line("boundary", [
     Spot { x: start.x, y: y - 11.0 },
