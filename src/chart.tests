@@ -366,6 +366,40 @@ test "a ridge has the same number in the list and in each view" {
   }
 }
 
+// The close-up's badges, from A to B.
+fn close_up_badges(page: Str) -> List<Text> {
+  ["ridge outlined", "blocked outlined"]
+    .flat_map(class => elements(page, "close-up", class))
+    .sorted_by(badge => attribute(badge, "cx"))
+}
+
+// Whether any land shows in a badge's square, or within two pixels of it. What's in the way is
+// land.
+fn covers_land(page: Str, badge: Str) -> Bool {
+  land = corners(elements(page, "close-up", "trees")[0])
+  top = attribute(elements(page, "close-up", "sky")[0], "y")
+  (x, y, step) =
+    (attribute(badge, "cx"), attribute(badge, "cy"), (attribute(badge, "r") + 2.0) / 6.0)
+  for column in -6..=6 {
+    for row in -6..=6 {
+      spot = Spot { x: x + F64(column) * step, y: y + F64(row) * step }
+      if spot.y >= top and is_inside(land, spot) { return true }
+    }
+  }
+
+  false
+}
+
+test "a badge in the close-up doesn't cover a crest that's in the way" {
+  page = chart_of(hop_over("0,0,0\n500,10,6\n1000,0,0", Link {
+    ..bare,
+    fresnel_percent: 60,
+    margin: 1000,
+  }))
+
+  expect close_up_badges(page).map(badge => covers_land(page, badge)) == [false]
+}
+
 // At 5 km of 20, the earth bulges by 4.416 m, and at 10 km by 5.888 m.
 test "a long hop's land and beam are where the axes say, with the earth's curve" {
   page = chart_of(hop_over("0,200,0\n5000,120,10\n10000,100,0\n20000,160,0"))
