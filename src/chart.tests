@@ -400,6 +400,42 @@ test "a badge in the close-up doesn't cover a crest that's in the way" {
   expect close_up_badges(page).map(badge => covers_land(page, badge)) == [false]
 }
 
+fn check_badges(hop: Hop, kit: Poles) {
+  page = chart_of(hop, kit)
+  limiting = ridges.find(Plan(hop, kit, 500_000), Trade(hop, kit))
+  badges = close_up_badges(page)
+  expect badges.size == limiting.size
+  expect not badges.any(badge => covers_land(page, badge))
+
+  sky = elements(page, "close-up", "sky")[0]
+  (top, bottom) = (attribute(sky, "y"), attribute(sky, "y") + attribute(sky, "height"))
+  spots = badges.map(badge => Spot { x: attribute(badge, "cx"), y: attribute(badge, "cy") })
+  for index, centre in spots {
+    expect spots[..index].all(other => (other.x - centre.x).hypot(other.y - centre.y) > 20.0)
+
+    // A line leads from each badge to its crest, or as near to it as the frame reaches.
+    crest = centres(page, "close-up", "surveyed")[limiting[index].crest]
+    leader = corners(elements(page, "close-up", "leader")[index])
+    expect leader == [centre, Spot { ..crest, y: crest.y.clamp(top, bottom) }]
+  }
+}
+
+test "each badge in the close-up points to its crest, and covers no land or other badge" (
+  steps: Steps,
+  max_sections: FewSections,
+) {
+  check_badges(hop_along(steps), Poles { ..poles, max_sections })
+}
+
+test "a badge points to a crest that's above the frame, below it, or beside a blocked site" {
+  rows = each(
+    "0,0,0\n500,300,0\n1000,0,0",
+    "0,0,0\n100,15,0\n500,-90,0\n900,-75,0\n1000,-90,0",
+    "0,0,30\n5,30,0\n1000,0,0",
+  )
+  check_badges(hop_over(rows), poles)
+}
+
 // At 5 km of 20, the earth bulges by 4.416 m, and at 10 km by 5.888 m.
 test "a long hop's land and beam are where the axes say, with the earth's curve" {
   page = chart_of(hop_over("0,200,0\n5000,120,10\n10000,100,0\n20000,160,0"))
