@@ -99,10 +99,11 @@ So these are only tested:
 - **Reading** the survey's values and the options, and refusing a mistake with its line number.
 - **Wording:** that each height, gap and option is written in its own place, and the count of gaps.
 - **Drawing.** The tests read the finished SVG against its axes. They check each side view's stated
-  exaggeration, its land, masts and labels, and the marks, axis titles, key and shading on the chart
-  of pairs. That includes that the shading reaches the heights that work, to within two pixels,
-  except at the plot's top left and bottom right corners. Where Chromium is installed, a script
-  checks the colours, and that long names and figures fit. It only tries Latin letters, in one font.
+  exaggeration, its land, masts and labels, and that no badge covers land in the close-up. On the
+  chart of pairs they check the marks, axis titles, key and shading. That includes that the shading
+  reaches the heights that work, to within two pixels, except at the plot's top left and bottom right
+  corners. Where Chromium is installed, a script checks the colours, and that long names and figures
+  fit. It only tries Latin letters, in one font.
 - **Advice:** finding the limiting ridges, which masts come closest on a blocked hop and what it
   would take, and the warning about the land between points.
 - **Saving:** that an empty file or an earlier chart is replaced, the message and the exit code for any

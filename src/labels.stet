@@ -57,11 +57,14 @@ pub fn draw(labels: [Label], area: Area) -> (Html, F64) {
       ("label", words_offset)
     }
 
-    tags.push(svg.text(class, centre.x + offset, centre.y + 4.5, label.words))
+    if not label.words.is_empty() {
+      tags.push(svg.text(class, centre.x + offset, centre.y + 4.5, label.words))
+    }
+
     rows = max(rows, placement.row + 1)
   }
 
-  (svg.group("labels", leaders + tags), row_height * F64(rows))
+  (Html.join(leaders + tags), row_height * F64(rows))
 }
 
 test "labels never overlap, or pass the right edge" (spots: List<(u8, u8)>) {

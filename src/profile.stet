@@ -204,7 +204,11 @@ pub fn draw_whole(plan: Plan, limiting: [Ridge], area: Area) -> Block {
   )
   (tags, headroom) = labels.draw(view.labels(limiting), area)
   Block {
-    markup: svg.moved_down(headroom, [picture, Html.join(view.masts()), tags]),
+    markup: svg.moved_down(headroom, [
+      picture,
+      Html.join(view.masts()),
+      svg.group("labels", [tags]),
+    ]),
     bottom: frame.bottom() + headroom,
   }
 }
@@ -226,19 +230,22 @@ pub fn draw_close_up(plan: Plan, limiting: [Ridge], area: Area) -> Block {
     svg.line("grid", [frame.spot(0, level), frame.spot(hop.survey.length(), level)])
   })
 
-  var parts: List<Html> = [
-    frame.draw("close-up", "Height above the beam (m)", view.scenery("close-up-intrusion") + grid),
-  ]
-  parts.append(view.masts())
+  picture =
+    frame.draw("close-up", "Height above the beam (m)", view.scenery("close-up-intrusion") + grid)
 
-  // A badge sits just under its crest, or at the edge if the crest is out of the frame.
+  // The badges stand above the frame, since a ridge may fill its whole height.
+  var badges = List<Label>()
   for index, ridge in limiting {
     crest = view.treetop(hop.survey.points[ridge.crest])
-    centre = Spot { ..crest, y: (crest.y + 22.0).clamp(area.top + 14.0, area.bottom() - 14.0) }
-    parts.push(labels.badge(ridge_class(ridge), centre, "{index + 1}"))
+    target = Spot { ..crest, y: crest.y.clamp(area.top, area.bottom()) }
+    badges.push(Label { target, badge_class: ridge_class(ridge), badge: "{index + 1}", words: "" })
   }
 
-  Block { markup: Html.join(parts), bottom: frame.bottom() }
+  (tags, headroom) = labels.draw(badges, area)
+  Block {
+    markup: svg.moved_down(headroom, [picture, Html.join(view.masts()), tags]),
+    bottom: frame.bottom() + headroom,
+  }
 }
 
 // What the colours in both views mean, in one row.
