@@ -71,7 +71,8 @@ read. A shell's `> file` gets no such check.
 
 These are proved, for any survey and options:
 
-- A survey that's accepted has as many points as rows, and no row takes more than one line.
+- A survey that's accepted has as many points as it has rows under its header. No cell of those rows
+  has a line break, so none hides another row.
 - The chart and the summary are given a plan for that survey, with the frequency, the clearance, the
   k-factor, the poles and the gap limit that the options gave.
 - Suggested masts are whole numbers of sections, within the limit for one mast and the stock. So are

@@ -124,7 +124,6 @@ pub fn parse(text: Str) -> Survey {
   while reader.next() {
     invariant not reader.is_exact() and reader.separator_byte() == ','
     invariant is_valid_header(reader.names) and csv.are_nonempty_names_unique(reader.names)
-    invariant points.size <= rows_of(text).size
     invariant rows_of(text)[points.size..] == csv.table_of(reader.remaining(), ',')
     invariant every i in 0..points.size { is_one_line(rows_of(text)[i]) }
 
