@@ -4,23 +4,35 @@
 None.
 
 ## Rules that must always hold
-1. The masts that I'm told to build clear every surveyed point, trees and the earth's curve
-   included, by the margin that I asked for.
-2. Each suggested mast is a whole number of my pole sections, and I have enough of them.
+1. The masts that I'm told to build clear every surveyed point of every hop, by the margin that I
+   asked for. That includes trees, the earth's curve, and points where a relay is barred.
+2. Each suggested mast is a whole number of my pole sections, and I have enough for all together.
 3. A path with a long unsurveyed gap is never called clear.
-4. I'm never told that a hop is blocked when masts that I can build would work, and I never carry
-   more sections uphill than the hop needs.
-5. The pairs of masts that the chart marks as working are exactly those that do.
+4. If any allowed route works, I'm given one, with the fewest relays and then the fewest sections.
+   The direct hop is a route with no relays.
+5. The pairs of masts that the chart marks as working are exactly those with which the whole route
+   works, when any other masts stay as suggested.
 6. The chart always states its vertical exaggeration, and the figure is the one it's drawn to.
 7. A mistake in my survey is refused with its line number, and never guessed at or skipped.
 8. Every row of my survey is a point of the plan, or else the survey is refused.
 9. `--out` never changes an existing file unless it's empty or begins with `<svg`.
+10. No relay ever stands on a point marked `no`.
 
 ## Other rules
 - The antenna is at the very top of its mast, and a mast has at least one section.
 - The sites are surveyed points too, so an antenna has to be the margin above the trees beside it.
-- Of pairs with as few sections, the one whose taller mast is shortest wins, and then the one with
-  the shorter mast at A.
+- Of routes with as few relays and sections, the one whose tallest mast is shortest wins, then the one
+  with relays nearest A, comparing R1 first, and then the shortest masts, comparing from A. Gaps
+  play no part in the choice.
+- Each hop of a route is judged as a survey of its own, so below, "the path's length" is the hop's.
+  Its ridges are numbered from 1, but every position counts from A.
+- A `no` on the first or last row doesn't bar mast A or B. A `relay` cell with a line break is refused.
+- If the direct hop works, `--relays` changes nothing in the summary or the chart. If no route works,
+  it changes only the advice after BLOCKED.
+- With a long gap anywhere on a route, no hop gets "Take care", and every chart of pairs is amber.
+- A pair that clears its hop but obstructs a neighbouring one has its own mark, whatever the stock.
+  The shading is about that hop alone.
+- A route's profile labels its masts. Its ridges are labelled with each hop's close-up.
 - A blocked hop is drawn with the buildable masts that come closest. If even the tallest fail, the
   chart of pairs reaches beyond them, to show what the hop would take.
 - The shading on the chart of pairs is about height alone, so even a BLOCKED chart has some. The key
