@@ -24,7 +24,7 @@ type GapLength = Metres where 0 < it <= 500_000
 // Exits with 0 if the path is clear, 1 if it's blocked or unconfirmed, 2 for a mistake in the
 // survey or the options, and 3 if the chart couldn't be written.
 data Options {
-  survey: cli.FileOrDash,      // a CSV file with the columns distance_m, ground_m, trees_m and name
+  survey: cli.FileOrDash,      // a CSV file of distance_m, ground_m, trees_m, name and relay
   out: cli.File?,              // where to save the SVG chart, which is otherwise printed
   mhz: Megahertz,              // the radio's frequency, such as 5800
   section: SectionLength = 3,  // the height that one pole section adds

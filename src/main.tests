@@ -293,3 +293,11 @@ test "a name can't hide the verdict, or turn a figure round" with scenarios {
     expect not ran.stderr.contains(code) and not ran.stdout.contains(code)
   })
 }
+
+test "a mistake in the relay column is refused, even without --relays" with scenarios {
+  with_tool(() => {
+    input = "distance_m,ground_m,trees_m,relay\n0,2000,0,\n200,1990,0,maybe\n400,2000,0,\n"
+    expect run_command("- --mhz 5800 -o route.svg", input)
+      == refused("line 3: relay must be yes, no or blank")
+  })
+}

@@ -13,6 +13,7 @@ pub data Point {
   ground: Elevation,   // above sea level
   trees: TreeHeight,   // above the ground
   name: Text = "",
+  allows_relay: Bool = true,
 }
 
 pub fn Point.top(self) -> Int { @ground + @trees }
@@ -39,10 +40,11 @@ pub fn Survey.are_nearby(self, first: Size, second: Size) -> Bool {
 
 pub table Problem | message: Str {
   not_utf8        | "this isn't UTF-8 text, so save the survey as CSV UTF-8"
-  bad_header      | "the columns must be distance_m, ground_m, trees_m and, if you like, name"
+  bad_header      | "the columns must be distance_m, ground_m, trees_m and, if you like, name and relay"
   bad_distance    | "distance_m must be a number from 0 to 500000"
   bad_ground      | "ground_m must be a number from -1000 to 9000"
   bad_trees       | "trees_m must be a number from 0 to 1000 (write 0 where there are none)"
+  bad_relay       | "relay must be yes, no or blank"
   broken_name     | "a name must be on one line, so look for a stray quote or a line break"
   not_from_zero   | "the first row is where mast A stands, so its distance_m must be 0"
   out_of_order    | "distance_m must be greater than in the row above"
@@ -58,7 +60,7 @@ const number_columns: List<Text> = ["distance_m", "ground_m", "trees_m"]
 // An unknown column is refused, since it may hold heights that the plan would leave out.
 fn is_valid_header(names: [Text]) -> Bool {
   number_columns.all(column => names.has(column))
-    and names.all(name => name == "name" or number_columns.has(name))
+    and names.all(name => name == "name" or name == "relay" or number_columns.has(name))
 }
 
 const line_breaks = ascii_set("\r\n")
@@ -76,6 +78,17 @@ fn read_length(reader: csv.Reader, column: Str, mistake: Mistake) -> Int {
   metres.units
 }
 
+fn read_relay(reader: csv.Reader) -> Bool {
+  cell = reader.get("relay") else ""
+  mistake = Mistake { line: reader.line, problem: :bad_relay }
+  if has_line_break(cell) { fail mistake }
+  match unicode.trim(cell).lower_ascii() {
+    "yes" | "" => true
+    "no" => false
+    else => fail mistake
+  }
+}
+
 fn read_point(reader: csv.Reader) -> Point {
   name = reader.get("name") else ""
   if has_line_break(name) { fail Mistake { line: reader.line, problem: :broken_name } }
@@ -88,6 +101,7 @@ fn read_point(reader: csv.Reader) -> Point {
     ground: Elevation.of(read_length(reader, "ground_m", bad_ground)) else fail bad_ground,
     trees: TreeHeight.of(read_length(reader, "trees_m", bad_trees)) else fail bad_trees,
     name: unicode.trim(name),
+    allows_relay: read_relay(reader),
   }
 }
 

@@ -186,3 +186,19 @@ test "a gap is long only if it's over the limit, even at either end" {
     == [Gap { from: 0, to: 200_001 }, Gap { from: 400_001, to: 900_000 }]
   expect path.long_gaps(499_999).is_empty()
 }
+
+const relay_header = "distance_m,ground_m,trees_m, Relay\n"
+
+test "only a no bars a relay, in any case and with any spaces around it" {
+  path =
+    parse("{relay_header}0,0,0,no\n1,0,0, No \n2,0,0,\n3,0,0, \n4,0,0,YES\n5,0,0,\"\tnO\u{a0}\"")
+  expect path.points.map(point => point.allows_relay) == [false, false, true, true, true, false]
+  expect parse("{header}0,0,0\n1,0,0").points.all(point => point.allows_relay)
+}
+
+test "any other relay cell is refused, even at a site" {
+  cell = each("maybe", "n", "0", "no no", "\"no\n\"", "\"\r\"", "\"\n5,90,0,\"")
+  expect parse("{relay_header}0,0,0,{cell}\n9,0,0,") fails Mistake { line: 2, problem: :bad_relay }
+  text = "{relay_header}0,0,0,\n4,0,0,{cell}\n9,0,0,"
+  expect parse(text) fails Mistake { line: 3, problem: :bad_relay }
+}
