@@ -7,6 +7,8 @@ import ./survey
 // A link that needs only a line of sight.
 pub const bare = Link { frequency: 2_400_000, k_factor: 1333, fresnel_percent: 0, margin: 0 }
 
+pub const usual = Link { frequency: 5_800_000, k_factor: 1333, fresnel_percent: 60, margin: 1000 }
+
 pub const poles = Poles { section: 3000, max_sections: 6, stock: none }
 
 pub fn hop_over(rows: Str, link: Link = bare) -> Hop {
@@ -27,5 +29,25 @@ pub fn hop_along(steps: [Step]) -> Hop {
     rows.add("\n{at},{step.ground},{step.trees}")
   }
 
-  hop_over(rows, Link { frequency: 5_800_000, k_factor: 1333, fresnel_percent: 60, margin: 1000 })
+  hop_over(rows, usual)
+}
+
+// Steeper hills, with few kinds of step, so that relays are needed and routes often tie.
+pub type Level = Int where 0 <= it <= 4
+pub data Terrace { is_wide: Bool, level: Level, is_wooded: Bool, luck: Level }
+pub type Terraces = List<Terrace> where 4 <= it.size <= 7
+
+// A hop over a dome. A relay is barred from about one point in five.
+pub fn terraced(terraces: [Terrace]) -> Hop {
+  var rows = "distance_m,ground_m,trees_m,relay", at = 0
+  for index, terrace in terraces {
+    dome = 3 * index * (terraces.size - 1 - index)
+    trees = if terrace.is_wooded { 4 } else { 0 }
+    rows.add(
+      "\n{at},{dome + 3 * terrace.level},{trees},{if terrace.luck == 2 { "no" } else { "" }}"
+    )
+    at += if terrace.is_wide { 200 } else { 100 }
+  }
+
+  Hop(survey.parse(rows), usual)
 }

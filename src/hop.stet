@@ -36,6 +36,13 @@ pub fn Hop.new(take survey: Survey, link: Link) -> Hop {
   Hop { survey, link, floors }
 }
 
+// The hop between masts on two of this one's points.
+pub fn Hop.stretch(self, first: Size, last: Size) -> Hop {
+  require first < last < @survey.points.size
+
+  Hop(@survey.stretch(first, last), @link)
+}
+
 // How far the beam passes above a point's floor, multiplied by the path's length to keep it exact.
 fn Hop.scaled_spare(self, index: Size, beam: Beam) -> Int {
   require index < @floors.size

@@ -26,3 +26,10 @@ test "the tightest point depends on the tilt of the beam" {
   expect twins.tightest(Beam { a: 18_000, b: 8000 }) == 2
   expect twins.least_spare(Beam { a: 18_000, b: 8000 }) == -6  // the earth's bulge
 }
+
+test "a stretch of a hop is judged as a survey of its own" {
+  link = Link { ..bare, fresnel_percent: 60, margin: 1000 }
+  whole = hop_over("0,90,0\n2000,100,2\n7000,100,8\n12000,110,0\n13000,300,0", link)
+  expect whole.stretch(1, 3) == hop_over("0,100,2\n5000,100,8\n10000,110,0", link)
+  expect whole.stretch(0, 4) == whole
+}

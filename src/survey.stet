@@ -30,6 +30,36 @@ pub fn Survey.site_b(self) -> read Point { @points[@points.size - 1] }
 pub fn Survey.length(self) -> Distance { @site_b().distance }
 pub fn Survey.is_site(self, index: Size) -> Bool { index == 0 or index == @points.size - 1 }
 
+// A `no` bars only a relay, and not the mast at a site.
+pub fn Survey.allows_mast(self, index: Size) -> Bool {
+  @is_site(index) or @points[index].allows_relay
+}
+
+// The points from index `first` to index `last`, as a survey of their own.
+pub fn Survey.stretch(self, first: Size, last: Size) -> Survey {
+  require first < last < @points.size
+  claim is_stretch(result, self, first, last)
+
+  start = @points[first].distance
+  Survey {
+    points: @points[first..last + 1].map(point => Point {
+      ..point,
+      distance: point.distance - start,
+    }),
+  }
+}
+
+pub spec fn is_stretch(part: Survey, path: Survey, first: Int, last: Int) -> Bool {
+  0 <= first < last < path.points.size
+    and part.points.size == last - first + 1
+    and every i, point in part.points {
+      original = path.points[first + i]
+      point.distance == original.distance - path.points[first].distance
+        and point.ground == original.ground
+        and point.trees == original.trees
+    }
+}
+
 const nearby_percent = 2
 
 // Whether two points are so close that they'd share a name on a map of the whole path.
