@@ -14,7 +14,7 @@ pub data Masts { a: Sections, b: Sections }
 pub data Poles {
   section: SectionLength,
   max_sections: Sections,  // in one mast
-  stock: Stock?,           // for both masts together, if that's limited
+  stock: Stock?,           // for all the masts together, if that's limited
 }
 
 pub fn Masts.total(self) -> Int { @a + @b }
@@ -23,8 +23,8 @@ pub fn Poles.beam(self, masts: Masts) -> Beam {
   Beam { a: masts.a * @section, b: masts.b * @section }
 }
 
-pub fn Poles.has_stock_for(self, masts: Masts) -> Bool {
-  if @stock is some(stock) { masts.total() <= stock } else { true }
+pub fn Poles.has_stock_for(self, total: Int) -> Bool {
+  if @stock is some(stock) { total <= stock } else { true }
 }
 
 // Every pair in which neither mast is too tall, whatever the stock.
@@ -57,7 +57,7 @@ pub fn outcome(hop: Hop, poles: Poles, masts: Masts) -> Outcome {
   }
 
   if not hop.is_cleared_by(poles.beam(masts)) { return :obstructed }
-  if poles.has_stock_for(masts) { :works } else { :out_of_stock }
+  if poles.has_stock_for(masts.total()) { :works } else { :out_of_stock }
 }
 
 // The working pair with the fewest sections. A tie goes to the pair whose taller mast is shortest,
