@@ -1,12 +1,11 @@
 // The whole page: the verdict at the top, and the views under it.
 import markup
 import ./labels
+import ./leg { Leg }
 import ./plan { Plan }
 import ./profile
 import ./report
-import ./ridges { Ridge }
 import ./svg { Area, Block, Spot }
-import ./trade { Trade }
 import ./trade_chart
 
 const style: Html = embed "style.html"
@@ -44,13 +43,11 @@ fn heading(plan: Plan) -> Block {
 }
 
 // The limiting ridges, and then what the plan was made from, so that a printed chart stands alone.
-fn findings(plan: Plan, limiting: [Ridge], start: Spot) -> Block {
-  path = plan.hop.survey
-  var parts: List<Html> = [
-    svg.text("strong", start.x, start.y, report.ridges_heading(plan, limiting)),
-  ]
+fn findings(plan: Plan, leg: Leg, start: Spot) -> Block {
+  path = leg.hop.survey
+  var parts: List<Html> = [svg.text("strong", start.x, start.y, report.ridges_heading(plan, leg))]
   var y = start.y
-  for index, ridge in limiting {
+  for index, ridge in leg.limiting {
     y += 26.0
     parts.push(
       labels.badge(
@@ -72,16 +69,16 @@ fn findings(plan: Plan, limiting: [Ridge], start: Spot) -> Block {
   Block { markup: svg.group("findings", parts), bottom: y }
 }
 
-pub fn draw(plan: Plan, trade: Trade, limiting: [Ridge]) -> Text {
+pub fn draw(plan: Plan, leg: Leg) -> Text {
   top = heading(plan)
   area = Area { left, top: top.bottom + 24.0, width, height: 300.0 }
-  whole = profile.draw_whole(plan, limiting, area)
+  whole = profile.draw_whole(plan, leg, area)
   close_up =
-    profile.draw_close_up(plan, limiting, Area { ..area, top: whole.bottom + 42.0, height: 210.0 })
+    profile.draw_close_up(plan, leg, Area { ..area, top: whole.bottom + 42.0, height: 210.0 })
   square = Area { left, top: close_up.bottom + 42.0, width: 400.0, height: 400.0 }
-  pairs = trade_chart.draw(plan, trade, limiting, square)
+  pairs = trade_chart.draw(plan, leg, square)
   key = trade_chart.legend(plan, Spot { x: square.right() + 50.0, y: square.top + 14.0 })
-  notes = findings(plan, limiting, Spot { x: square.right() + 50.0, y: key.bottom + 40.0 })
+  notes = findings(plan, leg, Spot { x: square.right() + 50.0, y: key.bottom + 40.0 })
   parts: List<Html> = [
     top.markup,
     whole.markup,

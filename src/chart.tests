@@ -4,12 +4,10 @@ import ./hop { Beam, Height, Hop }
 import ./masts { Poles, SectionLength }
 import ./radio { Link }
 import ./survey { Distance, Elevation, Metres, TreeHeight }
-import ./trade { Trade }
 
 fn chart_of(hop: Hop, kit: Poles = poles, max_gap: Distance = 500_000) -> Text {
   plan = Plan(hop, kit, max_gap)
-  trade = Trade(hop, kit)
-  draw(plan, trade, ridges.find(plan, trade))
+  draw(plan, Leg(plan))
 }
 
 fn after(text: Str, marker: Str) -> Str { text.cut_text(marker).1 else panic("no {marker}") }
@@ -402,7 +400,7 @@ test "a badge in the close-up doesn't cover a crest that's in the way" {
 
 fn check_badges(hop: Hop, kit: Poles) {
   page = chart_of(hop, kit)
-  limiting = ridges.find(Plan(hop, kit, 500_000), Trade(hop, kit))
+  limiting = Leg(Plan(hop, kit, 500_000)).limiting
   badges = close_up_badges(page)
   expect badges.size == limiting.size
   expect not badges.any(badge => covers_land(page, badge))

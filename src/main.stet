@@ -5,13 +5,13 @@ import io
 import system
 import ./chart
 import ./hop { Hop }
+import ./leg { Leg }
 import ./masts { Poles, Sections, Stock }
 import ./plan { Plan }
 import ./radio { Link, Percent }
 import ./report
-import ./ridges
 import ./survey { Metres, Survey }
-import ./trade { Trade, is_resting }
+import ./trade { is_resting }
 
 // In each of these, the units are those that the rest of the program counts in.
 type Megahertz = Decimal(3) where 30 <= it <= 300_000
@@ -130,11 +130,10 @@ fn run(options: Options) -> u8 {
     }
   }
 
-  trade = Trade(planned.hop, planned.poles)
-  limiting = ridges.find(planned, trade)
-  picture = chart.draw(planned, trade, limiting)
+  leg = Leg(planned)
+  picture = chart.draw(planned, leg)
   write_chart(out, picture)
-  io.print_error(report.summary(planned, limiting))
+  io.print_error(report.summary(planned, leg))
   if planned.verdict is :clear(_) { 0 } else { 1 }
 }
 
@@ -144,17 +143,17 @@ spec fn is_asked_for(planned: Plan) -> Bool {
     and any cli.read<Options>(_, _, _, _, _) returned options { follows_options(planned, options) }
 }
 
-claim before chart.draw(planned, _, _) { is_asked_for(planned) }
+claim before chart.draw(planned, _) { is_asked_for(planned) }
 claim before report.summary(planned, _) { is_asked_for(planned) }
 
 // The boundary on the chart of pairs is for the same hop as the verdict.
-claim before chart.draw(planned, charted, _) {
-  every rest in charted.boundary { is_resting(planned.hop, rest) }
+claim before chart.draw(planned, charted) {
+  every rest in charted.trade.boundary { is_resting(planned.hop, rest) }
 }
 
 // No pair that can be built is off the chart of pairs.
-claim before chart.draw(planned, charted, _) {
-  charted.reach >= planned.poles.max_sections * planned.poles.section
+claim before chart.draw(planned, charted) {
+  charted.trade.reach >= planned.poles.max_sections * planned.poles.section
 }
 
 // This run has seen that there's no file at `target`, or one that's empty or begins as a chart

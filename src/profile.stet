@@ -4,6 +4,7 @@ import ./frame { Frame }
 import ./geometry { beam_at, bulge_at, outline, required_at, zone_at }
 import ./hop { Beam, Hop }
 import ./labels { Label }
+import ./leg { Leg }
 import ./plan { Plan }
 import ./report
 import ./ridges { Ridge }
@@ -181,9 +182,9 @@ fn View.labels(self, limiting: [Ridge]) -> List<Label> {
 }
 
 // Draws the whole profile in `area`, which is moved down to make room for the labels.
-pub fn draw_whole(plan: Plan, limiting: [Ridge], area: Area) -> Block {
-  hop = plan.hop
-  beam = plan.poles.beam(plan.shown_masts())
+pub fn draw_whole(plan: Plan, leg: Leg, area: Area) -> Block {
+  hop = leg.hop
+  beam = plan.poles.beam(leg.masts)
   var low = hop.survey.site_a().ground, high = low
   for point in hop.survey.points { low = min(low, point.ground) }
   for land in outline(hop) { high = max(high, land.top) }
@@ -202,7 +203,7 @@ pub fn draw_whole(plan: Plan, limiting: [Ridge], area: Area) -> Block {
     "Height above sea level (m)",
     view.scenery("profile-intrusion") + view.curvature(),
   )
-  (tags, headroom) = labels.draw(view.labels(limiting), area)
+  (tags, headroom) = labels.draw(view.labels(leg.limiting), area)
   Block {
     markup: svg.moved_down(headroom, [
       picture,
@@ -213,18 +214,12 @@ pub fn draw_whole(plan: Plan, limiting: [Ridge], area: Area) -> Block {
   }
 }
 
-pub fn draw_close_up(plan: Plan, limiting: [Ridge], area: Area) -> Block {
-  hop = plan.hop
+pub fn draw_close_up(plan: Plan, leg: Leg, area: Area) -> Block {
+  hop = leg.hop
   middle = hop.survey.length() / 2
   radius = max(max(zone_at(hop, middle, 100), required_at(hop, middle)), 1000)
   frame = Frame(area, hop.survey.length(), -2 * radius, radius * 5 / 4)
-  view = View {
-    kind: :close_up,
-    hop,
-    gaps: plan.gaps,
-    beam: plan.poles.beam(plan.shown_masts()),
-    frame,
-  }
+  view = View { kind: :close_up, hop, gaps: plan.gaps, beam: plan.poles.beam(leg.masts), frame }
 
   grid = frame.levels().map(level => {
     svg.line("grid", [frame.spot(0, level), frame.spot(hop.survey.length(), level)])
@@ -235,7 +230,7 @@ pub fn draw_close_up(plan: Plan, limiting: [Ridge], area: Area) -> Block {
 
   // The badges stand above the frame, since a ridge may fill its whole height.
   var badges = List<Label>()
-  for index, ridge in limiting {
+  for index, ridge in leg.limiting {
     crest = view.treetop(hop.survey.points[ridge.crest])
     target = Spot { ..crest, y: crest.y.clamp(area.top, area.bottom()) }
     badges.push(Label { target, badge_class: ridge_class(ridge), badge: "{index + 1}", words: "" })

@@ -2,6 +2,7 @@
 import printf
 import unicode
 import ./geometry
+import ./leg { Leg }
 import ./masts { Masts, Poles }
 import ./plan { Plan }
 import ./radio { Link }
@@ -145,18 +146,18 @@ pub fn ridge_line(path: Survey, ridge: Ridge) -> Text {
   "{ridge_name(path, ridge)} at {kilometres(path.points[ridge.crest].distance)}: {room(ridge.spare)}"
 }
 
-pub fn ridges_heading(plan: Plan, limiting: [Ridge]) -> Text {
-  if limiting.is_empty() { return "No surveyed ridge limits the masts." }
-  beam = plan.poles.beam(plan.shown_masts())
+pub fn ridges_heading(plan: Plan, leg: Leg) -> Text {
+  if leg.limiting.is_empty() { return "No surveyed ridge limits the masts." }
+  beam = plan.poles.beam(leg.masts)
   "Limiting ridges, with masts of {metres(beam.a)} and {metres(beam.b)}:"
 }
 
-pub fn summary(plan: Plan, limiting: [Ridge]) -> Text {
+pub fn summary(plan: Plan, leg: Leg) -> Text {
   var lines: List<Text> = ["{title(plan)}, {subtitle(plan)}", "{status(plan)}: {advice(plan)}"]
   if warning(plan) is some(words) { lines.push(words) }
-  lines.push(ridges_heading(plan, limiting))
-  for index, ridge in limiting {
-    lines.push("  {index + 1}. {ridge_line(plan.hop.survey, ridge)}")
+  lines.push(ridges_heading(plan, leg))
+  for index, ridge in leg.limiting {
+    lines.push("  {index + 1}. {ridge_line(leg.hop.survey, ridge)}")
   }
 
   lines.join("\n")

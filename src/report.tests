@@ -35,15 +35,15 @@ test "the warning names the longest gap, wherever it is, even on a blocked hop" 
   )
   (ground, verdict) = each((0, "UNCONFIRMED"), (90, "BLOCKED"))
   hop = hop_over("0,50,0\n{second},{ground},0\n{third},0,0\n1200,0,0\n1300,50,0")
-  text = summary(Plan(hop, poles, 250_000), [])
+  plan = Plan(hop, poles, 250_000)
+  text = summary(plan, Leg(plan))
   expect text.lines()[1].starts_with("{verdict}: ")
   expect text.lines()[2] == "3 unsurveyed gaps of over 250 m. The longest runs from {longest}."
 }
 
 test "a blocked hop's ridges are listed with the closest masts, A first" {
   plan = Plan(hop_over("0,0,0\n100,30,0\n1000,0,0"), Poles { ..poles, stock: 8 }, 900_000)
-  limiting = ridges.find(plan, trade.Trade(plan.hop, plan.poles))
-  expect summary(plan, limiting).lines()[1..] == [
+  expect summary(plan, Leg(plan)).lines()[1..] == [
     "BLOCKED: No masts of up to 18 m (6 sections) will do. Equal masts would have to be 30.1 m tall.",
     "Limiting ridges, with masts of 18 m and 6 m:",
     "  1. Ridge at 0.1 km: 13.3 m short",

@@ -1,7 +1,7 @@
 // The ridges that limit a hop: those that the lowest working beams rest on.
-import ./hop { Beam }
-import ./plan { Plan }
-import ./survey { Survey }
+import ./hop { Beam, Hop }
+import ./masts { Masts, Poles }
+import ./survey { Distance, Survey }
 import ./trade { Trade }
 
 // The surveyed points from index `first` to index `last`. The trees at a site can be a ridge too.
@@ -27,38 +27,35 @@ fn has_dip_between(path: Survey, first: Size, last: Size) -> Bool {
   })
 }
 
-fn has_gap_between(plan: Plan, first: Size, last: Size) -> Bool {
-  points = plan.hop.survey.points
+fn has_gap_between(path: Survey, max_gap: Distance, first: Size, last: Size) -> Bool {
+  points = path.points
   for index in first..last {
-    if points[index + 1].distance - points[index].distance > plan.max_gap { return true }
+    if points[index + 1].distance - points[index].distance > max_gap { return true }
   }
 
   false
 }
 
-fn are_on_one_ridge(plan: Plan, first: Size, last: Size) -> Bool {
-  claim if result { is_known_land(plan, first, last) }
+fn are_on_one_ridge(path: Survey, max_gap: Distance, first: Size, last: Size) -> Bool {
+  claim if result { is_known_land(path, max_gap, first, last) }
 
-  path = plan.hop.survey
   if path.is_site(first) or path.is_site(last) { return false }
   if path.are_nearby(first, last) { return true }
-  not has_gap_between(plan, first, last) and not has_dip_between(path, first, last)
+  not has_gap_between(path, max_gap, first, last) and not has_dip_between(path, first, last)
 }
 
 // The points that bear on a choice of masts, in order.
-fn limiting_points(plan: Plan, trade: Trade, shown: Beam) -> List<Size> {
+fn limiting_points(hop: Hop, trade: Trade, poles: Poles, shown: Beam) -> List<Size> {
   var points = trade.boundary
     .filter(
-      rest => min(rest.beam.a, rest.beam.b) > plan.poles.section
+      rest => min(rest.beam.a, rest.beam.b) > poles.section
         and max(rest.beam.a, rest.beam.b) <= trade.reach
     )
     .map(rest => rest.point)
 
   // Over a deep valley the tightest point is the foot of a mast, which limits nothing.
-  tightest = plan.hop.tightest(shown)
-  if not plan.hop.survey.is_site(tightest) or plan.hop.spare(tightest, shown) < 0 {
-    points.push(tightest)
-  }
+  tightest = hop.tightest(shown)
+  if not hop.survey.is_site(tightest) or hop.spare(tightest, shown) < 0 { points.push(tightest) }
 
   points.sort()
   points.dedup()
@@ -66,26 +63,27 @@ fn limiting_points(plan: Plan, trade: Trade, shown: Beam) -> List<Size> {
 }
 
 // Each step from one point to the other is surveyed, or is too small to tell two ridges apart.
-spec fn is_known_land(plan: Plan, first: Int, last: Int) -> Bool {
-  points = plan.hop.survey.points
+spec fn is_known_land(path: Survey, max_gap: Int, first: Int, last: Int) -> Bool {
+  points = path.points
   every i in 1..points.size {
     step = points[i].distance - points[i - 1].distance
     if first < i <= last {
-      step <= plan.max_gap or step * 50 <= points[points.size - 1].distance
+      step <= max_gap or step * 50 <= points[points.size - 1].distance
     }
   }
 }
 
 // The limiting ridges, from site A to site B.
-pub fn find(plan: Plan, trade: Trade) -> List<Ridge> {
+pub fn find(hop: Hop, trade: Trade, poles: Poles, masts: Masts, max_gap: Distance) -> List<Ridge> {
   // One label never stands for land that nobody has seen.
-  claim every ridge in result { is_known_land(plan, ridge.first, ridge.last) }
+  claim every ridge in result { is_known_land(hop.survey, max_gap, ridge.first, ridge.last) }
 
-  shown = plan.poles.beam(plan.shown_masts())
+  shown = poles.beam(masts)
   var ridges = List<Ridge>()
-  for point in limiting_points(plan, trade, shown) {
-    spare = plan.hop.spare(point, shown)
-    if edit ridges.last() is some(ridge) and are_on_one_ridge(plan, ridge.last, point) {
+  for point in limiting_points(hop, trade, poles, shown) {
+    spare = hop.spare(point, shown)
+    if edit ridges.last() is some(ridge)
+        and are_on_one_ridge(hop.survey, max_gap, ridge.last, point) {
       ridge.last = point
       if spare < ridge.spare {
         ridge.crest = point

@@ -1,11 +1,9 @@
 import ./helpers { Steps, bare, hop_along, hop_over, poles }
-import ./hop { Hop }
-import ./masts { Masts, Poles }
+import ./leg { Leg }
+import ./plan { Plan }
 import ./survey { Metres }
 
-fn ridges_of(hop: Hop, kit: Poles = poles) -> List<Ridge> {
-  find(Plan(hop, kit, 200_000), Trade(hop, kit))
-}
+fn ridges_of(hop: Hop, kit: Poles = poles) -> List<Ridge> { Leg(Plan(hop, kit, 200_000)).limiting }
 
 fn crests(rows: Str) -> List<Size> { ridges_of(hop_over(rows)).map(ridge => ridge.crest) }
 

@@ -2,6 +2,7 @@
 import markup
 import ./hop { Beam }
 import ./labels
+import ./leg { Leg }
 import ./masts { Outcome }
 import ./plan { Plan }
 import ./profile { ridge_class }
@@ -83,18 +84,18 @@ fn Plot.region(self, plan: Plan, trade: Trade) -> Html {
   ])
 }
 
-fn Plot.marks(self, plan: Plan) -> List<Html> {
+fn Plot.marks(self, plan: Plan, leg: Leg) -> List<Html> {
   poles = plan.poles
   radius = (@pixels(poles.section) * 0.3).clamp(0.5, 6.0)
   var parts = poles.pairs().map(pair => {
     svg.circle(
-      mark_class(plan, masts.outcome(plan.hop, poles, pair)),
+      mark_class(plan, masts.outcome(leg.hop, poles, pair)),
       @spot(poles.beam(pair)),
       radius,
     )
   })
 
-  parts.push(svg.circle("chosen", @spot(poles.beam(plan.shown_masts())), radius + 5.0))
+  parts.push(svg.circle("chosen", @spot(poles.beam(leg.masts)), radius + 5.0))
   parts
 }
 
@@ -120,13 +121,14 @@ fn Plot.badges(self, trade: Trade, limiting: [Ridge]) -> List<Html> {
   parts
 }
 
-pub fn draw(plan: Plan, trade: Trade, limiting: [Ridge], area: Area) -> Block {
+pub fn draw(plan: Plan, leg: Leg, area: Area) -> Block {
+  trade = leg.trade
   plot = Plot { area, span: trade.reach + min(plan.poles.section / 2, trade.reach / 10) }
-  parts = plot.axes(plan) + [plot.region(plan, trade)] + plot.marks(plan)
+  parts = plot.axes(plan) + [plot.region(plan, trade)] + plot.marks(plan, leg)
   Block {
     markup: Html.join([
       svg.group("trade", parts),
-      svg.group("trade-ridges", plot.badges(trade, limiting)),
+      svg.group("trade-ridges", plot.badges(trade, leg.limiting)),
     ]),
     bottom: area.bottom() + 44.0,
   }
