@@ -22,10 +22,10 @@ const page_width = 1200
 const left = 90.0
 const width = 1070.0
 
-fn heading(plan: Plan) -> Block {
+fn heading(plan: Plan, leg: Leg) -> Block {
   status = report.status(plan)
   colour = status.lower_ascii()
-  warning = report.warning(plan)
+  warning = report.gap_warning(plan) else report.caution(plan, leg)
   banner = Area { left, top: 86.0, width, height: if warning is none { 42.0 } else { 64.0 } }
   var parts: List<Html> = [
     svg.fitted_text("title", Spot { x: left, y: 46.0 }, report.title(plan), 24.0, width),
@@ -44,7 +44,6 @@ fn heading(plan: Plan) -> Block {
 
 // The limiting ridges, and then what the plan was made from, so that a printed chart stands alone.
 fn findings(plan: Plan, leg: Leg, start: Spot) -> Block {
-  path = leg.hop.survey
   var parts: List<Html> = [svg.text("strong", start.x, start.y, report.ridges_heading(plan, leg))]
   var y = start.y
   for index, ridge in leg.limiting {
@@ -56,7 +55,7 @@ fn findings(plan: Plan, leg: Leg, start: Spot) -> Block {
         "{index + 1}",
       )
     )
-    parts.push(svg.text("", start.x + 28.0, y, report.ridge_line(path, ridge)))
+    parts.push(svg.text("", start.x + 28.0, y, report.ridge_line(leg, ridge)))
   }
 
   y += 40.0
@@ -69,8 +68,9 @@ fn findings(plan: Plan, leg: Leg, start: Spot) -> Block {
   Block { markup: svg.group("findings", parts), bottom: y }
 }
 
-pub fn draw(plan: Plan, leg: Leg) -> Text {
-  top = heading(plan)
+pub fn draw(plan: Plan, legs: [Leg]) -> Text {
+  [leg] = legs else panic("the command allows no relays yet")
+  top = heading(plan, leg)
   area = Area { left, top: top.bottom + 24.0, width, height: 300.0 }
   whole = profile.draw_whole(plan, leg, area)
   close_up =

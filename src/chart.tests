@@ -1,13 +1,14 @@
 // These tests read the finished SVG, which has one element on each line.
 import ./helpers { Steps, bare, hop_along, hop_over, poles }
 import ./hop { Beam, Height, Hop }
+import ./leg { legs_of }
 import ./masts { Poles, SectionLength }
 import ./radio { Link }
 import ./survey { Distance, Elevation, Metres, TreeHeight }
 
 fn chart_of(hop: Hop, kit: Poles = poles, max_gap: Distance = 500_000) -> Text {
   plan = Plan(hop, kit, max_gap)
-  draw(plan, Leg(plan))
+  draw(plan, legs_of(plan))
 }
 
 fn after(text: Str, marker: Str) -> Str { text.cut_text(marker).1 else panic("no {marker}") }
@@ -400,7 +401,7 @@ test "a badge in the close-up doesn't cover a crest that's in the way" {
 
 fn check_badges(hop: Hop, kit: Poles) {
   page = chart_of(hop, kit)
-  limiting = Leg(Plan(hop, kit, 500_000)).limiting
+  limiting = legs_of(Plan(hop, kit, 500_000))[0].limiting
   badges = close_up_badges(page)
   expect badges.size == limiting.size
   expect not badges.any(badge => covers_land(page, badge))

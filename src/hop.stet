@@ -100,12 +100,17 @@ pub fn Hop.least_spare(self, beam: Beam) -> Int { @spare(@tightest(beam), beam) 
 
 // Antennas at heights a and b clear a point if the straight line between them is no lower than its
 // trees, raised by the earth's bulge, the required part of the Fresnel zone and the margin.
-pub spec fn clears(path: Survey, link: Link, a: Int, b: Int, point: Point) -> Bool {
-  first = path.points[0]
-  last = path.points[path.points.size - 1]
-  near = point.distance
-  far = last.distance - near
-  if far < 0 { return false }
+spec fn clears_between(
+  first: Point,
+  last: Point,
+  link: Link,
+  a: Int,
+  b: Int,
+  point: Point,
+) -> Bool {
+  near = point.distance - first.distance
+  far = last.distance - point.distance
+  if near < 0 or far < 0 or near + far == 0 { return false }
   needed = point.ground
     + point.trees
     + link.earth_bulge(near, far)
@@ -114,6 +119,20 @@ pub spec fn clears(path: Survey, link: Link, a: Int, b: Int, point: Point) -> Bo
   (first.ground + a) * far + (last.ground + b) * near >= needed * (near + far)
 }
 
+pub spec fn clears(path: Survey, link: Link, a: Int, b: Int, point: Point) -> Bool {
+  clears_between(path.points[0], path.points[path.points.size - 1], link, a, b, point)
+}
+
 pub spec fn clears_path(hop: Hop, a: Int, b: Int) -> Bool {
   every point in hop.survey.points { clears(hop.survey, hop.link, a, b, point) }
+}
+
+// The same for masts on any two points, over just the points from one to the other.
+pub spec fn clears_stretch(hop: Hop, first: Int, last: Int, a: Int, b: Int) -> Bool {
+  opaque
+
+  points = hop.survey.points
+  0 <= first < last < points.size and every i in first..last + 1 {
+    clears_between(points[first], points[last], hop.link, a, b, points[i])
+  }
 }

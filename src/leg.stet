@@ -3,18 +3,54 @@ import ./hop { Hop }
 import ./masts { Masts }
 import ./plan { Plan }
 import ./ridges { Ridge }
+import ./route { Route }
+import ./survey { Distance, is_stretch }
 import ./trade { Trade }
 
+// What the masts at a hop's ends are called.
+pub data Names { a: Text, b: Text }
+
 pub data Leg {
-  hop: Hop,
+  hop: Hop,         // whose distances count from its own first mast
+  start: Distance,  // how far that mast is from A
+  names: Names,
   masts: Masts,  // those that are drawn
   trade: Trade,
   limiting: List<Ridge>,
 }
 
-pub fn Leg.new(plan: Plan) -> Leg {
-  masts = plan.shown_masts()
-  trade = Trade(plan.hop, plan.poles)
-  limiting = ridges.find(plan.hop, trade, plan.poles, masts, plan.max_gap)
-  Leg { hop: plan.hop, masts, trade, limiting }
+fn Leg.new(plan: Plan, shown: Route, index: Size) -> Leg {
+  hop = plan.hop.stretch(shown.points[index], shown.points[index + 1])
+  start = plan.hop.survey.points[shown.points[index]].distance
+  names = Names { a: shown.name(index), b: shown.name(index + 1) }
+  masts = shown.pair(index)
+  trade = Trade(hop, plan.poles)
+  limiting = ridges.find(hop, trade, plan.poles, masts, plan.max_gap)
+  Leg { hop, start, names, masts, trade, limiting }
+}
+
+// From A to B. A blocked plan has just the direct hop.
+pub fn legs_of(plan: Plan) -> List<Leg> {
+  claim are_legs_of(plan, result)
+
+  shown = plan.shown_route()
+  List.filled_by(shown.hops(), index => Leg(plan, shown, index))
+}
+
+// The leg has the land, the position and the masts of this hop of the route.
+spec fn is_leg(plan: Plan, route: Route, index: Int, leg: Leg) -> Bool {
+  0 <= index < route.points.size - 1
+    and route.sections.size == route.points.size
+    and is_stretch(leg.hop.survey, plan.hop.survey, route.points[index], route.points[index + 1])
+    and leg.hop.link == plan.hop.link
+    and leg.start == plan.hop.survey.points[route.points[index]].distance
+    and leg.masts.a == route.sections[index]
+    and leg.masts.b == route.sections[index + 1]
+}
+
+pub spec fn are_legs_of(plan: Plan, legs: [Leg]) -> Bool {
+  if legs.size == 0 { return false }
+  route = plan.verdict.route() else Route.direct(plan.hop.survey, legs[0].masts)
+  legs.size == route.points.size - 1
+    and every index, leg in legs { is_leg(plan, route, index, leg) }
 }

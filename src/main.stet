@@ -5,7 +5,7 @@ import io
 import system
 import ./chart
 import ./hop { Hop }
-import ./leg { Leg }
+import ./leg { are_legs_of, legs_of }
 import ./masts { Poles, Sections, Stock }
 import ./plan { Plan }
 import ./radio { Link, Percent }
@@ -130,10 +130,10 @@ fn run(options: Options) -> u8 {
     }
   }
 
-  leg = Leg(planned)
-  picture = chart.draw(planned, leg)
+  legs = legs_of(planned)
+  picture = chart.draw(planned, legs)
   write_chart(out, picture)
-  io.print_error(report.summary(planned, leg))
+  io.print_error(report.summary(planned, legs))
   if planned.verdict is :clear(_) { 0 } else { 1 }
 }
 
@@ -143,17 +143,21 @@ spec fn is_asked_for(planned: Plan) -> Bool {
     and any cli.read<Options>(_, _, _, _, _) returned options { follows_options(planned, options) }
 }
 
-claim before chart.draw(planned, _) { is_asked_for(planned) }
-claim before report.summary(planned, _) { is_asked_for(planned) }
+claim before chart.draw(planned, legs) { is_asked_for(planned) and are_legs_of(planned, legs) }
+claim before report.summary(planned, legs) { is_asked_for(planned) and are_legs_of(planned, legs) }
 
-// The boundary on the chart of pairs is for the same hop as the verdict.
-claim before chart.draw(planned, charted) {
-  every rest in charted.trade.boundary { is_resting(planned.hop, rest) }
+// The boundary on each chart of pairs is for its own hop.
+claim before chart.draw(_, legs) {
+  every leg in legs {
+    every rest in leg.trade.boundary { is_resting(leg.hop, rest) }
+  }
 }
 
 // No pair that can be built is off the chart of pairs.
-claim before chart.draw(planned, charted) {
-  charted.trade.reach >= planned.poles.max_sections * planned.poles.section
+claim before chart.draw(planned, legs) {
+  every leg in legs {
+    leg.trade.reach >= planned.poles.max_sections * planned.poles.section
+  }
 }
 
 // This run has seen that there's no file at `target`, or one that's empty or begins as a chart

@@ -1,17 +1,20 @@
-// The verdict on a hop.
+// The verdict on a path.
 import ./hop { Hop }
-import ./masts { Masts, Poles, can_build, is_usable }
+import ./masts { Poles, can_build }
+import ./route { Relays, Route, is_no_worse, works }
+import ./search
 import ./survey { Distance, Gap, are_long_gaps, is_dense, is_unsurveyed }
 
 pub type Verdict =
-  | clear(Masts)
-  | unconfirmed(Masts)  // The masts clear the surveyed points, but the survey has a long gap.
-  | blocked
+  | clear(Route)
+  | unconfirmed(Route)     // The masts clear the surveyed points, but the survey has a long gap.
+  | blocked(needed: Int?)  // the fewest sections that any route takes, if more stock would do
 
 pub type Plan {
-  pub readonly hop: Hop,
+  pub readonly hop: Hop,  // straight from A to B
   pub readonly poles: Poles,
   pub readonly max_gap: Distance,
+  pub readonly max_relays: Relays,
   pub readonly gaps: List<Gap>,
   pub readonly verdict: Verdict,
 }
@@ -21,49 +24,41 @@ pub type Plan {
   claim @gaps.is_empty() == is_dense(@hop.survey, @max_gap)
   claim are_long_gaps(@hop.survey, @max_gap, @gaps)
 
-  // Suggested masts can be built, and clear every surveyed point.
-  claim if @verdict.masts() is some(chosen) { is_usable(@hop, @poles, chosen) }
+  // Suggested masts can be built, where they're allowed, and clear every point of every hop.
+  claim if @verdict.route() is some(chosen) { works(@hop, @poles, @max_relays, chosen) }
 
-  // If any masts would work, some are suggested, and they take no more sections.
-  claim every other: Masts {
-    if is_usable(@hop, @poles, other) {
-      @verdict.masts() is some(chosen) and chosen.a + chosen.b <= other.a + other.b
+  // If any route would work, one is suggested, and no other is preferred to it.
+  claim every other: Route {
+    if works(@hop, @poles, @max_relays, other) {
+      @verdict.route() is some(chosen) and is_no_worse(chosen, other)
     }
   }
 
-  // A tie goes to the pair whose taller mast is shortest, and then to the shorter mast at A.
-  claim every other: Masts {
-    if is_usable(@hop, @poles, other)
-        and @verdict.masts() is some(chosen)
-        and chosen.a + chosen.b == other.a + other.b {
-      (max(chosen.a, chosen.b), chosen.a) <= (max(other.a, other.b), other.a)
-    }
-  }
-
-pub fn Verdict.masts(self) -> Masts? {
+pub fn Verdict.route(self) -> Route? {
   // Plan's claims are worded with this.
   claim if result is some(chosen) {
     self == :clear(chosen) or self == :unconfirmed(chosen)
   } else {
-    self == :blocked
+    self is :blocked(_)
   }
 
   match self {
     :clear(chosen) | :unconfirmed(chosen) => chosen
-    :blocked => none
+    :blocked(_) => none
   }
 }
 
-pub fn Plan.new(take hop: Hop, poles: Poles, max_gap: Distance) -> Plan {
+pub fn Plan.new(take hop: Hop, poles: Poles, max_gap: Distance, max_relays: Relays = 0) -> Plan {
   claim result.hop == old hop and result.poles == poles and result.max_gap == max_gap
+  claim result.max_relays == max_relays
 
   gaps = hop.survey.long_gaps(max_gap)
-  verdict: Verdict = match masts.suggest(hop, poles) {
-    none => :blocked
-    some(chosen) => if gaps.is_empty() { :clear(chosen) } else { :unconfirmed(chosen) }
+  verdict: Verdict = match search.best_route(hop, poles, max_relays) {
+    :missing(needed) => :blocked(needed)
+    :found(chosen) => if gaps.is_empty() { :clear(chosen) } else { :unconfirmed(chosen) }
   }
 
-  Plan { hop, poles, max_gap, gaps, verdict }
+  Plan { hop, poles, max_gap, max_relays, gaps, verdict }
 }
 
 pub fn Plan.longest_gap(self) -> Gap? {
@@ -79,17 +74,28 @@ pub fn Plan.longest_gap(self) -> Gap? {
   @gaps.max_by(gap => gap.to - gap.from)
 }
 
-// The masts to draw: those that are suggested, or else the buildable pair that comes closest.
-pub fn Plan.shown_masts(self) -> Masts {
-  claim if @verdict.masts() is some(chosen) { result == chosen }
-  claim can_build(@poles, result)
+// The suggested route, if it has any relays.
+pub fn Plan.relayed(self) -> Route? {
+  chosen = try @verdict.route()
+  if chosen.hops() > 1 { chosen } else { none }
+}
 
-  if @verdict.masts() is some(chosen) { return chosen }
+// The masts to draw: those that are suggested, or else the buildable pair that comes closest.
+pub fn Plan.shown_route(self) -> Route {
+  claim if @verdict.route() is some(chosen) { result == chosen }
+  claim if @verdict is :blocked(_) {
+    result.points == [0, @hop.survey.points.size - 1]
+      and result.sections.size == 2
+      and can_build(@poles, result.pair(0))
+  }
+
+  if @verdict.route() is some(chosen) { return chosen }
 
   // Another section never hurts, so the closest pair uses as many as it can.
   both_tallest = 2 * @poles.max_sections
   total = min(@poles.stock else both_tallest, both_tallest)
   candidates = @poles.pairs().filter(pair => pair.total() == total)
-  candidates.max_by(pair => @hop.least_spare(@poles.beam(pair)))
+  closest = candidates.max_by(pair => @hop.least_spare(@poles.beam(pair)))
     else panic("there are at least two sections")
+  Route.direct(@hop.survey, closest)
 }

@@ -2,13 +2,14 @@ import ./helpers { Step, Steps, Stride, hop_along, hop_over, poles }
 
 test "a long gap turns a clear path into an unconfirmed one" {
   valley = hop_over("0,50,0\n500,0,0\n1000,50,0")
-  expect Plan(valley, poles, 500_000).verdict == :clear(Masts { a: 1, b: 1 })
-  expect Plan(valley, poles, 499_999).verdict == :unconfirmed(Masts { a: 1, b: 1 })
+  expect Plan(valley, poles, 500_000).verdict == :clear(Route { points: [0, 2], sections: [1, 1] })
+  expect Plan(valley, poles, 499_999).verdict
+    == :unconfirmed(Route { points: [0, 2], sections: [1, 1] })
 }
 
 test "a blocked path is blocked whatever its gaps hide" {
   plan = Plan(hop_over("0,0,0\n500,90,0\n1000,0,0"), poles, 200_000)
-  expect plan.verdict == :blocked
+  expect plan.verdict == :blocked(none)
   expect plan.gaps.size == 2
 }
 
@@ -46,7 +47,7 @@ test "the verdict agrees with a model in floating point" (
     expect verdict is not :unconfirmed(_)
   }
 
-  if verdict.masts() is some(chosen) {
+  if verdict.route()?.pair(0) is some(chosen) {
     expect model_spare(steps, 5.8, chosen.a * 4, chosen.b * 4) >= -1e-9
     expect max(chosen.a, chosen.b) <= max_sections and chosen.a + chosen.b <= (kit.stock else 24)
   }
@@ -55,7 +56,7 @@ test "the verdict agrees with a model in floating point" (
   for a in 1..=max_sections {
     for b in 1..=max_sections {
       if a + b <= (kit.stock else 24) and model_spare(steps, 5.8, a * 4, b * 4) >= 0.002 {
-        expect verdict.masts() is some(chosen) and chosen.a + chosen.b <= a + b
+        expect verdict.route()?.pair(0) is some(chosen) and chosen.a + chosen.b <= a + b
       }
     }
   }
@@ -68,10 +69,10 @@ test "no masts that can be built come closer than those shown for a blocked hop"
 ) {
   kit = Poles { section: 1000, max_sections, stock: 1 + spare_sections }
   plan = Plan(hop_along(steps), kit, 200_000)
-  if plan.verdict is not :blocked { return }
+  if plan.verdict is not :blocked(_) { return }
 
   // The program rounds three times, by up to a millimetre each.
-  shown = plan.shown_masts()
+  shown = plan.shown_route().pair(0)
   best = model_spare(steps, 5.8, shown.a, shown.b) + 0.003
   for a in 1..=max_sections {
     for b in 1..=max_sections {

@@ -159,7 +159,7 @@ pub fn ridge_class(ridge: Ridge) -> Str {
   if ridge.spare < 0 { "blocked" } else { "ridge" }
 }
 
-fn View.labels(self, limiting: [Ridge]) -> List<Label> {
+fn View.labels(self, leg: Leg) -> List<Label> {
   path = @hop.survey
   var found = [("A", 0, @beam.a), ("B", path.length(), @beam.b)].map(
     ((letter, distance, height)) => Label {
@@ -169,12 +169,12 @@ fn View.labels(self, limiting: [Ridge]) -> List<Label> {
       words: "{report.metres(height)} mast",
     }
   )
-  for index, ridge in limiting {
+  for index, ridge in leg.limiting {
     found.push(Label {
       target: @treetop(path.points[ridge.crest]),
       badge_class: ridge_class(ridge),
       badge: "{index + 1}",
-      words: "{report.ridge_name(path, ridge)}: {report.room(ridge.spare)}",
+      words: "{report.ridge_name(path, leg.names, ridge)}: {report.room(ridge.spare)}",
     })
   }
 
@@ -203,7 +203,7 @@ pub fn draw_whole(plan: Plan, leg: Leg, area: Area) -> Block {
     "Height above sea level (m)",
     view.scenery("profile-intrusion") + view.curvature(),
   )
-  (tags, headroom) = labels.draw(view.labels(leg.limiting), area)
+  (tags, headroom) = labels.draw(view.labels(leg), area)
   Block {
     markup: svg.moved_down(headroom, [
       picture,

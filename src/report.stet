@@ -2,11 +2,12 @@
 import printf
 import unicode
 import ./geometry
-import ./leg { Leg }
-import ./masts { Masts, Poles }
+import ./leg { Leg, Names }
+import ./masts { Poles }
 import ./plan { Plan }
 import ./radio { Link }
 import ./ridges { Ridge }
+import ./route { Route }
 import ./survey { Metres, Point, Survey, is_dense }
 import ./trade
 
@@ -36,12 +37,12 @@ pub fn status(plan: Plan) -> Str {
 
   claim (result == "CLEAR") == (plan.verdict is :clear(_))
   claim (result == "UNCONFIRMED") == (plan.verdict is :unconfirmed(_))
-  claim (result == "BLOCKED") == (plan.verdict is :blocked)
+  claim (result == "BLOCKED") == (plan.verdict is :blocked(_))
 
   match plan.verdict {
     :clear(_) => "CLEAR"
     :unconfirmed(_) => "UNCONFIRMED"
-    :blocked => "BLOCKED"
+    :blocked(_) => "BLOCKED"
   }
 }
 
@@ -49,33 +50,53 @@ fn mast(poles: Poles, sections: Int) -> Text {
   "{metres(sections * poles.section)} ({sections.with_noun("section", "sections")})"
 }
 
-fn both_masts(poles: Poles, pair: Masts) -> Text {
-  "{mast(poles, pair.a)} at A and {mast(poles, pair.b)} at B"
+fn to_build(poles: Poles, chosen: Route) -> Text {
+  if chosen.sections is [a, b] { return "{mast(poles, a)} at A and {mast(poles, b)} at B" }
+  "{chosen.points.size} masts, with {chosen.total()} sections in all"
+}
+
+// A line for each mast if there are relays. Otherwise the advice says it all.
+pub fn mast_lines(plan: Plan) -> List<Text> {
+  chosen = plan.relayed() else return []
+  List.filled_by(chosen.points.size, index => {
+    var place = chosen.name(index)
+    if 0 < index < chosen.hops() {
+      point = plan.hop.survey.points[chosen.points[index]]
+      place.add(" at {kilometres(point.distance)}")
+      if not point.name.is_empty() { place.add(" ({short_name(point)})") }
+    }
+
+    "{place}: {mast(plan.poles, chosen.sections[index])}"
+  })
 }
 
 // What the status means for whoever carries the poles.
 pub fn advice(plan: Plan) -> Text {
   poles = plan.poles
   match plan.verdict {
-    :clear(pair) => "Build {both_masts(poles, pair)}."
-    :unconfirmed(pair) =>
-      "Survey the gaps first. The known points alone need {both_masts(poles, pair)}."
-    :blocked => why_blocked(plan)
+    :clear(chosen) => "Build {to_build(poles, chosen)}."
+    :unconfirmed(chosen) =>
+      "Survey the gaps first. The known points alone need {to_build(poles, chosen)}."
+    :blocked(needed) => why_blocked(plan, needed)
   }
 }
 
-fn why_blocked(plan: Plan) -> Text {
+fn why_blocked(plan: Plan, needed: Int?) -> Text {
   poles = plan.poles
-  if poles.stock is some(stock)
-      and masts.suggest(plan.hop, Poles { ..poles, stock: none }) is some(pair) {
-    return "The hop needs at least {pair.total()} sections, and there are only {stock}."
+  if poles.stock is some(stock) and needed is some(total) {
+    what = if plan.max_relays == 0 { "The hop" } else { "A route" }
+    return "{what} needs at least {total} sections, and there are only {stock}."
+  }
+
+  if plan.max_relays > 0 {
+    return "No route with up to {plan.max_relays.with_noun("relay", "relays")} will do."
   }
 
   "No masts of up to {mast(poles, poles.max_sections)} will do."
     + " Equal masts would have to be {metres(trade.equal_height(plan.hop).round_up(100))} tall."
 }
 
-fn gap_warning(plan: Plan) -> Text? {
+pub fn gap_warning(plan: Plan) -> Text? {
   longest = try plan.longest_gap()
   count = plan.gaps.size.with_noun("unsurveyed gap", "unsurveyed gaps")
   which = if plan.gaps.size == 1 { "It" } else { "The longest" }
@@ -83,11 +104,11 @@ fn gap_warning(plan: Plan) -> Text? {
     + " to {kilometres(longest.to)}."
 }
 
-// What the survey leaves in doubt.
-pub fn warning(plan: Plan) -> Text? {
-  :clear(pair) = plan.verdict else return gap_warning(plan)
-  worst = try geometry.worst_intrusion(plan.hop, plan.poles.beam(pair))
-  "Take care: between surveyed points, near {kilometres(worst.distance)}, the beam may be"
+// What the survey leaves in doubt, on a hop of a route that's clear.
+pub fn caution(plan: Plan, leg: Leg) -> Text? {
+  if plan.verdict is not :clear(_) { return none }
+  worst = try geometry.worst_intrusion(leg.hop, plan.poles.beam(leg.masts))
+  "Take care: between surveyed points, near {kilometres(leg.start + worst.distance)}, the beam may be"
     + " {room(-worst.depth)}. Survey a point there."
 }
 
@@ -116,12 +137,12 @@ pub fn assumptions(plan: Plan) -> List<Text> {
 }
 
 // A ridge takes its crest's name, or else that of the closest named point nearby.
-pub fn ridge_name(path: Survey, ridge: Ridge) -> Text {
+pub fn ridge_name(path: Survey, names: Names, ridge: Ridge) -> Text {
   crest = path.points[ridge.crest]
   if path.is_site(ridge.crest) {
     what = if crest.trees > 0 { "Trees" } else { "Ground" }
-    letter = if ridge.crest == 0 { "A" } else { "B" }
-    return "{what} by mast {letter}"
+    name = if ridge.crest == 0 { names.a } else { names.b }
+    return "{what} by mast {name}"
   }
 
   if not crest.name.is_empty() { return short_name(crest) }
@@ -142,8 +163,10 @@ pub fn room(spare: Int) -> Text {
   if spare >= 0 { "{metres(tenths * 100)} to spare" } else { "{metres(-tenths * 100)} short" }
 }
 
-pub fn ridge_line(path: Survey, ridge: Ridge) -> Text {
-  "{ridge_name(path, ridge)} at {kilometres(path.points[ridge.crest].distance)}: {room(ridge.spare)}"
+pub fn ridge_line(leg: Leg, ridge: Ridge) -> Text {
+  path = leg.hop.survey
+  position = kilometres(leg.start + path.points[ridge.crest].distance)
+  "{ridge_name(path, leg.names, ridge)} at {position}: {room(ridge.spare)}"
 }
 
 pub fn ridges_heading(plan: Plan, leg: Leg) -> Text {
@@ -152,12 +175,19 @@ pub fn ridges_heading(plan: Plan, leg: Leg) -> Text {
   "Limiting ridges, with masts of {metres(beam.a)} and {metres(beam.b)}:"
 }
 
-pub fn summary(plan: Plan, leg: Leg) -> Text {
+pub fn hop_heading(leg: Leg) -> Text {
+  "Hop {leg.names.a} to {leg.names.b}, {kilometres(leg.hop.survey.length())}"
+}
+
+pub fn summary(plan: Plan, legs: [Leg]) -> Text {
   var lines: List<Text> = ["{title(plan)}, {subtitle(plan)}", "{status(plan)}: {advice(plan)}"]
-  if warning(plan) is some(words) { lines.push(words) }
-  lines.push(ridges_heading(plan, leg))
-  for index, ridge in leg.limiting {
-    lines.push("  {index + 1}. {ridge_line(leg.hop.survey, ridge)}")
+  for line in mast_lines(plan) { lines.push("  {line}") }
+  if gap_warning(plan) is some(words) { lines.push(words) }
+  for leg in legs {
+    if legs.size > 1 { lines.push(hop_heading(leg)) }
+    if caution(plan, leg) is some(words) { lines.push(words) }
+    lines.push(ridges_heading(plan, leg))
+    for index, ridge in leg.limiting { lines.push("  {index + 1}. {ridge_line(leg, ridge)}") }
   }
 
   lines.join("\n")

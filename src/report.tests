@@ -1,5 +1,10 @@
 import ./helpers { bare, hop_over, poles }
+import ./leg { legs_of }
 import ./survey
+
+const sites = Names { a: "A", b: "B" }
+
+fn warning(plan: Plan) -> Text? { gap_warning(plan) else caution(plan, legs_of(plan)[0]) }
 
 expect room(199) == "0.1 m to spare"
 expect room(0) == "0 m to spare"
@@ -9,7 +14,7 @@ test "a ridge is named after its crest, a point nearby or a site" {
   path = survey.parse(
     "distance_m,ground_m,trees_m,name\n0,0,0,Tallo\n10,0,0,\n500,0,0,Deurali\n520,0,0,\n521,0,0,\n1000,0,4,"
   )
-  names = [0, 1, 2, 3, 4, 5].map(crest => ridge_name(path, Ridge {
+  names = [0, 1, 2, 3, 4, 5].map(crest => ridge_name(path, sites, Ridge {
     first: crest,
     last: crest,
     crest,
@@ -36,14 +41,14 @@ test "the warning names the longest gap, wherever it is, even on a blocked hop" 
   (ground, verdict) = each((0, "UNCONFIRMED"), (90, "BLOCKED"))
   hop = hop_over("0,50,0\n{second},{ground},0\n{third},0,0\n1200,0,0\n1300,50,0")
   plan = Plan(hop, poles, 250_000)
-  text = summary(plan, Leg(plan))
+  text = summary(plan, legs_of(plan))
   expect text.lines()[1].starts_with("{verdict}: ")
   expect text.lines()[2] == "3 unsurveyed gaps of over 250 m. The longest runs from {longest}."
 }
 
 test "a blocked hop's ridges are listed with the closest masts, A first" {
   plan = Plan(hop_over("0,0,0\n100,30,0\n1000,0,0"), Poles { ..poles, stock: 8 }, 900_000)
-  expect summary(plan, Leg(plan)).lines()[1..] == [
+  expect summary(plan, legs_of(plan)).lines()[1..] == [
     "BLOCKED: No masts of up to 18 m (6 sections) will do. Equal masts would have to be 30.1 m tall.",
     "Limiting ridges, with masts of 18 m and 6 m:",
     "  1. Ridge at 0.1 km: 13.3 m short",
@@ -67,7 +72,7 @@ test "an unnamed ridge is called after the closest of the names nearby" {
   path = survey.parse(
     "distance_m,ground_m,trees_m,name\n0,0,0,\n485,0,0,Tallo\n500,0,0,\n505,0,0,Deurali\n515,0,0,Mathlo\n1000,0,0,"
   )
-  expect ridge_name(path, Ridge { first: 2, last: 2, crest: 2, spare: 0 }) == "Near Deurali"
+  expect ridge_name(path, sites, Ridge { first: 2, last: 2, crest: 2, spare: 0 }) == "Near Deurali"
 }
 
 expect short_name(Point { distance: 0, ground: 0, trees: 0, name: "x".repeat(33) })
@@ -87,4 +92,23 @@ test "the warning finds land that's in the way just beside a mast" {
   words = warning(Plan(hop_over(rows, link), poles, 2_000_000)) else ""
   expect words.starts_with("Take care: between surveyed points, near {place}")
   expect words.contains("the beam may be 0.7 m short")
+}
+
+// Beyond the relay the land is level, and the zone reaches it midway between two points.
+test "a later hop's warning counts from A, and a long gap on another hop silences it" {
+  hop = hop_over("0,0,0\n150,20,0\n400,100,0.52\n600,100,0.52", Link {
+    ..bare,
+    fresnel_percent: 100,
+  })
+
+  clear = Plan(hop, poles, 250_000, max_relays: 1)
+  expect summary(clear, legs_of(clear)).lines()[5..] == [
+    "Hop A to R1, 0.4 km",
+    "No surveyed ridge limits the masts.",
+    "Hop R1 to B, 0.2 km",
+    "Take care: between surveyed points, near 0.5 km, the beam may be 0.1 m short. Survey a point there.",
+    "No surveyed ridge limits the masts.",
+  ]
+  unsure = Plan(hop, poles, 200_000, max_relays: 1)
+  expect not summary(unsure, legs_of(unsure)).contains("Take care")
 }

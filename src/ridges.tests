@@ -1,9 +1,11 @@
 import ./helpers { Steps, bare, hop_along, hop_over, poles }
-import ./leg { Leg }
+import ./leg { legs_of }
 import ./plan { Plan }
 import ./survey { Metres }
 
-fn ridges_of(hop: Hop, kit: Poles = poles) -> List<Ridge> { Leg(Plan(hop, kit, 200_000)).limiting }
+fn ridges_of(hop: Hop, kit: Poles = poles) -> List<Ridge> {
+  legs_of(Plan(hop, kit, 200_000))[0].limiting
+}
 
 fn crests(rows: Str) -> List<Size> { ridges_of(hop_over(rows)).map(ridge => ridge.crest) }
 
@@ -50,15 +52,16 @@ test "a hop that's far out of reach still names both of its ridges" {
 
 test "a blocked hop is shown with the closest masts that the stock allows" {
   ridge = hop_over("0,0,0\n100,30,0\n1000,0,0")
-  expect Plan(ridge, Poles { ..poles, stock: 8 }, 200_000).shown_masts() == Masts { a: 6, b: 2 }
-  expect Plan(ridge, poles, 200_000).shown_masts() == Masts { a: 6, b: 6 }
+  expect Plan(ridge, Poles { ..poles, stock: 8 }, 200_000).shown_route().pair(0)
+    == Masts { a: 6, b: 2 }
+  expect Plan(ridge, poles, 200_000).shown_route().pair(0) == Masts { a: 6, b: 6 }
 }
 
 test "the worst shortfall is always labelled, and only a blocked hop has one" (steps: Steps) {
   plan = Plan(hop_along(steps), poles, 200_000)
   found = ridges_of(plan.hop)
-  least = plan.hop.least_spare(poles.beam(plan.shown_masts()))
-  expect (least < 0) == (plan.verdict is :blocked)
+  least = plan.hop.least_spare(poles.beam(plan.shown_route().pair(0)))
+  expect (least < 0) == (plan.verdict is :blocked(_))
   expect found.all(ridge => ridge.spare >= least)
   if least < 0 { expect found.any(ridge => ridge.spare == least) }
 }

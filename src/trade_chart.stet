@@ -154,7 +154,7 @@ pub fn legend(plan: Plan, start: Spot) -> Block {
       match plan.verdict {
         :clear(_) => "Suggested: the fewest sections"
         :unconfirmed(_) => "Drawn above: the fewest sections that could do"
-        :blocked => "Drawn above: the closest that can be built"
+        :blocked(_) => "Drawn above: the closest that can be built"
       },
     )
   )
