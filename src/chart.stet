@@ -76,7 +76,7 @@ pub fn draw(plan: Plan, legs: [Leg]) -> Text {
   close_up =
     profile.draw_close_up(plan, leg, Area { ..area, top: whole.bottom + 42.0, height: 210.0 })
   square = Area { left, top: close_up.bottom + 42.0, width: 400.0, height: 400.0 }
-  pairs = trade_chart.draw(plan, leg, square)
+  pairs = trade_chart.draw(plan, legs, 0, square)
   key = trade_chart.legend(plan, Spot { x: square.right() + 50.0, y: square.top + 14.0 })
   notes = findings(plan, leg, Spot { x: square.right() + 50.0, y: key.bottom + 40.0 })
   parts: List<Html> = [

@@ -1,6 +1,6 @@
 // One hop of a plan, with all that the summary and the chart say about it.
 import ./hop { Hop }
-import ./masts { Masts }
+import ./masts { Masts, Outcome }
 import ./plan { Plan }
 import ./ridges { Ridge }
 import ./route { Route }
@@ -23,10 +23,10 @@ fn Leg.new(plan: Plan, shown: Route, index: Size) -> Leg {
   hop = plan.hop.stretch(shown.points[index], shown.points[index + 1])
   start = plan.hop.survey.points[shown.points[index]].distance
   names = Names { a: shown.name(index), b: shown.name(index + 1) }
-  masts = shown.pair(index)
+  pair = shown.pair(index)
   trade = Trade(hop, plan.poles)
-  limiting = ridges.find(hop, trade, plan.poles, masts, plan.max_gap)
-  Leg { hop, start, names, masts, trade, limiting }
+  limiting = ridges.find(hop, trade, plan.poles, pair, plan.max_gap)
+  Leg { hop, start, names, masts: pair, trade, limiting }
 }
 
 // From A to B. A blocked plan has just the direct hop.
@@ -35,6 +35,21 @@ pub fn legs_of(plan: Plan) -> List<Leg> {
 
   shown = plan.shown_route()
   List.filled_by(shown.hops(), index => Leg(plan, shown, index))
+}
+
+// What becomes of the route if one hop gets this pair of masts, and the others stay as suggested.
+pub fn outcome(plan: Plan, legs: [Leg], index: Size, pair: Masts) -> Outcome {
+  chosen = plan.relayed() else return masts.outcome(plan.hop, plan.poles, pair)
+  if not legs[index].hop.is_cleared_by(plan.poles.beam(pair)) { return :obstructed }
+
+  changed = chosen.with_pair(index, pair)
+  for other, leg in legs {
+    if not leg.hop.is_cleared_by(plan.poles.beam(changed.pair(other))) {
+      return :obstructs_neighbour
+    }
+  }
+
+  if plan.poles.has_stock_for(changed.total()) { :works } else { :out_of_stock }
 }
 
 // The leg has the land, the position and the masts of this hop of the route.

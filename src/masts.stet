@@ -48,9 +48,14 @@ pub fn Poles.pairs(self) -> List<Masts> {
   pairs
 }
 
-pub type Outcome = works | out_of_stock | obstructed
+pub type Outcome =
+  | works
+  | out_of_stock
+  | obstructs_neighbour  // The pair clears its own hop, but a relay's mast is too low for the next.
+  | obstructed
 
 pub fn outcome(hop: Hop, poles: Poles, masts: Masts) -> Outcome {
+  claim result != :obstructs_neighbour
   claim (result == :obstructed) == not clears_every_point(hop, poles, masts)
   claim if masts.a <= poles.max_sections and masts.b <= poles.max_sections {
     (result == :works) == is_usable(hop, poles, masts)

@@ -24,6 +24,13 @@ pub fn Route.pair(self, index: Size) -> Masts {
   Masts { a: @sections[index], b: @sections[index + 1] }
 }
 
+pub fn Route.with_pair(self, index: Size, pair: Masts) -> Route {
+  var sections = copy @sections
+  sections[index] = pair.a
+  sections[index + 1] = pair.b
+  Route { points: @points, sections }
+}
+
 pub fn Route.name(self, index: Size) -> Text {
   if index == 0 { "A" } else if index == @hops() { "B" } else { "R{index}" }
 }

@@ -2,7 +2,7 @@
 import markup
 import ./hop { Beam }
 import ./labels
-import ./leg { Leg }
+import ./leg { Leg, outcome }
 import ./masts { Outcome }
 import ./plan { Plan }
 import ./profile { ridge_class }
@@ -27,10 +27,11 @@ fn working_class(plan: Plan) -> Str {
 
 fn shading_class(plan: Plan) -> Text { "{working_class(plan)} tint" }
 
-fn mark_class(plan: Plan, outcome: Outcome) -> Str {
-  match outcome {
+fn mark_class(plan: Plan, kind: Outcome) -> Str {
+  match kind {
     :works => working_class(plan)
     :out_of_stock => "out-of-stock"
+    :obstructs_neighbour => "obstructs-neighbour"
     :obstructed => "obstructed"
   }
 }
@@ -84,18 +85,14 @@ fn Plot.region(self, plan: Plan, trade: Trade) -> Html {
   ])
 }
 
-fn Plot.marks(self, plan: Plan, leg: Leg) -> List<Html> {
+fn Plot.marks(self, plan: Plan, legs: [Leg], index: Size) -> List<Html> {
   poles = plan.poles
   radius = (@pixels(poles.section) * 0.3).clamp(0.5, 6.0)
   var parts = poles.pairs().map(pair => {
-    svg.circle(
-      mark_class(plan, masts.outcome(leg.hop, poles, pair)),
-      @spot(poles.beam(pair)),
-      radius,
-    )
+    svg.circle(mark_class(plan, outcome(plan, legs, index, pair)), @spot(poles.beam(pair)), radius)
   })
 
-  parts.push(svg.circle("chosen", @spot(poles.beam(leg.masts)), radius + 5.0))
+  parts.push(svg.circle("chosen", @spot(poles.beam(legs[index].masts)), radius + 5.0))
   parts
 }
 
@@ -121,14 +118,14 @@ fn Plot.badges(self, trade: Trade, limiting: [Ridge]) -> List<Html> {
   parts
 }
 
-pub fn draw(plan: Plan, leg: Leg, area: Area) -> Block {
-  trade = leg.trade
+pub fn draw(plan: Plan, legs: [Leg], index: Size, area: Area) -> Block {
+  trade = legs[index].trade
   plot = Plot { area, span: trade.reach + min(plan.poles.section / 2, trade.reach / 10) }
-  parts = plot.axes(plan) + [plot.region(plan, trade)] + plot.marks(plan, leg)
+  parts = plot.axes(plan) + [plot.region(plan, trade)] + plot.marks(plan, legs, index)
   Block {
     markup: Html.join([
       svg.group("trade", parts),
-      svg.group("trade-ridges", plot.badges(trade, leg.limiting)),
+      svg.group("trade-ridges", plot.badges(trade, legs[index].limiting)),
     ]),
     bottom: area.bottom() + 44.0,
   }
