@@ -10,6 +10,9 @@ import ./trade_chart
 
 const style: Html = embed "style.html"
 
+// This is kept apart, so that the chart of a direct hop has no trace of relays.
+const relay_style: Html = embed "relay_style.html"
+
 // style.html fills the long gaps with this.
 const hatching: Html = """
   <pattern id='hatching' width='8' height='8' patternUnits='userSpaceOnUse' patternTransform='rotate(45)'>
@@ -22,10 +25,11 @@ const page_width = 1200
 const left = 90.0
 const width = 1070.0
 
-fn heading(plan: Plan, leg: Leg) -> Block {
+fn heading(plan: Plan, legs: [Leg]) -> Block {
   status = report.status(plan)
   colour = status.lower_ascii()
-  warning = report.gap_warning(plan) else report.caution(plan, leg)
+  caution = if legs is [leg] { report.caution(plan, leg) } else { none }
+  warning = report.gap_warning(plan) else caution
   banner = Area { left, top: 86.0, width, height: if warning is none { 42.0 } else { 64.0 } }
   var parts: List<Html> = [
     svg.fitted_text("title", Spot { x: left, y: 46.0 }, report.title(plan), 24.0, width),
@@ -39,7 +43,13 @@ fn heading(plan: Plan, leg: Leg) -> Block {
     parts.push(svg.text("", left + 176.0, banner.top + 49.0, words))
   }
 
-  Block { markup: svg.group("heading", parts), bottom: banner.bottom() }
+  var y = banner.bottom()
+  for line in report.mast_lines(plan) {
+    y += 24.0
+    parts.push(svg.text("advice", left + 176.0, y, line))
+  }
+
+  Block { markup: svg.group("heading", parts), bottom: y }
 }
 
 // The limiting ridges, and then what the plan was made from, so that a printed chart stands alone.
@@ -65,37 +75,72 @@ fn findings(plan: Plan, leg: Leg, start: Spot) -> Block {
     parts.push(svg.text("", start.x, y, line))
   }
 
-  Block { markup: svg.group("findings", parts), bottom: y }
+  Block { markup: svg.group(leg.id("findings").text(), parts), bottom: y }
+}
+
+// Sets a hop apart from the one above it.
+fn hop_heading(plan: Plan, leg: Leg, top: F64) -> Block {
+  rule = top + 24.0
+  var y = rule + 32.0
+  var parts: List<Html> = [
+    svg.line("border", [Spot { x: left, y: rule }, Spot { x: left + width, y: rule }]),
+    svg.text("hop", left, y, report.hop_heading(leg)),
+  ]
+  if report.caution(plan, leg) is some(words) {
+    y += 24.0
+    parts.push(svg.text("", left, y, words))
+  }
+
+  Block { markup: svg.group(leg.id("heading").text(), parts), bottom: y }
+}
+
+// One hop's close-up, its chart of pairs and its ridges.
+fn details(plan: Plan, legs: [Leg], index: Size, top: F64) -> Block {
+  close_up =
+    profile.draw_close_up(plan, legs, index, Area { left, top: top + 42.0, width, height: 210.0 })
+  square = Area { left, top: close_up.bottom + 42.0, width: 400.0, height: 400.0 }
+  pairs = trade_chart.draw(plan, legs, index, square)
+  x = square.right() + 50.0
+  key = trade_chart.legend(plan, legs[index], Spot { x, y: square.top + 14.0 })
+  notes = findings(plan, legs[index], Spot { x, y: key.bottom + 40.0 })
+  Block {
+    markup: Html.join([
+      svg.text("section", left, top + 28.0, "Close-up along the beam"),
+      profile.legend(legs[index], Spot { x: left + 280.0, y: top + 28.0 }),
+      close_up.markup,
+      svg.text("section", left, close_up.bottom + 28.0, "Which pairs of masts work"),
+      pairs.markup,
+      key.markup,
+      notes.markup,
+    ]),
+    bottom: max(pairs.bottom, notes.bottom),
+  }
 }
 
 pub fn draw(plan: Plan, legs: [Leg]) -> Text {
-  [leg] = legs else panic("the command allows no relays yet")
-  top = heading(plan, leg)
-  area = Area { left, top: top.bottom + 24.0, width, height: 300.0 }
-  whole = profile.draw_whole(plan, leg, area)
-  close_up =
-    profile.draw_close_up(plan, leg, Area { ..area, top: whole.bottom + 42.0, height: 210.0 })
-  square = Area { left, top: close_up.bottom + 42.0, width: 400.0, height: 400.0 }
-  pairs = trade_chart.draw(plan, legs, 0, square)
-  key = trade_chart.legend(plan, Spot { x: square.right() + 50.0, y: square.top + 14.0 })
-  notes = findings(plan, leg, Spot { x: square.right() + 50.0, y: key.bottom + 40.0 })
-  parts: List<Html> = [
-    top.markup,
-    whole.markup,
-    svg.text("section", left, whole.bottom + 28.0, "Close-up along the beam"),
-    profile.legend(plan, Spot { x: left + 280.0, y: whole.bottom + 28.0 }),
-    close_up.markup,
-    svg.text("section", left, close_up.bottom + 28.0, "Which pairs of masts work"),
-    pairs.markup,
-    key.markup,
-    notes.markup,
-  ]
-  height = max(pairs.bottom, notes.bottom) + 24.0
+  top = heading(plan, legs)
+  whole =
+    profile.draw_whole(plan, legs, Area { left, top: top.bottom + 24.0, width, height: 300.0 })
+  var parts: List<Html> = [top.markup, whole.markup], bottom = whole.bottom
+  for index, leg in legs {
+    if legs.size > 1 {
+      title = hop_heading(plan, leg, bottom)
+      parts.push(title.markup)
+      bottom = title.bottom
+    }
+
+    block = details(plan, legs, index, bottom)
+    parts.push(block.markup)
+    bottom = block.bottom
+  }
+
+  height = bottom + 24.0
+  styles = if legs.size > 1 { Html.join([style, relay_style]) } else { style }
   paper = svg.rectangle("paper", Area { left: 0.0, top: 0.0, width: F64(page_width), height })
   page: Html = """
     <svg xmlns='http://www.w3.org/2000/svg' width='{page_width}' height='{height}' viewBox='0 0 {page_width} {height}'>
     <title>{report.title(plan)}: {report.status(plan)}</title>
-    {style}{hatching}{paper}{parts}</svg>
+    {styles}{hatching}{paper}{parts}</svg>
 
     """
   page.xml()

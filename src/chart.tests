@@ -1,13 +1,14 @@
 // These tests read the finished SVG, which has one element on each line.
-import ./helpers { Steps, bare, hop_along, hop_over, poles }
+import ./helpers { Steps, Terraces, bare, hop_along, hop_over, poles, terraced }
 import ./hop { Beam, Height, Hop }
 import ./leg { legs_of }
 import ./masts { Poles, SectionLength }
 import ./radio { Link }
+import ./route { Relays }
 import ./survey { Distance, Elevation, Metres, TreeHeight }
 
-fn chart_of(hop: Hop, kit: Poles = poles, max_gap: Distance = 500_000) -> Text {
-  plan = Plan(hop, kit, max_gap)
+fn chart_of(hop: Hop, kit: Poles = poles, max_gap: Distance = 500_000, relays: Relays = 0) -> Text {
+  plan = Plan(hop, kit, max_gap, relays)
   draw(plan, legs_of(plan))
 }
 
@@ -127,9 +128,9 @@ test "the close-up shows the room that's required, and the crest under it" {
 }
 
 // The pairs of heights in whole metres that have a mark of this class, read against the axes.
-fn marked(page: Str, class: Str) -> List<(Int, Int)> {
-  (across, up) = axes(page, "trade")
-  centres(page, "trade", class).map(mark => {
+fn marked(page: Str, class: Str, id: Str = "trade") -> List<(Int, Int)> {
+  (across, up) = axes(page, id)
+  centres(page, id, class).map(mark => {
     (a, b) = (across.value(mark.x).round(), up.value(mark.y).round())
     expect across.shows(mark.x, a) and up.shows(mark.y, b)
     (a.to_int() else panic("a height"), b.to_int() else panic("a height"))
@@ -516,4 +517,93 @@ test "the side views' key says what each colour means" {
     "intrusion: In the way",
     "required: Must stay clear: 0% of the zone&#39;s radius, plus 0 m",
   ]
+}
+
+// At 5 km of 20, the earth bulges by 4.416 m. Midway along the second hop, the zone is 21.644 m.
+test "a route's profile has each mast, and each beam with its zone, on the earth's curve" {
+  page = chart_of(hop_over("0,0,0\n5000,300,4\n20000,150,0"), max_gap: 5_000_000, relays: 1)
+  expect texts(page, "heading", "advice")[1..]
+    == ["A: 3 m (1 section)", "R1 at 5 km: 6 m (2 sections)", "B: 3 m (1 section)"]
+  expect texts(page, "labels", "badge middle") == ["A", "R1", "B"]
+  expect texts(page, "labels", "label") + texts(page, "labels", "label end")
+    == ["3 m mast", "6 m mast", "3 m mast"]
+
+  whole = axes(page, "profile")
+  a = (0.0, 3.0)
+  relay = (5.0, 310.416)
+  b = (20.0, 153.0)
+  targets = elements(page, "labels", "leader").map(leader => corners(leader)[1])
+  expect are_at(whole, targets, [a, relay, b])
+  poles_drawn = elements(page, "profile", "mast").flat_map(mast => corners(mast))
+  expect are_at(whole, poles_drawn, [(0.0, 0.0), a, (5.0, 304.416), relay, (20.0, 150.0), b])
+
+  beams = elements(page, "profile", "beam").map(beam => corners(beam))
+  expect are_at(whole, beams.flat_map(beam => [beam[0], beam[beam.size - 1]]), [a, relay, relay, b])
+  zone = corners(elements(page, "profile", "zone")[1]).filter(spot => whole.0.shows(spot.x, 12.5))
+  expect are_at(whole, zone, [(12.5, 231.708 + 21.644), (12.5, 231.708 - 21.644)])
+}
+
+test "a gap is veiled where it is, and no hop of its route is coloured as working" {
+  page = chart_of(hop_over("0,0,0\n200,90,0\n1000,0,0"), relays: 1)
+  veils = ["profile", "close-up-1", "close-up-2"].map(id => {
+    elements(page, id, "veil").map(veil => (attribute(veil, "x"), attribute(veil, "width")))
+  })
+
+  expect veils == [[(304.0, 856.0)], [], [(90.0, 1070.0)]]
+  expect not page.contains("class='clear") and not page.contains(">Works<")
+}
+
+test "a later hop's views count from A, and name its own masts" {
+  hop = hop_over("0,0,0\n600,100,4\n800,80,0\n1000,50,0")
+  page = chart_of(hop, Poles { ..poles, stock: 8 }, 600_000, relays: 1)
+  expect texts(page, "heading-2", "hop") == ["Hop R1 to B, 0.4 km"]
+  expect are_at(axes(page, "close-up-2"), centres(page, "close-up-2", "surveyed")[..2], [
+    (600.0, -2.0),
+    (800.0, -0.997),
+  ])
+  expect texts(page, "findings-2", "")[..2]
+    == ["Trees by mast R1 at 0.6 km: 2 m to spare", "Ridge at 0.8 km: 0.9 m to spare"]
+  expect texts(page, "close-up-2", "badge middle") == ["1", "2"]
+  expect texts(page, "trade-2", "axis middle") == ["Mast at R1 (m)", "Mast at B (m)"]
+  expect key_of(page, "trade-legend-2")[..4] == [
+    "clear: Works",
+    "out-of-stock: Tall enough, but the route takes more than the 8 sections in stock",
+    "obstructs-neighbour: Clears this hop, but leaves a neighbouring hop obstructed",
+    "obstructed: Too low",
+  ]
+}
+
+test "each hop's pairs are marked for the whole route, and each view states its exaggeration" (
+  terraces: Terraces,
+  spare_sections: FewSections,
+) {
+  hop = terraced(terraces)
+  kit = Poles { section: 3000, max_sections: 3, stock: 4 + spare_sections }
+  route = Plan(hop, kit, 500_000, 3).relayed() else return
+  page = chart_of(hop, kit, relays: 3)
+  _ = check_exaggeration(page, "profile", hop.survey.length())
+  hops = List.filled_by(route.hops(), at => hop.stretch(route.points[at], route.points[at + 1]))
+  for index, own in hops {
+    _ = check_exaggeration(page, "close-up-{index + 1}", own.survey.length())
+    var heights = route.sections.map(count => count * 3), seen = Set<(Int, Int)>()
+    expect marked(page, "chosen", "trade-{index + 1}") == [(heights[index], heights[index + 1])]
+    for class in ["clear", "out-of-stock", "obstructs-neighbour", "obstructed"] {
+      for (a, b) in marked(page, class, "trade-{index + 1}") {
+        expect seen.add((a, b))
+        heights[index] = a
+        heights[index + 1] = b
+        cleared = List.filled_by(hops.size, at => {
+          hops[at].is_cleared_by(Beam { a: heights[at] * 1000, b: heights[at + 1] * 1000 })
+        })
+
+        expect class == match (cleared[index], cleared.has(false)) {
+          (false, _) => "obstructed"
+          (true, true) => "obstructs-neighbour"
+          else => if heights.sum() > 3 * (4 + spare_sections) { "out-of-stock" } else { "clear" }
+        }
+      }
+    }
+
+    expect seen.size == 9
+  }
 }

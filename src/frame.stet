@@ -2,11 +2,12 @@
 // what states its vertical exaggeration.
 import markup
 import ./report { decimal }
-import ./svg { Area, Spot }
+import ./svg { Area, Id, Spot }
 
 pub type Frame {
   pub readonly area: Area,
-  pub readonly low: Int,  // the height at the bottom edge
+  pub readonly low: Int,    // the height at the bottom edge
+  pub readonly start: Int,  // the distance from A at the left edge
   length: Int,
   exaggeration: F64,
   decimals: Int,  // how many it takes to write the exaggeration
@@ -14,7 +15,7 @@ pub type Frame {
 
 // Fits the heights from `low` to `high` in the area. The exaggeration is rounded down to two
 // digits before anything is drawn, so that the figure on the chart is exact.
-pub fn Frame.new(area: Area, length: Int, low: Int, high: Int) -> Frame {
+pub fn Frame.new(area: Area, start: Int, length: Int, low: Int, high: Int) -> Frame {
   require length > 0 and low < high
 
   fitting = (area.height / F64(high - low)) / (area.width / F64(length))
@@ -23,16 +24,19 @@ pub fn Frame.new(area: Area, length: Int, low: Int, high: Int) -> Frame {
   Frame {
     area,
     low,
+    start,
     length,
     exaggeration: (fitting / unit).floor() * unit,
     decimals: max(-power, 0),
   }
 }
 
+pub fn Frame.end(self) -> Int { @start + @length }
+
 fn Frame.vertical_scale(self) -> F64 { @area.width / F64(@length) * @exaggeration }
 
 pub fn Frame.x(self, distance: Int) -> F64 {
-  @area.left + F64(distance) * @area.width / F64(@length)
+  @area.left + F64(distance - @start) * @area.width / F64(@length)
 }
 
 pub fn Frame.spot(self, distance: Int, height: Int) -> Spot {
@@ -54,7 +58,7 @@ fn Frame.statement(self) -> Text {
 pub fn Frame.bottom(self) -> F64 { @area.bottom() + 44.0 }
 
 // Draws `content` inside the frame, with the axes and the exaggeration around it.
-pub fn Frame.draw(self, id: Literal, height_title: Str, content: [Html]) -> Html {
+pub fn Frame.draw(self, id: Id, height_title: Str, content: [Html]) -> Html {
   area = @area
   var parts: List<Html> = [
     svg.rectangle("sky", area),
@@ -66,7 +70,7 @@ pub fn Frame.draw(self, id: Literal, height_title: Str, content: [Html]) -> Html
   }
 
   (unit, per_unit) = if @length >= 2_000_000 { ("km", 1000) } else { ("m", 1) }
-  for distance in svg.ticks(0, @length, 16) {
+  for distance in svg.ticks(@start, @end(), 16) {
     x = @x(distance)
     parts.push(svg.line("border", [
       Spot { x, y: area.bottom() },
@@ -85,5 +89,5 @@ pub fn Frame.draw(self, id: Literal, height_title: Str, content: [Html]) -> Html
     )
   )
   parts.push(svg.text("exaggeration end", area.right(), area.bottom() + 38.0, @statement()))
-  svg.group(id, parts)
+  svg.group(id.text(), parts)
 }

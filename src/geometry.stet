@@ -28,6 +28,13 @@ pub fn beam_at(hop: Hop, beam: Beam, distance: Distance) -> Int {
   between(path.site_a().ground + beam.a, path.site_b().ground + beam.b, distance, path.length())
 }
 
+// A stretch of `path`, which begins at `start`, measures heights from the straight line between its
+// own ends at sea level. This is how far that line is above the path's, at a distance along it.
+pub fn base_at(path: Hop, start: Distance, stretch: Hop, distance: Distance) -> Int {
+  length = stretch.survey.length()
+  between(bulge_at(path, start), bulge_at(path, start + length), distance, length)
+}
+
 // Every surveyed point, with more between them, since the earth and the zone curve there.
 pub fn outline(hop: Hop) -> List<Land> {
   points = hop.survey.points

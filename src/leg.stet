@@ -5,6 +5,7 @@ import ./plan { Plan }
 import ./ridges { Ridge }
 import ./route { Route }
 import ./survey { Distance, is_stretch }
+import ./svg { Id }
 import ./trade { Trade }
 
 // What the masts at a hop's ends are called.
@@ -13,6 +14,7 @@ pub data Names { a: Text, b: Text }
 pub data Leg {
   hop: Hop,         // whose distances count from its own first mast
   start: Distance,  // how far that mast is from A
+  number: Int?,     // from 1, if the route has several hops
   names: Names,
   masts: Masts,  // those that are drawn
   trade: Trade,
@@ -22,12 +24,16 @@ pub data Leg {
 fn Leg.new(plan: Plan, shown: Route, index: Size) -> Leg {
   hop = plan.hop.stretch(shown.points[index], shown.points[index + 1])
   start = plan.hop.survey.points[shown.points[index]].distance
+  number: Int? = if shown.hops() > 1 { index + 1 } else { none }
   names = Names { a: shown.name(index), b: shown.name(index + 1) }
   pair = shown.pair(index)
   trade = Trade(hop, plan.poles)
   limiting = ridges.find(hop, trade, plan.poles, pair, plan.max_gap)
-  Leg { hop, start, names, masts: pair, trade, limiting }
+  Leg { hop, start, number, names, masts: pair, trade, limiting }
 }
+
+// An id for one of this hop's parts of the chart, which no other hop's part has.
+pub fn Leg.id(self, kind: Literal) -> Id { Id { kind, number: @number } }
 
 // From A to B. A blocked plan has just the direct hop.
 pub fn legs_of(plan: Plan) -> List<Leg> {

@@ -1,14 +1,14 @@
-// The side views of a hop: the ground, the trees, the masts, the beam and the room that it needs.
+// The side views of a route: the ground, the trees, the masts, the beam and the room that it needs.
 import markup
 import ./frame { Frame }
-import ./geometry { beam_at, bulge_at, outline, required_at, zone_at }
+import ./geometry { base_at, beam_at, bulge_at, outline, required_at, zone_at }
 import ./hop { Beam, Hop }
 import ./labels { Label }
 import ./leg { Leg }
 import ./plan { Plan }
 import ./report
 import ./ridges { Ridge }
-import ./survey { Distance, Gap, Point }
+import ./survey { Distance, Point }
 import ./svg { Area, Block, Spot }
 
 // Curves are drawn in this many straight pieces.
@@ -43,15 +43,16 @@ fn skyline(spots: [Spot]) -> List<Spot> {
 }
 
 // In mountains the Fresnel zone is only a few pixels thick on the whole profile. So there's also a
-// close-up, whose heights are measured from the beam.
-type Kind = whole | close_up
+// close-up of each hop, whose heights are measured from its beam.
+type Kind = whole | close_up(Beam)
 
-type View { kind: Kind, hop: read Hop, gaps: [Gap], beam: Beam, frame: Frame }
+// Shows the land of `hop`, with the masts and the beams of `legs` on it.
+type View { kind: Kind, plan: read Plan, hop: read Hop, legs: [Leg], frame: Frame }
 
 fn View.spot(self, distance: Distance, height: Int) -> Spot {
   match @kind {
     :whole => @frame.spot(distance, height)
-    :close_up => @frame.spot(distance, height - beam_at(@hop, @beam, distance))
+    :close_up(beam) => @frame.spot(@frame.start + distance, height - beam_at(@hop, beam, distance))
   }
 }
 
@@ -59,16 +60,33 @@ fn View.curve(self, height: fn(Distance) -> Int) -> List<Spot> {
   stations(@hop).map(distance => @spot(distance, height(distance)))
 }
 
-fn View.around_beam(self, offset: fn(Distance) -> Int) -> List<Spot> {
-  @curve(distance => beam_at(@hop, @beam, distance) + offset(distance))
+// The height of a leg's beam on the whole profile, at a distance along the leg.
+fn beam_height(plan: Plan, leg: Leg, distance: Distance) -> Int {
+  base_at(plan.hop, leg.start, leg.hop, distance)
+    + beam_at(leg.hop, plan.poles.beam(leg.masts), distance)
 }
 
-fn View.oval(self, class: Str, radius: fn(Distance) -> Int) -> Html {
-  svg.polygon(class, @around_beam(radius) + @around_beam(distance => -radius(distance)).reversed())
+fn View.above_beam(self, leg: Leg, distance: Distance, offset: Int) -> Spot {
+  height = match @kind {
+    :whole => beam_height(@plan, leg, distance)
+    :close_up(_) => 0
+  }
+
+  @frame.spot(leg.start + distance, height + offset)
 }
 
-// Closes a line from site to site into the shape between it and the level `y`.
-fn View.closed(self, spots: [Spot], y: F64) -> List<Spot> {
+fn View.around_beam(self, leg: Leg, offset: fn(Distance) -> Int) -> List<Spot> {
+  stations(leg.hop).map(distance => @above_beam(leg, distance, offset(distance)))
+}
+
+fn View.oval(self, class: Str, leg: Leg, radius: fn(Distance) -> Int) -> Html {
+  lower = @around_beam(leg, distance => -radius(distance))
+  svg.polygon(class, @around_beam(leg, radius) + lower.reversed())
+}
+
+// Closes a line across the frame into the shape between it and the bottom edge.
+fn View.closed(self, spots: [Spot]) -> List<Spot> {
+  y = @frame.area.bottom()
   spots + [Spot { x: @frame.area.right(), y }, Spot { x: @frame.area.left, y }]
 }
 
@@ -76,7 +94,8 @@ fn View.closed(self, spots: [Spot], y: F64) -> List<Spot> {
 fn View.unsurveyed(self) -> Html {
   area = @frame.area
   var veils = List<Area>()
-  for gap in @gaps {
+  for gap in @plan.gaps {
+    if gap.to <= @frame.start or gap.from >= @frame.end() { continue }
     left = @frame.x(gap.from)
     right = max(@frame.x(gap.to), left + least_veil)
     if edit veils.last() is some(last) and left <= last.right() + 1.0 {
@@ -110,31 +129,56 @@ fn View.survey_marks(self) -> Html {
   Html.join(points.map(point => svg.circle("surveyed", @treetop(point), 1.6)))
 }
 
-fn View.scenery(self, clip_id: Literal) -> List<Html> {
-  lands = outline(@hop)
-  bottom = @frame.area.bottom()
-  treetops = @closed(skyline(lands.map(land => @spot(land.distance, land.top))), bottom)
-  ground = @closed(skyline(lands.map(land => @spot(land.distance, land.ground))), bottom)
-  too_high = @closed(@around_beam(distance => -required_at(@hop, distance)), @frame.area.top)
+// A leg's zone, and the land that's in its way.
+fn View.zone(self, leg: Leg, treetops: [Spot], clip_id: Literal) -> List<Html> {
+  floor = @around_beam(leg, distance => -required_at(leg.hop, distance))
+  y = @frame.area.top
+  too_high = floor + [Spot { ..floor[floor.size - 1], y }, Spot { ..floor[0], y }]
   [
-    svg.polygon("trees", treetops),
-    svg.polygon("ground", ground),
-    @oval("zone", distance => zone_at(@hop, distance, 100)),
-    @oval("required", distance => required_at(@hop, distance)),
-    svg.clipped(clip_id, svg.polygon("", too_high), [svg.polygon("intrusion", treetops)]),
-    @unsurveyed(),
-    @survey_marks(),
-    svg.line("beam", @around_beam(_ => 0)),
+    @oval("zone", leg, distance => zone_at(leg.hop, distance, 100)),
+    @oval("required", leg, distance => required_at(leg.hop, distance)),
+    svg.clipped(leg.id(clip_id), svg.polygon("", too_high), [svg.polygon("intrusion", treetops)]),
   ]
 }
 
-fn View.masts(self) -> List<Html> {
-  path = @hop.survey
-  [path.site_a(), path.site_b()].flat_map(site => {
-    antenna = @spot(site.distance, beam_at(@hop, @beam, site.distance))
-    foot = Spot { ..antenna, y: min(@spot(site.distance, site.ground).y, @frame.area.bottom()) }
-    [svg.line("mast", [foot, antenna]), svg.circle("antenna", antenna, 4.0)]
-  })
+fn View.scenery(self, clip_id: Literal) -> List<Html> {
+  lands = outline(@hop)
+  treetops = @closed(skyline(lands.map(land => @spot(land.distance, land.top))))
+  ground = @closed(skyline(lands.map(land => @spot(land.distance, land.ground))))
+  [
+    svg.polygon("trees", treetops),
+    svg.polygon("ground", ground),
+    Html.join(@legs.flat_map(leg => @zone(leg, treetops, clip_id))),
+    @unsurveyed(),
+    @survey_marks(),
+    Html.join(@legs.map(leg => svg.line("beam", @around_beam(leg, _ => 0)))),
+  ]
+}
+
+data Mast { name: Text, height: Int, antenna: Spot, foot: Spot }
+
+fn View.mast(self, leg: Leg, name: Str, distance: Distance, height: Int) -> Mast {
+  antenna = @above_beam(leg, distance, 0)
+  foot = Spot { ..antenna, y: min(@above_beam(leg, distance, -height).y, @frame.area.bottom()) }
+  Mast { name, height, antenna, foot }
+}
+
+// Two legs share a relay's mast, which is listed once.
+fn View.masts(self) -> List<Mast> {
+  var found = List<Mast>()
+  for leg in @legs {
+    beam = @plan.poles.beam(leg.masts)
+    if found.is_empty() { found.push(@mast(leg, leg.names.a, 0, beam.a)) }
+    found.push(@mast(leg, leg.names.b, leg.hop.survey.length(), beam.b))
+  }
+
+  found
+}
+
+fn View.draw_masts(self) -> Html {
+  Html.join(@masts().flat_map(mast => {
+    [svg.line("mast", [mast.foot, mast.antenna]), svg.circle("antenna", mast.antenna, 4.0)]
+  }))
 }
 
 // Lines of equal height above sea level bow upward with the earth, as on radio engineers' paper.
@@ -159,16 +203,17 @@ pub fn ridge_class(ridge: Ridge) -> Str {
   if ridge.spare < 0 { "blocked" } else { "ridge" }
 }
 
-fn View.labels(self, leg: Leg) -> List<Label> {
+fn View.labels(self) -> List<Label> {
   path = @hop.survey
-  var found = [("A", 0, @beam.a), ("B", path.length(), @beam.b)].map(
-    ((letter, distance, height)) => Label {
-      target: @spot(distance, beam_at(@hop, @beam, distance)),
-      badge_class: "site",
-      badge: letter,
-      words: "{report.metres(height)} mast",
-    }
-  )
+  var found = @masts().map(mast => Label {
+    target: mast.antenna,
+    badge_class: "site",
+    badge: mast.name,
+    words: "{report.metres(mast.height)} mast",
+  })
+
+  // Each hop numbers its ridges from 1, so with several hops only the close-ups label them.
+  [leg] = @legs else return found
   for index, ridge in leg.limiting {
     found.push(Label {
       target: @treetop(path.points[ridge.crest]),
@@ -182,51 +227,56 @@ fn View.labels(self, leg: Leg) -> List<Label> {
 }
 
 // Draws the whole profile in `area`, which is moved down to make room for the labels.
-pub fn draw_whole(plan: Plan, leg: Leg, area: Area) -> Block {
-  hop = leg.hop
-  beam = plan.poles.beam(leg.masts)
+pub fn draw_whole(plan: Plan, legs: [Leg], area: Area) -> Block {
+  hop = plan.hop
   var low = hop.survey.site_a().ground, high = low
   for point in hop.survey.points { low = min(low, point.ground) }
   for land in outline(hop) { high = max(high, land.top) }
-  for distance in stations(hop) {
-    high = max(
-      high,
-      beam_at(hop, beam, distance) + max(zone_at(hop, distance, 100), required_at(hop, distance)),
-    )
+  for leg in legs {
+    for distance in stations(leg.hop) {
+      radius = max(zone_at(leg.hop, distance, 100), required_at(leg.hop, distance))
+      high = max(high, beam_height(plan, leg, distance) + radius)
+    }
   }
 
   padding = (high - low).ceil_div(20)
-  frame = Frame(area, hop.survey.length(), low - 2 * padding, high + padding)
-  view = View { kind: :whole, hop, gaps: plan.gaps, beam, frame }
+  frame = Frame(area, 0, hop.survey.length(), low - 2 * padding, high + padding)
+  view = View { kind: :whole, plan, hop, legs, frame }
   picture = frame.draw(
-    "profile",
+    svg.Id { kind: "profile" },
     "Height above sea level (m)",
     view.scenery("profile-intrusion") + view.curvature(),
   )
-  (tags, headroom) = labels.draw(view.labels(leg), area)
+  (tags, headroom) = labels.draw(view.labels(), area)
   Block {
-    markup: svg.moved_down(headroom, [
-      picture,
-      Html.join(view.masts()),
-      svg.group("labels", [tags]),
-    ]),
+    markup: svg.moved_down(headroom, [picture, view.draw_masts(), svg.group("labels", [tags])]),
     bottom: frame.bottom() + headroom,
   }
 }
 
-pub fn draw_close_up(plan: Plan, leg: Leg, area: Area) -> Block {
+pub fn draw_close_up(plan: Plan, legs: [Leg], at: Size, area: Area) -> Block {
+  leg = legs[at]
   hop = leg.hop
   middle = hop.survey.length() / 2
   radius = max(max(zone_at(hop, middle, 100), required_at(hop, middle)), 1000)
-  frame = Frame(area, hop.survey.length(), -2 * radius, radius * 5 / 4)
-  view = View { kind: :close_up, hop, gaps: plan.gaps, beam: plan.poles.beam(leg.masts), frame }
+  frame = Frame(area, leg.start, hop.survey.length(), -2 * radius, radius * 5 / 4)
+  view = View {
+    kind: :close_up(plan.poles.beam(leg.masts)),
+    plan,
+    hop,
+    legs: legs[at..at + 1],
+    frame,
+  }
 
   grid = frame.levels().map(level => {
-    svg.line("grid", [frame.spot(0, level), frame.spot(hop.survey.length(), level)])
+    svg.line("grid", [frame.spot(frame.start, level), frame.spot(frame.end(), level)])
   })
 
-  picture =
-    frame.draw("close-up", "Height above the beam (m)", view.scenery("close-up-intrusion") + grid)
+  picture = frame.draw(
+    leg.id("close-up"),
+    "Height above the beam (m)",
+    view.scenery("close-up-intrusion") + grid,
+  )
 
   // The badges stand above the frame, since a ridge may fill its whole height.
   var badges = List<Label>()
@@ -238,19 +288,19 @@ pub fn draw_close_up(plan: Plan, leg: Leg, area: Area) -> Block {
 
   (tags, headroom) = labels.draw(badges, area)
   Block {
-    markup: svg.moved_down(headroom, [picture, Html.join(view.masts()), tags]),
+    markup: svg.moved_down(headroom, [picture, view.draw_masts(), tags]),
     bottom: frame.bottom() + headroom,
   }
 }
 
 // What the colours in both views mean, in one row.
-pub fn legend(plan: Plan, start: Spot) -> Html {
+pub fn legend(leg: Leg, start: Spot) -> Html {
   entries: List<(Text, Text, F64)> = [
     ("ground", "Ground", 90.0),
     ("trees", "Trees", 80.0),
     ("zone", "First Fresnel zone", 150.0),
     ("intrusion", "In the way", 110.0),
-    ("required", "Must stay clear: {report.clearance_rule(plan.hop.link)}", 0.0),
+    ("required", "Must stay clear: {report.clearance_rule(leg.hop.link)}", 0.0),
   ]
   var parts = List<Html>(), x = start.x
   for (class, words, width) in entries {
@@ -265,5 +315,5 @@ pub fn legend(plan: Plan, start: Spot) -> Html {
     x += width
   }
 
-  svg.group("legend", parts)
+  svg.group(leg.id("legend").text(), parts)
 }

@@ -67,9 +67,22 @@ pub fn rectangle(class: Str, area: Area) -> Html {
     """
 }
 
+// Names a part of the page. It has a number if there are several parts of its kind.
+pub data Id { kind: Literal, number: Int? = none }
+
+pub fn Id.text(self) -> Text {
+  if @number is some(nth) { "{@kind}-{nth}" } else { "{@kind}" }
+}
+
 // Shows only the part of `content` that's inside `shape`. The id has to be unique on the page.
-pub fn clipped(id: Literal, shape: Html, content: [Html]) -> Html {
-  "<clipPath id='{id}-clip'>{shape}</clipPath>\n<g clip-path='url(#{id}-clip)'>\n{content}</g>\n"
+pub fn clipped(id: Id, shape: Html, content: [Html]) -> Html {
+  // A reference can't be made of text, so this spells the id out.
+  inside: Html = match id.number {
+    some(nth) => "<g clip-path='url(#{id.kind}-{nth}-clip)'>\n{content}</g>\n"
+    none => "<g clip-path='url(#{id.kind}-clip)'>\n{content}</g>\n"
+  }
+
+  "<clipPath id='{id.text()}-clip'>{shape}</clipPath>\n{inside}"
 }
 
 pub fn group(id: Str, content: [Html]) -> Html { "<g id='{id}'>\n{content}</g>\n" }

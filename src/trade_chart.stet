@@ -1,4 +1,4 @@
-// The chart of which pairs of mast heights work, with mast A across and mast B up.
+// The chart of which pairs of mast heights work, with a hop's first mast across and its second up.
 import markup
 import ./hop { Beam }
 import ./labels
@@ -55,7 +55,7 @@ fn Plot.labelled_heights(self, plan: Plan) -> List<Int> {
   if is_crowded { heights.filter(height => height % (2 * step) == 0) } else { heights }
 }
 
-fn Plot.axes(self, plan: Plan) -> List<Html> {
+fn Plot.axes(self, plan: Plan, leg: Leg) -> List<Html> {
   area = @area
   var parts: List<Html> = [svg.rectangle("sky", area)]
   for height in @labelled_heights(plan) {
@@ -68,18 +68,28 @@ fn Plot.axes(self, plan: Plan) -> List<Html> {
 
   parts.push(svg.rectangle("border", area))
   parts.push(
-    svg.text("axis middle", area.left + area.width / 2.0, area.bottom() + 38.0, "Mast at A (m)")
+    svg.text(
+      "axis middle",
+      area.left + area.width / 2.0,
+      area.bottom() + 38.0,
+      "Mast at {leg.names.a} (m)",
+    )
   )
   parts.push(
-    svg.upright_text("axis", area.left - 62.0, area.top + area.height / 2.0, "Mast at B (m)")
+    svg.upright_text(
+      "axis",
+      area.left - 62.0,
+      area.top + area.height / 2.0,
+      "Mast at {leg.names.b} (m)",
+    )
   )
   parts
 }
 
-fn Plot.region(self, plan: Plan, trade: Trade) -> Html {
+fn Plot.region(self, plan: Plan, leg: Leg) -> Html {
   // The boundary's ends may fall just inside the plot, so the shading is closed well outside it.
-  outline = trade.outline(2 * @span).map(corner => @spot(corner))
-  svg.clipped("trade", svg.rectangle("", @area), [
+  outline = leg.trade.outline(2 * @span).map(corner => @spot(corner))
+  svg.clipped(leg.id("trade"), svg.rectangle("", @area), [
     svg.polygon(shading_class(plan), outline),
     svg.polygon("boundary", outline),
   ])
@@ -119,20 +129,22 @@ fn Plot.badges(self, trade: Trade, limiting: [Ridge]) -> List<Html> {
 }
 
 pub fn draw(plan: Plan, legs: [Leg], index: Size, area: Area) -> Block {
-  trade = legs[index].trade
+  leg = legs[index]
+  trade = leg.trade
   plot = Plot { area, span: trade.reach + min(plan.poles.section / 2, trade.reach / 10) }
-  parts = plot.axes(plan) + [plot.region(plan, trade)] + plot.marks(plan, legs, index)
+  parts = plot.axes(plan, leg) + [plot.region(plan, leg)] + plot.marks(plan, legs, index)
   Block {
     markup: Html.join([
-      svg.group("trade", parts),
-      svg.group("trade-ridges", plot.badges(trade, legs[index].limiting)),
+      svg.group(leg.id("trade").text(), parts),
+      svg.group(leg.id("trade-ridges").text(), plot.badges(trade, leg.limiting)),
     ]),
     bottom: area.bottom() + 44.0,
   }
 }
 
 // What the marks and the shading mean, with one on each line.
-pub fn legend(plan: Plan, start: Spot) -> Block {
+pub fn legend(plan: Plan, leg: Leg, start: Spot) -> Block {
+  has_relays = plan.relayed() is not none
   works = if plan.gaps.is_empty() {
     "Works"
   } else {
@@ -141,7 +153,16 @@ pub fn legend(plan: Plan, start: Spot) -> Block {
 
   var entries: List<(Text, Text)> = [(working_class(plan), works)]
   if plan.poles.stock is some(stock) {
-    entries.push(("out-of-stock", "Tall enough, but takes more than the {stock} sections in stock"))
+    takes = if has_relays { "the route takes" } else { "takes" }
+    entries.push(
+      ("out-of-stock", "Tall enough, but {takes} more than the {stock} sections in stock")
+    )
+  }
+
+  if has_relays {
+    entries.push(
+      ("obstructs-neighbour", "Clears this hop, but leaves a neighbouring hop obstructed")
+    )
   }
 
   entries.push(("obstructed", "Too low"))
@@ -170,7 +191,8 @@ pub fn legend(plan: Plan, start: Spot) -> Block {
   }
 
   swatch = Area { left: start.x, top: y - 12.0, width: 20.0, height: 14.0 }
-  shaded = "Heights that clear the surveyed points, whether or not they can be built"
+  whose = if has_relays { "this hop's" } else { "the" }
+  shaded = "Heights that clear {whose} surveyed points, whether or not they can be built"
   parts.push(svg.rectangle(shading_class(plan), swatch))
   parts.push(svg.text("", start.x + 28.0, y, shaded))
   y += 24.0
@@ -187,5 +209,5 @@ pub fn legend(plan: Plan, start: Spot) -> Block {
       "The lowest heights that would do, numbered by the ridge that sets them",
     )
   )
-  Block { markup: svg.group("trade-legend", parts), bottom: y }
+  Block { markup: svg.group(leg.id("trade-legend").text(), parts), bottom: y }
 }
