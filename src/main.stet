@@ -1,4 +1,4 @@
-// The command: reads a survey, plans the hop, writes its chart and reports on it.
+// The command: reads a survey, plans the route, writes its chart and reports on it.
 import cli
 import csv
 import io
@@ -10,6 +10,7 @@ import ./masts { Poles, Sections, Stock }
 import ./plan { Plan }
 import ./radio { Link, Percent }
 import ./report
+import ./route { Relays }
 import ./survey { Metres, Survey }
 import ./trade { is_resting }
 
@@ -29,7 +30,8 @@ data Options {
   mhz: Megahertz,              // the radio's frequency, such as 5800
   section: SectionLength = 3,  // the height that one pole section adds
   max_sections: Sections = 6,  // the most sections in one mast
-  stock: Stock?,               // the sections that there are for both masts together
+  stock: Stock?,               // the sections that there are for all the masts together
+  relays: Relays = 0,          // the most relays between A and B, up to 3
   fresnel: Percent = 60,       // how much of the Fresnel zone's radius has to be clear
   margin: Margin = 1,          // the clearance that's needed beyond that
   k_factor: KFactor = 1.333,   // the earth's apparent radius, as a multiple of its real one
@@ -77,6 +79,7 @@ spec fn follows_options(planned: Plan, options: Options) -> Bool {
     and planned.poles.max_sections == options.max_sections
     and planned.poles.stock == options.stock
     and planned.max_gap == options.max_gap.units
+    and planned.max_relays == options.relays
 }
 
 fn make_plan(take path: Survey, options: Options) -> Plan {
@@ -95,7 +98,7 @@ fn make_plan(take path: Survey, options: Options) -> Plan {
     stock: options.stock,
   }
 
-  Plan(Hop(path, link), poles, options.max_gap.units)
+  Plan(Hop(path, link), poles, options.max_gap.units, options.relays)
 }
 
 fn unwritten(error: io.Error) -> Failure {
@@ -119,10 +122,17 @@ fn write_chart(out: Path?, picture: Str) {
   io.save_or_print(out, add => add(picture)) catch e { fail unwritten(e) }
 }
 
+const most_points_with_relays = 1000
+
 fn run(options: Options) -> u8 {
   (contents, input) = read_input(options.survey.path()) catch e { fail refusal("{e}") }
   out = options.out?.path()
-  planned = make_plan(read_survey(contents), options)
+  path = read_survey(contents)
+  if options.relays > 0 and path.points.size > most_points_with_relays {
+    fail refusal("--relays takes at most {most_points_with_relays} points")
+  }
+
+  planned = make_plan(path, options)
   if input is some(source) and out is some(target) {
     existing = io.stat(target) catch e { fail unwritten(e) }
     if existing is some(file) and file.is_same_file(source) {

@@ -121,6 +121,8 @@ test "an option that's out of range is refused" with scenarios {
       "--fresnel 101",
       "--k-factor 0",
       "--max-gap 0",
+      "--relays 4",
+      "--relays -1",
     )
     ran = run_command("hill.csv --mhz 5800 {option}")
     expect ran.exit_code == 2 and ran.stderr.contains(option.cut(' ').0)
@@ -299,5 +301,122 @@ test "a mistake in the relay column is refused, even without --relays" with scen
     input = "distance_m,ground_m,trees_m,relay\n0,2000,0,\n200,1990,0,maybe\n400,2000,0,\n"
     expect run_command("- --mhz 5800 -o route.svg", input)
       == refused("line 3: relay must be yes, no or blank")
+  })
+}
+
+fn route_summary(input: Str, options: Str, exit_code: Int) -> List<Text> {
+  ran = run_command("- --mhz 5800 {options} -o route.svg", input)
+  expect ran.exit_code == exit_code and ran.stdout == ""
+  ran.stderr.lines().map(line => Text(line))
+}
+
+test "a route's summary lists its masts, and then each hop's ridges" with scenarios {
+  with_tool(() => {
+    input = "{header}\n0,2000,0,School\n200,2020,8,\n400,2062,0,\n600,2100,4,Pass\n"
+      + "800,2075,5,Pine wood\n1000,2050,0,Post\n"
+    expect route_summary(input, "--relays 1", 0) == [
+      "From School (A) to Post (B), 1 km at 5800 MHz",
+      "CLEAR: Build 3 masts, with 6 sections in all.",
+      "  A: 3 m (1 section)",
+      "  R1 at 0.6 km (Pass): 6 m (2 sections)",
+      "  B: 9 m (3 sections)",
+      "Hop A to R1, 0.6 km",
+      "Limiting ridges, with masts of 3 m and 6 m:",
+      "  1. Trees by mast R1 at 0.6 km: 1 m to spare",
+      "Hop R1 to B, 0.4 km",
+      "Limiting ridges, with masts of 6 m and 9 m:",
+      "  1. Trees by mast R1 at 0.6 km: 1 m to spare",
+      "  2. Pine wood at 0.8 km: 0.1 m to spare",
+    ]
+    expect route_summary(input, "", 1) == route_summary(input, "--relays 0", 1)
+  })
+}
+
+test "a barred point takes no relay, but still has to be cleared" with scenarios {
+  with_tool(() => {
+    input = "{header},relay\n0,2000,0,School,no\n200,2030,0,,\n250,2036,0,Shrine, No\n"
+      + "300,2030,0,,yes\n500,2000,0,Post,\n"
+    expect route_summary(input, "--relays 1", 0)[1..6] == [
+      "CLEAR: Build 3 masts, with 8 sections in all.",
+      "  A: 3 m (1 section)",
+      "  R1 at 0.2 km: 18 m (6 sections)",
+      "  B: 3 m (1 section)",
+      "Hop A to R1, 0.2 km",
+    ]
+  })
+}
+
+const dome =
+  "distance_m,ground_m,trees_m\n0,2000,0\n200,2080,0\n400,2088,0\n600,2080,0\n800,2000,0\n"
+
+test "a route has the fewest relays that the stock allows" with scenarios {
+  with_tool(() => {
+    expect route_summary(dome, "--relays 3", 0)[1..6] == [
+      "CLEAR: Build 4 masts, with 9 sections in all.",
+      "  A: 3 m (1 section)",
+      "  R1 at 0.2 km: 9 m (3 sections)",
+      "  R2 at 0.6 km: 12 m (4 sections)",
+      "  B: 3 m (1 section)",
+    ]
+    expect route_summary(dome, "--relays 3 --stock 5", 0)[1..7] == [
+      "CLEAR: Build 5 masts, with 5 sections in all.",
+      "  A: 3 m (1 section)",
+      "  R1 at 0.2 km: 3 m (1 section)",
+      "  R2 at 0.4 km: 3 m (1 section)",
+      "  R3 at 0.6 km: 3 m (1 section)",
+      "  B: 3 m (1 section)",
+    ]
+  })
+}
+
+test "if no route works, only the advice differs from the direct hop's" with scenarios {
+  with_tool(() => {
+    (relays, stock, advice) = each(
+      (1, "", "No route with up to 1 relay will do."),
+      (2, "--max-sections 1", "No route with up to 2 relays will do."),
+      (3, "--stock 4", "A route needs at least 5 sections, and there are only 4."),
+    )
+    direct = run_command("- --mhz 5800 {stock}", input: dome)
+    usual = direct.stderr.lines()[1].trim_prefix("BLOCKED: ")
+    expect run_command("- --mhz 5800 {stock} --relays {relays}", input: dome) == CommandResult {
+      exit_code: 1,
+      stdout: direct.stdout.replace(usual, advice),
+      stderr: direct.stderr.replace(usual, advice),
+    }
+
+    expect route_summary(dome, "--relays 1", 1)[2]
+      == "Limiting ridges, with masts of 18 m and 18 m:"
+  })
+}
+
+test "if the direct hop works, gaps or not, --relays changes nothing" with scenarios {
+  with_tool(() => {
+    command = "hill.csv --mhz 5800 --max-gap {each(200, 100)}"
+    expect run_command("{command} --relays 3") == run_command(command)
+  })
+}
+
+test "a route with a long gap is unconfirmed" with scenarios {
+  with_tool(() => {
+    input = "distance_m,ground_m,trees_m\n0,2000,0\n200,2060,0\n900,2000,0\n"
+    expect route_summary(input, "--relays 2", 1)[1..7] == [
+      "UNCONFIRMED: Survey the gaps first. The known points alone need 3 masts, with 3 sections in all.",
+      "  A: 3 m (1 section)",
+      "  R1 at 0.2 km: 3 m (1 section)",
+      "  B: 3 m (1 section)",
+      "1 unsurveyed gap of over 200 m. It runs from 0.2 km to 0.9 km.",
+      "Hop A to R1, 0.2 km",
+    ]
+  })
+}
+
+test "--relays refuses over 1,000 points, even if the direct hop works" with scenarios {
+  with_tool(() => {
+    level = header + List.filled_by(1000, metre => "\n{metre},0,0,").join("")
+    expect route_summary(level, "--relays 1", 0)[1].starts_with("CLEAR")
+    input = "{level}\n1000,0,0,"
+    expect route_summary(input, "--relays 0", 0)[1].starts_with("CLEAR")
+    expect run_command("- --mhz 5800 --relays 1", input)
+      == refused("--relays takes at most 1000 points")
   })
 }
