@@ -70,7 +70,7 @@ fn findings(plan: Plan, leg: Leg, start: Spot) -> Block {
 
   y += 40.0
   parts.push(svg.text("strong", start.x, y, "Planned with:"))
-  for line in report.assumptions(plan) {
+  for line in report.assumptions(plan, leg) {
     y += 22.0
     parts.push(svg.text("", start.x, y, line))
   }

@@ -563,6 +563,7 @@ test "a later hop's views count from A, and name its own masts" {
   ])
   expect texts(page, "findings-2", "")[..2]
     == ["Trees by mast R1 at 0.6 km: 2 m to spare", "Ridge at 0.8 km: 0.9 m to spare"]
+  expect texts(page, "findings-2", "").has("3 surveyed points, which should be at most 600 m apart")
   expect texts(page, "close-up-2", "badge middle") == ["1", "2"]
   expect texts(page, "trade-2", "axis middle") == ["Mast at R1 (m)", "Mast at B (m)"]
   expect key_of(page, "trade-legend-2")[..4] == [

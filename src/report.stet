@@ -125,14 +125,14 @@ pub fn clearance_rule(link: Link) -> Text {
   "{link.fresnel_percent}% of the zone's radius, plus {metres(link.margin)}"
 }
 
-pub fn assumptions(plan: Plan) -> List<Text> {
+pub fn assumptions(plan: Plan, leg: Leg) -> List<Text> {
   poles = plan.poles
   stock = if poles.stock is some(count) { " and {count} in all" } else { "" }
   [
     "Pole sections of {metres(poles.section)}, up to {poles.max_sections} in a mast{stock}",
     "Clearance of {clearance_rule(plan.hop.link)}",
     "Earth's curve for k = {decimal(plan.hop.link.k_factor)}",
-    "{plan.hop.survey.points.size} surveyed points, which should be at most {metres(plan.max_gap)} apart",
+    "{leg.hop.survey.points.size} surveyed points, which should be at most {metres(plan.max_gap)} apart",
   ]
 }
 
