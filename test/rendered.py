@@ -32,6 +32,14 @@ def two_ridges(name, options=""):
     return chart(rows, options)
 
 
+def route(name, options=""):
+    """Has relays that stand close together, far from A."""
+    rows = [(0, 0), (12000, 5000), (12020, 5003), (12040, 5000), (12500, 0)]
+    page = chart([f"{at},{ground},0,{name}" for at, ground in rows], f"--relays 3 {options}")
+    assert ">R1<" in page
+    return page
+
+
 def measure(charts, function):
     """What a JavaScript function returns for each chart's svg element."""
     page = Path("charts.html").resolve()
@@ -81,6 +89,8 @@ check_lettering(
     ]
 )
 
+check_lettering([route("W" * 33, options) for options in ["--stock 100", "--max-sections 1"]])
+
 
 def check_colours(charts):
     paints = """svg => [...svg.querySelectorAll("[class]:not(text, [class=''])")].map(shape => {
@@ -92,7 +102,8 @@ def check_colours(charts):
         assert fill != "rgb(0, 0, 0)" and (fill, stroke) != ("none", "none"), f"{kind} has no style"
 
     # Whatever a key tells apart looks different.
-    for key in ["ground trees zone required intrusion", "clear unconfirmed out-of-stock obstructed chosen"]:
+    marks = "clear unconfirmed out-of-stock obstructs-neighbour obstructed chosen"
+    for key in ["ground trees zone required intrusion", marks]:
         assert len({paint[kind] for kind in key.split()}) == len(key.split()), key
 
     # Green is for go, and red for stop.
@@ -104,4 +115,4 @@ def check_colours(charts):
     assert all(0 < float(paint[kind][1]) < 0.5 for kind in ["zone", "required"])
 
 
-check_colours([two_ridges("", options) for options in ["", "--max-gap 500", "--max-gap 500 --stock 4"]])
+check_colours([two_ridges("", options) for options in ["", "--max-gap 500", "--max-gap 500 --stock 4"]] + [route("")])

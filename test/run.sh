@@ -95,3 +95,35 @@ awk 'BEGIN {
 expect_exit 0 "$PROGRAM" long.csv --mhz 5800 --max-sections 100
 test "$(grep -c "<circle class='clear'" out)" -eq 10001  # and one in the legend
 test "$(wc -c < out)" -lt 1000000
+
+expect_exit 0 "$PROGRAM" "$(dirname "$example")/over-the-pass.csv" --mhz 5800 --relays 2 -o route.svg
+diff - err <<'END'
+From Tallo Gaun school (A) to Pari Gaun health post (B), 4.4 km at 5800 MHz
+CLEAR: Build 3 masts, with 6 sections in all.
+  A: 6 m (2 sections)
+  R1 at 2.4 km (Deurali pass): 9 m (3 sections)
+  B: 3 m (1 section)
+Hop A to R1, 2.4 km
+Limiting ridges, with masts of 6 m and 9 m:
+  1. Salla Danda at 1.4 km: 1 m to spare
+  2. Ridge at 2.3 km: 4.6 m to spare
+Hop R1 to B, 2 km
+Limiting ridges, with masts of 9 m and 3 m:
+  1. Shrine at 3.3 km: 2.8 m to spare
+END
+
+# Writes a survey of $1 points, 10 m apart, over a dome that's $2 m high.
+dome() {
+  awk -v count="$1" -v height="$2" 'BEGIN {
+    print "distance_m,ground_m,trees_m"
+    for (i = 0; i < count; i++) print i * 10 "," 4 * height * i * (count - 1 - i) / (count - 1) ^ 2 ",0"
+  }' > dome.csv
+}
+
+# 500 points have to take under 10 seconds. Then come the most points, relays and sections.
+dome 500 150
+expect_exit 0 timeout 10 "$PROGRAM" dome.csv --mhz 5800 --relays 3
+expect_text err 'Build 5 masts, with 21 sections in all.'
+dome 1000 3500
+expect_exit 0 "$PROGRAM" dome.csv --mhz 5800 --relays 3 --max-sections 100
+expect_text err 'Build 5 masts, with 341 sections in all.'
