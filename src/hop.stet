@@ -1,6 +1,6 @@
 // A survey and a link together: whether a beam between two masts clears the path.
 import ./radio { Link }
-import ./survey { Distance, Point, Survey }
+import ./survey { Distance, Point, Survey, is_stretch }
 
 // A height above the ground at a site.
 pub type Height = Int where 0 <= it <= 1_000_000_000
@@ -39,6 +39,7 @@ pub fn Hop.new(take survey: Survey, link: Link) -> Hop {
 // The hop between masts on two of this one's points.
 pub fn Hop.stretch(self, first: Size, last: Size) -> Hop {
   require first < last < @survey.points.size
+  claim is_stretch(result.survey, @survey, first, last) and result.link == @link
 
   Hop(@survey.stretch(first, last), @link)
 }
@@ -131,8 +132,27 @@ pub spec fn clears_path(hop: Hop, a: Int, b: Int) -> Bool {
 pub spec fn clears_stretch(hop: Hop, first: Int, last: Int, a: Int, b: Int) -> Bool {
   opaque
 
+  claim if result { 0 <= first < last < hop.survey.points.size }
+
   points = hop.survey.points
   0 <= first < last < points.size and every i in first..last + 1 {
     clears_between(points[first], points[last], hop.link, a, b, points[i])
+  }
+}
+
+// Judging a stretch as a survey of its own comes to the same as judging it where it lies.
+pub proof fn stretch_clears(part: Hop, hop: Hop, first: Int, last: Int, a: Int, b: Int) {
+  require is_stretch(part.survey, hop.survey, first, last) and part.link == hop.link
+  claim clears_path(part, a, b) == clears_stretch(hop, first, last, a, b)
+
+  points = hop.survey.points
+  prove every i in first..last + 1 {
+    clears(part.survey, part.link, a, b, part.survey.points[i - first])
+      == clears_between(points[first], points[last], hop.link, a, b, points[i])
+  }
+
+  prove every i, point in part.survey.points {
+    clears(part.survey, part.link, a, b, point)
+      == clears_between(points[first], points[last], hop.link, a, b, points[first + i])
   }
 }

@@ -1,9 +1,9 @@
 // One hop of a plan, with all that the summary and the chart say about it.
-import ./hop { Hop }
-import ./masts { Masts, Outcome }
+import ./hop { Hop, stretch_clears }
+import ./masts { Masts, Outcome, clears_every_point }
 import ./plan { Plan }
 import ./ridges { Ridge }
-import ./route { Route }
+import ./route { Route, could_work, is_hop, works }
 import ./survey { Distance, is_stretch }
 import ./svg { Id }
 import ./trade { Trade }
@@ -45,6 +45,17 @@ pub fn legs_of(plan: Plan) -> List<Leg> {
 
 // What becomes of the route if one hop gets this pair of masts, and the others stay as suggested.
 pub fn outcome(plan: Plan, legs: [Leg], index: Size, pair: Masts) -> Outcome {
+  require index < legs.size
+  claim if are_legs_of(plan, legs) and max(pair.a, pair.b) <= plan.poles.max_sections {
+    is_outcome(plan, route_of(plan, legs).with_pair(index, pair), index, result)
+  }
+
+  prove if are_legs_of(plan, legs) and max(pair.a, pair.b) <= plan.poles.max_sections {
+    legs_decide(plan, legs, route_of(plan, legs).with_pair(index, pair))
+  } by {
+    legs_decide_with_pair(plan, legs, index, pair)
+  }
+
   chosen = plan.relayed() else return masts.outcome(plan.hop, plan.poles, pair)
   if not legs[index].hop.is_cleared_by(plan.poles.beam(pair)) { return :obstructed }
 
@@ -58,6 +69,26 @@ pub fn outcome(plan: Plan, legs: [Leg], index: Size, pair: Masts) -> Outcome {
   if plan.poles.has_stock_for(changed.total()) { :works } else { :out_of_stock }
 }
 
+spec fn clears_hop(plan: Plan, route: Route, index: Int) -> Bool {
+  (points, sections) = (route.points, route.sections)
+  0 <= index < min(points.size, sections.size) - 1
+    and is_hop(
+      plan.hop,
+      plan.poles,
+      points[index],
+      points[index + 1],
+      sections[index],
+      sections[index + 1],
+    )
+}
+
+spec fn is_outcome(plan: Plan, changed: Route, index: Int, kind: Outcome) -> Bool {
+  (kind == :works) == works(plan.hop, plan.poles, plan.max_relays, changed)
+    and (kind is :works | :out_of_stock)
+      == could_work(plan.hop, plan.poles, plan.max_relays, changed)
+    and (kind == :obstructed) == not clears_hop(plan, changed, index)
+}
+
 // The leg has the land, the position and the masts of this hop of the route.
 spec fn is_leg(plan: Plan, route: Route, index: Int, leg: Leg) -> Bool {
   0 <= index < route.points.size - 1
@@ -69,9 +100,62 @@ spec fn is_leg(plan: Plan, route: Route, index: Int, leg: Leg) -> Bool {
     and leg.masts.b == route.sections[index + 1]
 }
 
+spec fn route_of(plan: Plan, legs: [Leg]) -> Route {
+  require legs.size > 0
+
+  plan.verdict.route() else Route.direct(plan.hop.survey, legs[0].masts)
+}
+
 pub spec fn are_legs_of(plan: Plan, legs: [Leg]) -> Bool {
   if legs.size == 0 { return false }
-  route = plan.verdict.route() else Route.direct(plan.hop.survey, legs[0].masts)
+  route = route_of(plan, legs)
   legs.size == route.points.size - 1
     and every index, leg in legs { is_leg(plan, route, index, leg) }
+}
+
+// Whether the route could work comes down to whether its masts clear each leg.
+spec fn legs_decide(plan: Plan, legs: [Leg], route: Route) -> Bool {
+  route.sections.size == legs.size + 1
+    and (every i, leg in legs {
+      clears_hop(plan, route, i) == clears_every_point(leg.hop, plan.poles, route.pair(i))
+    })
+    and (if legs.size == 1 {
+      clears_hop(plan, route, 0) == clears_every_point(plan.hop, plan.poles, route.pair(0))
+    })
+    and could_work(plan.hop, plan.poles, plan.max_relays, route)
+      == every i in 0..legs.size { clears_hop(plan, route, i) }
+}
+
+proof fn legs_decide_with_pair(plan: Plan, legs: [Leg], index: Size, pair: Masts) {
+  require are_legs_of(plan, legs) and index < legs.size
+  require max(pair.a, pair.b) <= plan.poles.max_sections
+  claim legs_decide(plan, legs, route_of(plan, legs).with_pair(index, pair))
+
+  route = route_of(plan, legs).with_pair(index, pair)
+  (points, sections, section) = (route.points, route.sections, plan.poles.section)
+  stretch_clears(
+    plan.hop,
+    plan.hop,
+    0,
+    plan.hop.survey.points.size - 1,
+    pair.a * section,
+    pair.b * section,
+  )
+  prove every i, leg in legs {
+    clears_hop(plan, route, i) == clears_every_point(leg.hop, plan.poles, route.pair(i))
+  } by {
+    stretch_clears(
+      leg.hop,
+      plan.hop,
+      points[i],
+      points[i + 1],
+      sections[i] * section,
+      sections[i + 1] * section,
+    )
+  }
+
+  prove every i in 1..points.size {
+    clears_hop(plan, route, i - 1)
+      == is_hop(plan.hop, plan.poles, points[i - 1], points[i], sections[i - 1], sections[i])
+  }
 }

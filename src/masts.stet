@@ -102,3 +102,9 @@ pub spec fn can_build(poles: Poles, masts: Masts) -> Bool {
 pub spec fn is_usable(hop: Hop, poles: Poles, masts: Masts) -> Bool {
   can_build(poles, masts) and clears_every_point(hop, poles, masts)
 }
+
+pub proof fn taller_masts_clear(hop: Hop, poles: Poles, low: Masts, high: Masts) {
+  claim if clears_every_point(hop, poles, low) and low.a <= high.a and low.b <= high.b {
+    clears_every_point(hop, poles, high)
+  }
+}

@@ -1,7 +1,7 @@
 // The verdict on a path.
 import ./hop { Hop }
 import ./masts { Poles, can_build }
-import ./route { Relays, Route, is_no_worse, works }
+import ./route { Relays, Route, is_least_stock, is_no_worse, works }
 import ./search
 import ./survey { Distance, Gap, are_long_gaps, is_dense, is_unsurveyed }
 
@@ -33,6 +33,9 @@ pub type Plan {
       @verdict.route() is some(chosen) and is_no_worse(chosen, other)
     }
   }
+
+  // No route could do with less stock than a blocked plan asks for, and one could do with that.
+  claim if @verdict is :blocked(needed) { is_least_stock(@hop, @poles, @max_relays, needed) }
 
 pub fn Verdict.route(self) -> Route? {
   // Plan's claims are worded with this.

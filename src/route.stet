@@ -68,6 +68,20 @@ pub spec fn works(hop: Hop, poles: Poles, max_relays: Int, route: Route) -> Bool
     and if poles.stock is some(stock) { route.sections.sum() <= stock }
 }
 
+// The fewest sections that any route could work with, or none if no stock would be enough.
+pub spec fn is_least_stock(hop: Hop, poles: Poles, max_relays: Int, needed: Int?) -> Bool {
+  (if needed is some(total) {
+    any route: Route {
+      could_work(hop, poles, max_relays, route) and route.sections.sum() == total
+    }
+  })
+    and every route: Route {
+      if could_work(hop, poles, max_relays, route) {
+        needed is some(total) and total <= route.sections.sum()
+      }
+    }
+}
+
 // The owner's order of preference.
 pub spec fn is_no_worse(route: Route, other: Route) -> Bool {
   (
