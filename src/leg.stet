@@ -153,9 +153,4 @@ proof fn legs_decide_with_pair(plan: Plan, legs: [Leg], index: Size, pair: Masts
       sections[i + 1] * section,
     )
   }
-
-  prove every i in 1..points.size {
-    clears_hop(plan, route, i - 1)
-      == is_hop(plan.hop, plan.poles, points[i - 1], points[i], sections[i - 1], sections[i])
-  }
 }

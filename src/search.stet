@@ -37,26 +37,14 @@ fn best_next(spans: Spans, tails: Tails, point: Size, sections: Sections) -> rea
 
   var best: read Route? = none
   for next in point + 1..tails.rows.size {
-    invariant if best is some(kept) {
-      can_lead(spans, tails.hops, tails.cap, point, sections, kept)
-    }
-
     invariant every other: Route {
       if can_lead(spans, tails.hops, tails.cap, point, sections, other) and other.points[0] < next {
         best is some(kept) and is_as_good(kept, other)
       }
     }
 
-    prove is_row(spans, tails.hops, tails.cap, next, tails.rows[next])
     need = spans.need(point, sections, next) else continue
     if need > tails.cap { continue }
-    prove is_best(
-      spans,
-      tails.hops,
-      tails.cap,
-      Start { point: next, least: need, most: tails.cap },
-      tails.rows[next][need - 1],
-    )
     tail = tails.rows[next][need - 1] else continue
     if best is some(other) and not is_better(tail, other) { continue }
     best = tail
@@ -76,22 +64,19 @@ fn extended(spans: Spans, tails: Tails, point: Size, sections: Sections) -> Rout
     result,
   )
 
+  // Each longer tail is this mast in front of a tail that it can reach.
   spec start = Start { point, least: sections, most: sections }
   prove every other: Route {
     if fits(spans, tails.hops + 1, tails.cap, start, other) {
       can_lead(spans, tails.hops, tails.cap, point, sections, rest_of(other))
     }
-  } by {
-    tail_splits(spans, tails.hops, tails.cap, point, sections, other)
   }
 
   rest = try best_next(spans, tails, point, sections)
   whole = Route { points: [point] + rest.points, sections: [sections] + rest.sections }
-  proof tail_in_front(spans, tails.hops, tails.cap, whole, point, sections, rest)
   prove every other: Route {
     if fits(spans, tails.hops + 1, tails.cap, start, other) { is_as_good(whole, other) }
   } by {
-    tail_splits(spans, tails.hops, tails.cap, point, sections, other)
     good_in_front(whole, other, point, sections, rest, rest_of(other))
   }
 
@@ -105,7 +90,6 @@ fn best_for_each_need(exact: [Route?]) -> List<Route?> {
   var row = copy exact, best: Route? = none
   for index in reverse 0..exact.size {
     invariant row.size == exact.size and is_best_from(exact, index, best)
-    invariant every i in index..exact.size { is_best_from(exact, i, row[i]) }
 
     if exact[index] is some(tail) and not (best is some(other) and is_better(other, tail)) {
       best = tail
@@ -121,12 +105,6 @@ fn best_for_each_need(exact: [Route?]) -> List<Route?> {
 fn last_row(spans: Spans, cap: Sections, point: Size) -> List<Route?> {
   require cap <= spans.poles.max_sections
   claim is_row(spans, 0, cap, point, result)
-
-  prove every other: Route {
-    if is_tail(spans, 0, cap, other) {
-      other.points == [spans.hop.survey.points.size - 1] and other.sections == [other.sections[0]]
-    }
-  }
 
   if point != spans.hop.survey.points.size - 1 { return List.filled(cap, none) }
   List<Route?>.filled_by(cap, index => Route { points: [point], sections: [index + 1] })
@@ -226,12 +204,6 @@ fn best_direct(hop: Hop, poles: Poles) -> Route? {
   prove every other: Route {
     if could_work(hop, poles, 0, other) {
       other == Route.direct(hop.survey, other.pair(0)) and is_usable(hop, unlimited, other.pair(0))
-    }
-  }
-
-  prove every other: Route {
-    if other.sections is [a, b] {
-      other.sections.sum() == a + b and tallest_of(other) == max(a, b)
     }
   }
 

@@ -84,6 +84,16 @@ pub fn Trade.outline(self, extra: Height) -> List<Beam> {
   }
 
   [first, .., last] = @boundary else panic("a boundary has many steps")
+
+  // A taller mast never hurts.
+  prove every hop: Hop {
+    if is_resting(hop, first) and is_resting(hop, last) {
+      clears_path(hop, last.beam.a, last.beam.b + extra)
+        and clears_path(hop, last.beam.a + extra, last.beam.b + extra)
+        and clears_path(hop, first.beam.a + extra, first.beam.b)
+    }
+  }
+
   closing: List<Beam> = [
     Beam { a: last.beam.a, b: last.beam.b + extra },
     Beam { a: last.beam.a + extra, b: last.beam.b + extra },

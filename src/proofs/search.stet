@@ -105,48 +105,10 @@ spec fn can_lead(
     and is_hop(spans.hop, spans.poles, point, rest.points[0], sections, rest.sections[0])
 }
 
-proof fn tail_in_front(
-  spans: Spans,
-  hops: Size,
-  cap: Int,
-  whole: Route,
-  point: Size,
-  sections: Sections,
-  rest: Route,
-) {
-  require is_extension(whole, point, sections, rest) and sections <= cap <= spans.poles.max_sections
-  claim if is_tail(spans, hops + 1, cap, whole) {
-    can_lead(spans, hops, cap, point, sections, rest)
-  }
-
-  claim if can_lead(spans, hops, cap, point, sections, rest) {
-    is_tail(spans, hops + 1, cap, whole)
-  }
-
-  prove every i in 0..rest.points.size { rest.points[i] == whole.points[i + 1] }
-  prove every i in 0..rest.sections.size { rest.sections[i] == whole.sections[i + 1] }
-}
-
 // All but the first mast.
 spec fn rest_of(tail: Route) -> Route {
   if tail.points.size == 0 or tail.sections.size == 0 { return tail }
   Route { points: tail.points[1..], sections: tail.sections[1..] }
-}
-
-proof fn tail_splits(
-  spans: Spans,
-  hops: Size,
-  cap: Int,
-  point: Size,
-  sections: Sections,
-  whole: Route,
-) {
-  require sections <= cap <= spans.poles.max_sections
-  require fits(spans, hops + 1, cap, Start { point, least: sections, most: sections }, whole)
-  claim is_extension(whole, point, sections, rest_of(whole))
-  claim can_lead(spans, hops, cap, point, sections, rest_of(whole))
-
-  tail_in_front(spans, hops, cap, whole, point, sections, rest_of(whole))
 }
 
 proof fn row_is_best(
