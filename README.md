@@ -7,6 +7,8 @@ the trees, it suggests the masts that take the fewest pole sections, and draws o
 - a **close-up** along the beam, since in mountains the zone is only a sliver on the profile
 - a chart of **which pairs of mast heights work**
 
+If a ridge is in the way, it can also find a route over it, with relays.
+
 ## Running it
 
 Build it with `stet release -o out/radiopath`. Then try the example, whose hills are invented:
@@ -22,7 +24,7 @@ Open hop.svg in a browser. "To spare" is the room that's left beyond the require
 
 The survey is a CSV file, or `-` for standard input. Mast A stands on the first row, at distance 0,
 and mast B on the last. `ground_m` is above sea level, and `trees_m` is above the ground, with 0
-where there are none. The `name` column is optional.
+where there are none. The `name` and `relay` columns are optional.
 
     distance_m,ground_m,trees_m,name
     0,2260,0,School
@@ -39,7 +41,8 @@ two stray quotes, such as ditto marks, would otherwise hide the rows between the
 | `-o`, `--out` | standard output | where the chart goes. The summary goes to standard error |
 | `--section` | 3 | the metres that one pole section adds. They're all of this length |
 | `--max-sections` | 6 | the most sections in one mast, up to 100 |
-| `--stock` | no limit | the sections that there are for both masts together |
+| `--stock` | no limit | the sections that there are for all the masts together |
+| `--relays` | 0 | the most relays between A and B, up to 3 |
 | `--fresnel` | 60 | the percentage of the first Fresnel zone's radius that has to be clear |
 | `--margin` | 1 | the metres of clearance that are needed beyond that |
 | `--k-factor` | 1.333 | the earth's apparent radius, as a multiple of its real one. Try 0.67 for bad weather |
@@ -58,6 +61,46 @@ another program's SVG may be replaced too. The file's name makes no difference, 
 by the file that it leads to. Any other file is left untouched, with exit code 2, or 3 if it can't be
 read. A shell's `> file` gets no such check.
 
+## Relays
+
+No masts will do for the second example's direct hop, so allow up to two relays:
+
+    $ out/radiopath examples/over-the-pass.csv --mhz 5800 --relays 2 -o route.svg
+    From Tallo Gaun school (A) to Pari Gaun health post (B), 4.4 km at 5800 MHz
+    CLEAR: Build 3 masts, with 6 sections in all.
+      A: 6 m (2 sections)
+      R1 at 2.4 km (Deurali pass): 9 m (3 sections)
+      B: 3 m (1 section)
+    Hop A to R1, 2.4 km
+    Limiting ridges, with masts of 6 m and 9 m:
+      1. Salla Danda at 1.4 km: 1 m to spare
+      2. Ridge at 2.3 km: 4.6 m to spare
+    Hop R1 to B, 2 km
+    Limiting ridges, with masts of 9 m and 3 m:
+      1. Shrine at 3.3 km: 2.8 m to spare
+
+A relay is one mast on a surveyed point, with both antennas at its top. Each hop is judged as if its
+rows were a survey of their own, but every position counts from A. To bar a relay from a point, write
+`no` in its `relay` column. `yes` or a blank allows one, and anything else is refused. Case and
+surrounding spaces are ignored.
+
+Of the routes that work, with or without long gaps, it prefers in order:
+
+1. the fewest relays, so `--relays` changes nothing if the direct hop works
+2. the fewest sections
+3. the shortest tallest mast
+4. relays nearest A, comparing R1 first
+5. the shortest masts, comparing from A
+
+If none works, it reports and draws the direct hop, and gives the least stock that would do, if any.
+
+The chart has a profile of the whole route, and then each hop's close-up, ridges and chart of pairs.
+A pair is marked as working only if the whole route works with it, stock included, when the other
+masts stay as suggested. One that leaves a neighbouring hop obstructed has a mark of its own.
+
+With `--relays` above 0, a survey may have at most 1,000 points. On four cores, that many take about
+2 seconds with the default poles, and about 10 with `--max-sections 100`.
+
 ## What to check yourself
 
 - **Check site B and the length in the summary's first line.** A survey that has lost its last rows
@@ -74,44 +117,52 @@ These are proved, for any survey and options:
 - A survey that's accepted has as many points as it has rows under its header. No cell of those rows
   has a line break, so none hides another row.
 - The chart and the summary are given a plan for that survey, with the frequency, the clearance, the
-  k-factor, the poles and the gap limit that the options gave.
+  k-factor, the poles, the relays and the gap limit that the options gave. They're also given each of
+  its hops, with that hop's own land, distance from A and masts.
 - Suggested masts are whole numbers of sections, within the limit for one mast and the stock. So are
   those that are picked to draw a blocked hop.
-- The suggested masts' beam passes over every surveyed point by at least its trees, the earth's
-  bulge, the required part of the Fresnel zone and the margin. The bulge and the zone are the
-  textbook formulas, each rounded up to the next millimetre.
-- If any pair that can be built does that, a pair is suggested, and none has fewer sections. A tie
-  is settled as NOTES.md says.
+- A suggested route leads from A to B, with no more relays than were allowed, and none on a point
+  that was read as barred.
+- Each hop's beam passes over every one of its surveyed points, barred or not, by at least its trees,
+  the earth's bulge, the required part of the Fresnel zone and the margin. The bulge and the zone are
+  the textbook formulas for that hop, each rounded up to the next millimetre.
+- If any route does all that, one is suggested, and no other comes before it in the order above.
+- Otherwise the plan has the least stock with which any allowed route would work, if there is one.
 - The verdict is never CLEAR if two neighbouring points are more than `--max-gap` apart. Every such
   gap is found, and none is longer than the one that's picked as the longest.
-- Apart from `--help`, only a CLEAR hop exits with 0, and no run exits with 0 or 1 unless it wrote
+- Apart from `--help`, only a CLEAR verdict exits with 0, and no run exits with 0 or 1 unless it wrote
   its output.
 - Saving the chart is the only change to any file. It comes only after the run has seen that `--out`
   leads to no regular file, or to one that's empty or begins with `<svg`. That doesn't cover what
   another program writes there while the chart is being saved.
-- No labelled ridge reaches across a long gap, unless that's at most 2% of the path.
-- For the chart of pairs, a pair is judged to work exactly if it can be built and clears the path.
-  The corners of the region to shade all clear the path, and so does any pair between two that do.
+- No labelled ridge reaches across a long gap, unless that's at most 2% of its hop.
+- For a hop's chart of pairs, a pair is judged to work exactly if the whole route works with it, stock
+  included. It's judged too low exactly if its own hop is obstructed, and out of stock exactly if
+  nothing else is wrong.
+- The corners of the region to shade all clear that hop, and so does any pair between two that do.
   The shading is about height alone, so it can cover pairs that can't be built.
 
 The proofs leave out most of the reading, and stop before a result is turned into words or pixels.
 So these are only tested:
 
-- **Reading** the survey's values and the options, and refusing a mistake with its line number.
-- **Wording:** that each height, gap and option is written in its own place, and the count of gaps.
+- **Reading** the survey's values, including `relay`, and the options. Refusing a mistake with its
+  line number, or too many points for `--relays`.
+- **Wording:** that each height, position, gap and option is written in its own place, and the count
+  of gaps.
 - **Drawing.** The tests read the finished SVG against its axes. They check each side view's stated
   exaggeration, its land, masts and labels, and that no badge covers land in the close-up. On the
   chart of pairs they check the marks, axis titles, key and shading. That includes that the shading
   reaches the heights that work, to within two pixels, except at the plot's top left and bottom right
   corners. Where Chromium is installed, a script checks the colours, and that long names and figures
   fit. It only tries Latin letters, in one font.
-- **Advice:** finding the limiting ridges, which masts come closest on a blocked hop and what it
-  would take, and the warning about the land between points.
+- **Advice:** finding the limiting ridges, which masts come closest on a blocked hop and how tall
+  they'd have to be, and the warning about the land between points.
 - **Saving:** that an empty file or an earlier chart is replaced, the message and the exit code for any
   other, and links, devices and pipes.
 
-The tests also compare the verdict with a separate model. Overflow, indexes and the ranges of numbers
-are checked at run time, so the proofs don't rule out a crash.
+The tests also compare the verdict with a separate model, and the search with trying every route.
+Overflow, indexes and the ranges of numbers are checked at run time, so the proofs don't rule out a
+crash.
 
 Nothing can check what the survey missed, such as a tree between two points or a slope beside the
 path. NOTES.md has the open questions and the smaller rules.

@@ -31,7 +31,7 @@ data Options {
   section: SectionLength = 3,  // the height that one pole section adds
   max_sections: Sections = 6,  // the most sections in one mast
   stock: Stock?,               // the sections that there are for all the masts together
-  relays: Relays = 0,          // the most relays between A and B, up to 3
+  relays: Relays = 0,          // the most relays between A and B
   fresnel: Percent = 60,       // how much of the Fresnel zone's radius has to be clear
   margin: Margin = 1,          // the clearance that's needed beyond that
   k_factor: KFactor = 1.333,   // the earth's apparent radius, as a multiple of its real one
