@@ -99,7 +99,7 @@ A pair is marked as working only if the whole route works with it, stock include
 masts stay as suggested. One that leaves a neighbouring hop obstructed has a mark of its own.
 
 With `--relays` above 0, a survey may have at most 1,000 points. On four cores, that many take about
-2 seconds with the default poles, and about 10 with `--max-sections 100`.
+2 seconds with the default poles, and 10 to 15 with `--max-sections 100`.
 
 ## What to check yourself
 

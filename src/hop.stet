@@ -12,7 +12,14 @@ type Floor = Int where -1_000_000 <= it <= 300_000_000
 
 // A point's floor is the lowest that the beam may pass over it, above the straight line that joins
 // the sites at sea level.
-pub type Hop { pub readonly survey: Survey, pub readonly link: Link, floors: List<Floor> }
+pub type Hop {
+  pub readonly survey: Survey,
+  pub readonly link: Link,
+  floors: List<Floor>,
+  distances: List<Distance>,  // the points' own, which are much quicker to scan by themselves
+}
+  claim @distances.size == @survey.points.size
+  claim every i, distance in @distances { distance == @survey.points[i].distance }
   claim @floors.size == @survey.points.size
   claim every i in 0..@floors.size {
     @floors[i] == floor_at(@survey.points[i], @survey.length(), @link)
@@ -33,7 +40,8 @@ pub fn Hop.new(take survey: Survey, link: Link) -> Hop {
   claim result.survey == old survey and result.link == link
 
   floors = survey.points.map(point => floor_at(point, survey.length(), link))
-  Hop { survey, link, floors }
+  distances = survey.points.map(point => point.distance)
+  Hop { survey, link, floors, distances }
 }
 
 // The hop between masts on two of this one's points.
@@ -49,7 +57,7 @@ fn Hop.scaled_spare(self, index: Size, beam: Beam) -> Int {
   require index < @floors.size
 
   length = @survey.length()
-  near = @survey.points[index].distance
+  near = @distances[index]
   (@survey.site_a().ground + beam.a) * (length - near)
     + (@survey.site_b().ground + beam.b) * near
     - @floors[index] * length
@@ -59,6 +67,9 @@ pub fn Hop.is_cleared_by(self, beam: Beam) -> Bool {
   claim result == every point in @survey.points { clears(@survey, @link, beam.a, beam.b, point) }
 
   for index in 0..@floors.size {
+    // The floor and the distance stand for this point.
+    prove (@scaled_spare(index, beam) >= 0)
+      == clears(@survey, @link, beam.a, beam.b, @survey.points[index])
     if @scaled_spare(index, beam) < 0 { return false }
   }
 
