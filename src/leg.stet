@@ -60,6 +60,12 @@ pub fn outcome(plan: Plan, legs: [Leg], index: Size, pair: Masts) -> Outcome {
   if not legs[index].hop.is_cleared_by(plan.poles.beam(pair)) { return :obstructed }
 
   changed = chosen.with_pair(index, pair)
+
+  // With the masts in their places, only a hop's clearance or the stock can be wrong.
+  prove if are_legs_of(plan, legs) and max(pair.a, pair.b) <= plan.poles.max_sections {
+    legs_decide(plan, legs, changed) and clears_hop(plan, changed, index)
+  }
+
   for other, leg in legs {
     if not leg.hop.is_cleared_by(plan.poles.beam(changed.pair(other))) {
       return :obstructs_neighbour
