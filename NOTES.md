@@ -1,11 +1,12 @@
 # Notes
 
 ## Open questions about the spec
-None.
+- Is a building in the way where no mast stands on it? The ticket on roofs doesn't say. Rule 1 is
+  taken to cover it, so a beam has to clear the roof or the trees there, whichever is higher.
 
 ## Rules that must always hold
 1. The masts that I'm told to build clear every surveyed point of every hop, by the margin that I
-   asked for. That includes trees, the earth's curve, and points where a relay is barred.
+   asked for. That includes trees, roofs, the earth's curve, and points where a relay is barred.
 2. Each suggested mast is a whole number of my pole sections, and I have enough for all together.
 3. A path with a long unsurveyed gap is never called clear.
 4. If any allowed route works, I'm given one, with the fewest relays and then the fewest sections.
@@ -17,16 +18,21 @@ None.
 8. Every row of my survey is a point of the plan, or else the survey is refused.
 9. `--out` never changes an existing file unless it's empty or begins with `<svg`.
 10. No relay ever stands on a point marked `no`.
+11. An antenna on a roof is planned at exactly the ground, plus the roof, plus its whole sections.
+    The roof uses none of my stock.
+12. A survey with no roofs gets exactly the summary and the chart that it got before `roof_m` existed.
 
 ## Other rules
 - The antenna is at the very top of its mast, and a mast has at least one section.
-- The sites are surveyed points too, so an antenna has to be the margin above the trees beside it.
+- The sites are surveyed points too, so an antenna has to be the margin above the trees beside it,
+  and above its own roof. If that roof limits the hop, it's listed as "Roof by mast A".
 - Of routes with as few relays and sections, the one whose tallest mast is shortest wins, then the one
   with relays nearest A, comparing R1 first, and then the shortest masts, comparing from A. Gaps
   play no part in the choice.
 - Each hop of a route is judged as a survey of its own, so below, "the path's length" is the hop's.
   Its ridges are numbered from 1, but every position counts from A.
-- A `no` on the first or last row doesn't bar mast A or B. A `relay` cell with a line break is refused.
+- A `no` on the first or last row doesn't bar mast A or B. A `relay` or `roof_m` cell with a line
+  break is refused.
 - If the direct hop works, `--relays` changes nothing in the summary or the chart. If no route works,
   it changes only the advice after BLOCKED.
 - With a long gap anywhere on a route, no hop gets "Take care", and every chart of pairs is amber.
@@ -39,13 +45,17 @@ None.
   explains it, with a swatch that's green, or amber like the shading if there's a long gap.
 - In the close-up, a ridge's badge never covers its crest or anything that's "In the way". It stands
   above the frame, with a dashed line to the crest, or to the frame's edge if the crest is beyond that.
+- Every building is drawn, with or without a mast. Its height is to scale, but its width isn't
+  surveyed, so all are drawn equally wide. Any part that's too high for the beam is "In the way".
+- A close-up reaches down far enough to show the roof under each of its masts.
 - A hop that's both blocked and has a long gap is BLOCKED, and the gap is still reported.
 - Only surveyed points decide the verdict. If land that ran straight between two of them would reach
   into the required clearance, a CLEAR hop also gets a "Take care" line. That's good to about 2 cm.
+  That land is the ground and the trees, since a building stands only at its own point.
 - A ridge is limiting if the lowest working beam rests on it for some charted heights of more than
   one section, or if it's the tightest point for the masts that are drawn. Limiting points count as
   one ridge if they're within 2% of the path's length, or if there's no long gap between them and the
-  treetops dip less than 3 m.
+  treetops and roofs dip less than 3 m.
 - An unnamed ridge is called after a named point within 2% of the path's length. Names are cut at 32
   characters, and a control character or a direction mark in one is shown as U+FFFD.
 - Room to spare is rounded down to 10 cm, and a shortfall is rounded up.
