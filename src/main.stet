@@ -25,17 +25,17 @@ type GapLength = Metres where 0 < it <= 500_000
 // Exits with 0 if the path is clear, 1 if it's blocked or unconfirmed, 2 for a mistake in the
 // survey or the options, and 3 if the chart couldn't be written.
 data Options {
-  survey: cli.FileOrDash,      // a CSV file of distance_m, ground_m, trees_m, name and relay
-  out: cli.File?,              // where to save the SVG chart, which is otherwise printed
-  mhz: Megahertz,              // the radio's frequency, such as 5800
+  survey: cli.FileOrDash,  // a CSV file of distance_m, ground_m, trees_m, name, relay and roof_m
+  out: cli.File?,  // where to save the SVG chart, which is otherwise printed
+  mhz: Megahertz,  // the radio's frequency, such as 5800
   section: SectionLength = 3,  // the height that one pole section adds
   max_sections: Sections = 6,  // the most sections in one mast
-  stock: Stock?,               // the sections that there are for all the masts together
-  relays: Relays = 0,          // the most relays between A and B
-  fresnel: Percent = 60,       // how much of the Fresnel zone's radius has to be clear
-  margin: Margin = 1,          // the clearance that's needed beyond that
-  k_factor: KFactor = 1.333,   // the earth's apparent radius, as a multiple of its real one
-  max_gap: GapLength = 200,    // the longest unsurveyed stretch that a clear path may have
+  stock: Stock?,  // the sections that there are for all the masts together
+  relays: Relays = 0,  // the most relays between A and B
+  fresnel: Percent = 60,  // how much of the Fresnel zone's radius has to be clear
+  margin: Margin = 1,  // the clearance that's needed beyond that
+  k_factor: KFactor = 1.333,  // the earth's apparent radius, as a multiple of its real one
+  max_gap: GapLength = 200,  // the longest unsurveyed stretch that a clear path may have
 }
 
 Options is cli.Cli {

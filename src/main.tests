@@ -420,3 +420,17 @@ test "--relays refuses over 1,000 points, even if the direct hop works" with sce
       == refused("--relays takes at most 1000 points")
   })
 }
+
+const roof_header = "distance_m,ground_m,trees_m,roof_m"
+
+test "a mistake in the roof column is refused, and the help names that column" with scenarios {
+  with_tool(() => {
+    input = "{roof_header}\n0,1000,0,100\n200,980,0,-3\n400,1000,0,\n"
+    expect run_command("- --mhz 5800 -o plan.svg", input)
+      == refused("line 3: roof_m must be blank or a number from 0 to 100")
+    columns = "distance_m, ground_m, trees_m and, if you like, name, relay and roof_m"
+    expect run_command("- --mhz 5800", input: input.replace("roof_m", "roof"))
+      == refused("line 1: the columns must be {columns}")
+    expect run_command("--help").stdout.contains("roof_m")
+  })
+}

@@ -7,11 +7,13 @@ import unicode
 pub type Distance = Int where 0 <= it <= 500_000_000
 pub type Elevation = Int where -1_000_000 <= it <= 9_000_000
 pub type TreeHeight = Int where 0 <= it <= 1_000_000
+pub type RoofHeight = Int where 0 <= it <= 100_000
 
 pub data Point {
-  distance: Distance,  // from the first site, on the map
-  ground: Elevation,   // above sea level
-  trees: TreeHeight,   // above the ground
+  distance: Distance,    // from the first site, on the map
+  ground: Elevation,     // above sea level
+  trees: TreeHeight,     // above the ground
+  roof: RoofHeight = 0,  // above the ground, or 0 if there's no building
   name: Text = "",
   allows_relay: Bool = true,
 }
@@ -70,10 +72,11 @@ pub fn Survey.are_nearby(self, first: Size, second: Size) -> Bool {
 
 pub table Problem | message: Str {
   not_utf8        | "this isn't UTF-8 text, so save the survey as CSV UTF-8"
-  bad_header      | "the columns must be distance_m, ground_m, trees_m and, if you like, name and relay"
+  bad_header      | "the columns must be distance_m, ground_m, trees_m and, if you like, name, relay and roof_m"
   bad_distance    | "distance_m must be a number from 0 to 500000"
   bad_ground      | "ground_m must be a number from -1000 to 9000"
   bad_trees       | "trees_m must be a number from 0 to 1000 (write 0 where there are none)"
+  bad_roof        | "roof_m must be blank or a number from 0 to 100"
   bad_relay       | "relay must be yes, no or blank"
   broken_name     | "a name must be on one line, so look for a stray quote or a line break"
   not_from_zero   | "the first row is where mast A stands, so its distance_m must be 0"
@@ -85,12 +88,13 @@ pub data Mistake { line: Int, problem: Problem }
 
 pub type Metres = Decimal(3)
 
-const number_columns: List<Text> = ["distance_m", "ground_m", "trees_m"]
+const required_columns: List<Text> = ["distance_m", "ground_m", "trees_m"]
+const optional_columns: List<Text> = ["name", "relay", "roof_m"]
 
 // An unknown column is refused, since it may hold heights that the plan would leave out.
 fn is_valid_header(names: [Text]) -> Bool {
-  number_columns.all(column => names.has(column))
-    and names.all(name => name == "name" or name == "relay" or number_columns.has(name))
+  required_columns.all(column => names.has(column))
+    and names.all(name => required_columns.has(name) or optional_columns.has(name))
 }
 
 const line_breaks = ascii_set("\r\n")
@@ -106,6 +110,14 @@ fn read_length(reader: csv.Reader, column: Str, mistake: Mistake) -> Int {
   number = cell.trim().to_float() else fail mistake
   metres = Metres.from_float(number, :half_even) else fail mistake
   metres.units
+}
+
+fn read_roof(reader: csv.Reader) -> RoofHeight {
+  cell = reader.get("roof_m") else return 0
+  mistake = Mistake { line: reader.line, problem: :bad_roof }
+  if has_line_break(cell) { fail mistake }
+  if unicode.trim(cell).is_empty() { return 0 }
+  RoofHeight.of(read_length(reader, "roof_m", mistake)) else fail mistake
 }
 
 fn read_relay(reader: csv.Reader) -> Bool {
@@ -130,6 +142,7 @@ fn read_point(reader: csv.Reader) -> Point {
     distance: Distance.of(read_length(reader, "distance_m", bad_distance)) else fail bad_distance,
     ground: Elevation.of(read_length(reader, "ground_m", bad_ground)) else fail bad_ground,
     trees: TreeHeight.of(read_length(reader, "trees_m", bad_trees)) else fail bad_trees,
+    roof: read_roof(reader),
     name: unicode.trim(name),
     allows_relay: read_relay(reader),
   }

@@ -202,3 +202,19 @@ test "any other relay cell is refused, even at a site" {
   text = "{relay_header}0,0,0,\n4,0,0,{cell}\n9,0,0,"
   expect parse(text) fails Mistake { line: 3, problem: :bad_relay }
 }
+
+const roof_header = "distance_m,ground_m,trees_m, Roof_m\n"
+
+test "a roof is read like the other lengths, and a blank is none" {
+  (cell, roof) =
+    each(("", 0), (" \u{a0}", 0), ("0", 0), (" 2.50 ", 2500), ("7.0006", 7001), ("1e2", 100_000))
+  expect parse("{roof_header}0,5,9,{cell}\n9,0,0,").site_a()
+    == Point { distance: 0, ground: 5000, trees: 9000, roof }
+}
+
+test "any other roof cell is refused" {
+  cell =
+    each("-0.001", "100.001", "flat", "6 m", "nan", "1e99", "\"6\n\"", "\"\r\"", "\"\n5,90,0,\"")
+  text = "{roof_header}0,0,0,\n4,0,0,{cell}\n9,0,0,"
+  expect parse(text) fails Mistake { line: 3, problem: :bad_roof }
+}
