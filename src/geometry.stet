@@ -1,5 +1,6 @@
 // The shape of a hop at any distance, taking the land to run straight between surveyed points.
 // That's a guess, so it's used for drawing and for warning, and never for the verdict.
+// The land is the ground and the trees, since a building stands only at its own point.
 import ./hop { Beam, Hop }
 import ./radio { Percent }
 import ./survey { Distance, Point }
@@ -25,7 +26,12 @@ fn between(start: Int, end: Int, part: Int, whole: Int) -> Int {
 
 pub fn beam_at(hop: Hop, beam: Beam, distance: Distance) -> Int {
   path = hop.survey
-  between(path.site_a().ground + beam.a, path.site_b().ground + beam.b, distance, path.length())
+  between(
+    path.site_a().footing() + beam.a,
+    path.site_b().footing() + beam.b,
+    distance,
+    path.length(),
+  )
 }
 
 // A stretch of `path`, which begins at `start`, measures heights from the straight line between its
@@ -38,7 +44,7 @@ pub fn base_at(path: Hop, start: Distance, stretch: Hop, distance: Distance) -> 
 // Every surveyed point, with more between them, since the earth and the zone curve there.
 pub fn outline(hop: Hop) -> List<Land> {
   points = hop.survey.points
-  var lands: List<Land> = [Land { distance: 0, ground: points[0].ground, top: points[0].top() }]
+  var lands: List<Land> = [Land { distance: 0, ground: points[0].ground, top: points[0].treetop() }]
   for index in 1..points.size {
     from = points[index - 1]
     to = points[index]
@@ -49,7 +55,7 @@ pub fn outline(hop: Hop) -> List<Land> {
       lands.push(Land {
         distance,
         ground: between(from.ground, to.ground, piece, pieces) + bulge,
-        top: between(from.top(), to.top(), piece, pieces) + bulge,
+        top: between(from.treetop(), to.treetop(), piece, pieces) + bulge,
       })
     }
   }
@@ -65,7 +71,7 @@ pub data Intrusion { distance: Distance, depth: Int }
 // How far the land reaches into the required clearance, at a distance between two neighbouring
 // points. The depth is negative if it stays clear.
 fn intrusion_at(hop: Hop, beam: Beam, from: Point, to: Point, distance: Distance) -> Intrusion {
-  top = between(from.top(), to.top(), distance - from.distance, to.distance - from.distance)
+  top = between(from.treetop(), to.treetop(), distance - from.distance, to.distance - from.distance)
   needed = top + bulge_at(hop, distance) + required_at(hop, distance)
   Intrusion { distance, depth: needed - beam_at(hop, beam, distance) }
 }

@@ -14,7 +14,9 @@ fn model_depth(hop: Hop, beam: Beam, distance: F64) -> F64 {
   far = length - distance
   bulge = distance * far / (2.0 * 1.333 * 6_371_000_000.0)
   zone = (299_792_458.0 / F64(hop.link.frequency) * distance * far / length).sqrt()
-  sight = (F64(points[0].ground + beam.a) * far + F64(last.ground + beam.b) * distance) / length
+  start = F64(points[0].ground + points[0].roof + beam.a)
+  end = F64(last.ground + last.roof + beam.b)
+  sight = (start * far + end * distance) / length
   land + bulge + 0.6 * zone + 1000.0 - sight
 }
 

@@ -15,36 +15,42 @@ pub fn hop_over(rows: Str, link: Link = bare) -> Hop {
   Hop(survey.parse("distance_m,ground_m,trees_m\n{rows}"), link)
 }
 
+// Each row ends with its roof.
+pub fn hop_over_roofs(rows: Str, link: Link = bare) -> Hop {
+  Hop(survey.parse("distance_m,ground_m,trees_m,roof_m\n{rows}"), link)
+}
+
 // Low hills, in metres, so that a few pole sections make the difference.
 pub type Rise = Int where 0 <= it <= 15
 pub type Stride = Int where 1 <= it <= 2000
-pub data Step { stride: Stride, ground: Rise, trees: Rise }
+pub data Step { stride: Stride, ground: Rise, trees: Rise, roof: Rise? }
 pub type Steps = List<Step> where 1 <= it.size <= 12
 
 // A hop at 5.8 GHz with the usual clearance. The ground at site A is at 10 m.
 pub fn hop_along(steps: [Step]) -> Hop {
-  var rows = "0,10,0", at = 0
+  var rows = "0,10,0,", at = 0
   for step in steps {
     at += step.stride
-    rows.add("\n{at},{step.ground},{step.trees}")
+    rows.add("\n{at},{step.ground},{step.trees},{step.roof else 0}")
   }
 
-  hop_over(rows, usual)
+  hop_over_roofs(rows, usual)
 }
 
 // Steeper hills, with few kinds of step, so that relays are needed and routes often tie.
 pub type Level = Int where 0 <= it <= 4
-pub data Terrace { is_wide: Bool, level: Level, is_wooded: Bool, luck: Level }
+pub data Terrace { is_wide: Bool, level: Level, is_wooded: Bool, luck: Level, building: Level }
 pub type Terraces = List<Terrace> where 4 <= it.size <= 7
 
-// A hop over a dome. A relay is barred from about one point in five.
+// A hop over a dome. A relay is barred from about one point in five, and two in five have a roof.
 pub fn terraced(terraces: [Terrace]) -> Hop {
-  var rows = "distance_m,ground_m,trees_m,relay", at = 0
+  var rows = "distance_m,ground_m,trees_m,roof_m,relay", at = 0
   for index, terrace in terraces {
     dome = 3 * index * (terraces.size - 1 - index)
     trees = if terrace.is_wooded { 4 } else { 0 }
+    roof = [0, 0, 2, 5, 0][terrace.building]
     rows.add(
-      "\n{at},{dome + 3 * terrace.level},{trees},{if terrace.luck == 2 { "no" } else { "" }}"
+      "\n{at},{dome + 3 * terrace.level},{trees},{roof},{if terrace.luck == 2 { "no" } else { "" }}"
     )
     at += if terrace.is_wide { 200 } else { 100 }
   }

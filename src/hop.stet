@@ -2,7 +2,7 @@
 import ./radio { Link }
 import ./survey { Distance, Point, Survey, is_stretch }
 
-// A height above the ground at a site.
+// A height above the foot of a mast, which is on the roof if its site has one.
 pub type Height = Int where 0 <= it <= 1_000_000_000
 
 // The heights of the two antennas.
@@ -29,8 +29,7 @@ fn floor_at(point: Point, length: Distance, link: Link) -> Floor {
   require point.distance <= length and length > 0
 
   far = length - point.distance
-  point.ground
-    + point.trees
+  point.top()
     + link.earth_bulge(point.distance, far)
     + link.fresnel_radius(point.distance, far, link.fresnel_percent)
     + link.margin
@@ -58,8 +57,8 @@ fn Hop.scaled_spare(self, index: Size, beam: Beam) -> Int {
 
   length = @survey.length()
   near = @distances[index]
-  (@survey.site_a().ground + beam.a) * (length - near)
-    + (@survey.site_b().ground + beam.b) * near
+  (@survey.site_a().footing() + beam.a) * (length - near)
+    + (@survey.site_b().footing() + beam.b) * near
     - @floors[index] * length
 }
 
@@ -110,8 +109,9 @@ pub fn Hop.tightest(self, beam: Beam) -> Size {
 
 pub fn Hop.least_spare(self, beam: Beam) -> Int { @spare(@tightest(beam), beam) }
 
-// Antennas at heights a and b clear a point if the straight line between them is no lower than its
-// trees, raised by the earth's bulge, the required part of the Fresnel zone and the margin.
+// Masts of heights a and b clear a point if the straight line between their antennas is no lower
+// than its trees or its roof, raised by the earth's bulge, the required part of the Fresnel zone
+// and the margin. Each antenna is at the ground, plus any roof, plus its mast.
 spec fn clears_between(
   first: Point,
   last: Point,
@@ -124,11 +124,13 @@ spec fn clears_between(
   far = last.distance - point.distance
   if near < 0 or far < 0 or near + far == 0 { return false }
   needed = point.ground
-    + point.trees
+    + max(point.trees, point.roof)
     + link.earth_bulge(near, far)
     + link.fresnel_radius(near, far, link.fresnel_percent)
     + link.margin
-  (first.ground + a) * far + (last.ground + b) * near >= needed * (near + far)
+  antenna_a = first.ground + first.roof + a
+  antenna_b = last.ground + last.roof + b
+  antenna_a * far + antenna_b * near >= needed * (near + far)
 }
 
 pub spec fn clears(path: Survey, link: Link, a: Int, b: Int, point: Point) -> Bool {
@@ -165,5 +167,18 @@ pub proof fn stretch_clears(part: Hop, hop: Hop, first: Int, last: Int, a: Int, 
   prove every i, point in part.survey.points {
     clears(part.survey, part.link, a, b, point)
       == clears_between(points[first], points[last], hop.link, a, b, points[first + i])
+  }
+}
+
+// A beam that's judged clear never hits a building or a tree, whichever of them is taller.
+pub proof fn clear_beam_hits_nothing(hop: Hop, first: Int, last: Int, a: Int, b: Int, index: Int) {
+  require clears_stretch(hop, first, last, a, b) and first <= index <= last
+  claim {
+    (from, point, to) =
+      (hop.survey.points[first], hop.survey.points[index], hop.survey.points[last])
+    (near, far) = (point.distance - from.distance, to.distance - point.distance)
+    scaled_beam = (from.ground + from.roof + a) * far + (to.ground + to.roof + b) * near
+    scaled_beam >= (point.ground + point.roof + hop.link.margin) * (near + far)
+      and scaled_beam >= (point.ground + point.trees + hop.link.margin) * (near + far)
   }
 }

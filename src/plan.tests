@@ -1,4 +1,5 @@
-import ./helpers { Step, Steps, Stride, hop_along, hop_over, poles }
+import ./helpers { Step, Steps, Stride, Terraces, hop_along, hop_over, poles, terraced }
+import ./survey { Metres }
 
 test "a long gap turns a clear path into an unconfirmed one" {
   valley = hop_over("0,50,0\n500,0,0\n1000,50,0")
@@ -20,14 +21,17 @@ type FewSections = Int where 1 <= it <= 12
 fn model_spare(steps: [Step], gigahertz: F64, height_a: Int, height_b: Int) -> F64 {
   length = F64(steps.sum(step => step.stride))
   start = F64(10 + height_a)
-  end = F64(steps[steps.size - 1].ground + height_b)
+  site_b = steps[steps.size - 1]
+  end = F64(site_b.ground + (site_b.roof else 0) + height_b)
   var least = F64(height_a) - 1.0, at = 0.0
   for step in steps {
     at += F64(step.stride)
     bulge = at * (length - at) / (2.0 * 1.333 * 6_371_000.0)
     zone = (0.299792458 / gigahertz * at * (length - at) / length).sqrt()
     beam = start + (end - start) * at / length
-    least = min(least, beam - F64(step.ground + step.trees) - bulge - 0.6 * zone - 1.0)
+    for height in [step.trees, step.roof else 0] {
+      least = min(least, beam - F64(step.ground + height) - bulge - 0.6 * zone - 1.0)
+    }
   }
 
   least
@@ -79,4 +83,25 @@ test "no masts that can be built come closer than those shown for a blocked hop"
       if a + b <= 1 + spare_sections { expect model_spare(steps, 5.8, a, b) <= best }
     }
   }
+}
+
+test "a roof gives the verdict of adding it to the ground and taking it off the trees" (
+  terraces: Terraces,
+  stock: FewSections?,
+) {
+  hop = terraced(terraces)
+  var rows = "distance_m,ground_m,trees_m,relay"
+  for point in hop.survey.points {
+    lengths: List<Int> = [
+      point.distance,
+      point.ground + point.roof,
+      max(point.trees - point.roof, 0),
+    ]
+    cells = lengths.map(length => "{Metres.units(length)}").join(",")
+    rows.add("\n{cells},{if point.allows_relay { "yes" } else { "no" }}")
+  }
+
+  by_hand = Hop(survey.parse(rows), hop.link)
+  kit = Poles { section: 3000, max_sections: 3, stock: stock.map(count => count + 1) }
+  expect Plan(hop, kit, 200_000, 3).verdict == Plan(by_hand, kit, 200_000, 3).verdict
 }

@@ -18,7 +18,13 @@ pub data Point {
   allows_relay: Bool = true,
 }
 
-pub fn Point.top(self) -> Int { @ground + @trees }
+pub fn Point.treetop(self) -> Int { @ground + @trees }
+
+// What a mast here stands on: the roof, or else the ground.
+pub fn Point.footing(self) -> Int { @ground + @roof }
+
+// What a beam has to clear. A building is in the way whether or not a mast stands on it.
+pub fn Point.top(self) -> Int { max(@treetop(), @footing()) }
 
 // The masts stand on the first point, site A, and on the last, site B.
 pub type Survey { pub readonly points: List<Point> }
@@ -59,6 +65,7 @@ pub spec fn is_stretch(part: Survey, path: Survey, first: Int, last: Int) -> Boo
       point.distance == original.distance - path.points[first].distance
         and point.ground == original.ground
         and point.trees == original.trees
+        and point.roof == original.roof
     }
 }
 
