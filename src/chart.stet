@@ -25,6 +25,16 @@ const page_width = 1200
 const left = 90.0
 const width = 1070.0
 
+const advice_font_size = 16.0  // as in style.html
+
+// Naming the roofs can make the advice too long for the banner at its usual size.
+fn advice(plan: Plan, banner: Area) -> Html {
+  words = report.advice(plan)
+  start = Spot { x: banner.left + 176.0, y: banner.top + 27.0 }
+  if not plan.hop.survey.has_roofs() { return svg.text("advice", start.x, start.y, words) }
+  svg.fitted_text("advice", start, words, advice_font_size, banner.right() - start.x)
+}
+
 fn heading(plan: Plan, legs: [Leg]) -> Block {
   status = report.status(plan)
   colour = status.lower_ascii()
@@ -37,7 +47,7 @@ fn heading(plan: Plan, legs: [Leg]) -> Block {
     svg.rectangle("{colour} tint", banner),
     svg.rectangle(colour, Area { ..banner, width: 160.0 }),
     svg.text("status middle", left + 80.0, banner.top + banner.height / 2.0 + 6.0, status),
-    svg.text("advice", left + 176.0, banner.top + 27.0, report.advice(plan)),
+    advice(plan, banner),
   ]
   if warning is some(words) {
     parts.push(svg.text("", left + 176.0, banner.top + 49.0, words))

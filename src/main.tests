@@ -434,3 +434,86 @@ test "a mistake in the roof column is refused, and the help names that column" w
     expect run_command("--help").stdout.contains("roof_m")
   })
 }
+
+test "the summary and the chart say which masts stand on roofs" with scenarios {
+  with_tool(() => {
+    (rows, status, advice) = each(
+      (
+        "0,1000,0,6\n200,1005,0,\n400,1000,0,0",
+        "CLEAR",
+        "Build 3 m (1 section) on the 6 m roof at A and 6 m (2 sections) at B.",
+      ),
+      (
+        "0,1000,9,6\n200,980,0,\n400,1000,4,2.50",
+        "CLEAR",
+        "Build 6 m (2 sections) on the 6 m roof at A and 3 m (1 section) on the 2.5 m roof at B.",
+      ),
+      (
+        "0,1000,0,\n200,980,0,\n700,1000,7,6",
+        "UNCONFIRMED",
+        "Survey the gaps first. The known points alone need 3 m (1 section) at A and 3 m (1 section) on the 6 m roof at B.",
+      ),
+      (
+        "0,1000,0,10\n200,1030,0,\n400,1000,0,",
+        "BLOCKED",
+        "No masts of up to 18 m (6 sections) will do. Equal masts would have to be 27.4 m tall.",
+      ),
+    )
+    ran = run_command("- --mhz 5800", input: "{roof_header}\n{rows}\n")
+    expect ran.exit_code == if status == "CLEAR" { 0 } else { 1 }
+    expect ran.stderr.lines()[1] == "{status}: {advice}"
+    expect ran.stdout.contains(">{advice}</text>")
+  })
+}
+
+test "a roof uses none of the stock, and isn't part of its mast's height" with scenarios {
+  with_tool(() => {
+    input = "distance_m,roof_m,ground_m,trees_m,name\n"
+      + "0,12,1000,0,School\n200,,1010,0,Knoll\n400,8,1000,0,Post\n"
+    expect route_summary(input, "--stock 2 --max-sections 1", 0)[1..] == [
+      "CLEAR: Build 3 m (1 section) on the 12 m roof at A and 3 m (1 section) on the 8 m roof at B.",
+      "Limiting ridges, with masts of 3 m and 3 m:",
+      "  1. Knoll at 0.2 km: 0.6 m to spare",
+    ]
+  })
+}
+
+test "a route's list of masts names each roof" with scenarios {
+  with_tool(() => {
+    input = "{roof_header},name\n0,1000,0,,School\n200,1020,0,,\n400,1060,9,7.5,Gompa\n"
+      + "600,1020,0,,\n800,1000,0,4,Post\n"
+    lines = route_summary(input, "--relays 1", 0)
+    expect lines[1..6] == [
+      "CLEAR: Build 3 masts, with 3 sections in all.",
+      "  A: 3 m (1 section)",
+      "  R1 at 0.4 km (Gompa): 3 m (1 section) on the 7.5 m roof",
+      "  B: 3 m (1 section) on the 4 m roof",
+      "Hop A to R1, 0.4 km",
+    ]
+    page = read_file("route.svg") else panic("the chart was saved")
+    expect lines[2..5].all(line => page.contains(">{line.trim()}</text>"))
+  })
+}
+
+test "a relay moves to a roof if that saves a section" with scenarios {
+  with_tool(() => {
+    input = "{roof_header}\n0,1000,0,\n200,1060,4,\n220,1060,4,9\n420,1000,0,\n"
+    expect route_summary(input, "--relays 1", 0)[1..5] == [
+      "CLEAR: Build 3 masts, with 3 sections in all.",
+      "  A: 3 m (1 section)",
+      "  R1 at 0.22 km: 3 m (1 section) on the 9 m roof",
+      "  B: 3 m (1 section)",
+    ]
+  })
+}
+
+test "a roof column with no roofs in it changes nothing" with scenarios {
+  with_tool(() => {
+    (plain, command) =
+      each((hill, "- --mhz 5800"), (dome, "- --mhz 5800"), (dome, "- --mhz 5800 --relays 3"))
+    cell = each("", "0", "0.0004")
+    lines = plain.lines()
+    input = "{lines[0]},roof_m" + lines[1..].map(row => "\n{row},{cell}").join("")
+    expect run_command(command, input) == run_command(command, input: plain)
+  })
+}

@@ -50,8 +50,18 @@ fn mast(poles: Poles, sections: Int) -> Text {
   "{metres(sections * poles.section)} ({sections.with_noun("section", "sections")})"
 }
 
-fn to_build(poles: Poles, chosen: Route) -> Text {
-  if chosen.sections is [a, b] { return "{mast(poles, a)} at A and {mast(poles, b)} at B" }
+// One of a route's masts, and the roof that it stands on, if any.
+fn placed_mast(plan: Plan, chosen: Route, index: Size) -> Text {
+  height = mast(plan.poles, chosen.sections[index])
+  roof = plan.hop.survey.points[chosen.points[index]].roof
+  if roof > 0 { "{height} on the {metres(roof)} roof" } else { height }
+}
+
+fn to_build(plan: Plan, chosen: Route) -> Text {
+  if chosen.hops() == 1 {
+    return "{placed_mast(plan, chosen, 0)} at A and {placed_mast(plan, chosen, 1)} at B"
+  }
+
   "{chosen.points.size} masts, with {chosen.total()} sections in all"
 }
 
@@ -66,17 +76,16 @@ pub fn mast_lines(plan: Plan) -> List<Text> {
       if not point.name.is_empty() { place.add(" ({short_name(point)})") }
     }
 
-    "{place}: {mast(plan.poles, chosen.sections[index])}"
+    "{place}: {placed_mast(plan, chosen, index)}"
   })
 }
 
 // What the status means for whoever carries the poles.
 pub fn advice(plan: Plan) -> Text {
-  poles = plan.poles
   match plan.verdict {
-    :clear(chosen) => "Build {to_build(poles, chosen)}."
+    :clear(chosen) => "Build {to_build(plan, chosen)}."
     :unconfirmed(chosen) =>
-      "Survey the gaps first. The known points alone need {to_build(poles, chosen)}."
+      "Survey the gaps first. The known points alone need {to_build(plan, chosen)}."
     :blocked(needed) => why_blocked(plan, needed)
   }
 }
@@ -136,13 +145,16 @@ pub fn assumptions(plan: Plan, leg: Leg) -> List<Text> {
   ]
 }
 
+fn highest_thing(point: Point) -> Str {
+  if point.trees > point.roof { "Trees" } else if point.roof > 0 { "Roof" } else { "Ground" }
+}
+
 // A ridge takes its crest's name, or else that of the closest named point nearby.
 pub fn ridge_name(path: Survey, names: Names, ridge: Ridge) -> Text {
   crest = path.points[ridge.crest]
   if path.is_site(ridge.crest) {
-    what = if crest.trees > 0 { "Trees" } else { "Ground" }
     name = if ridge.crest == 0 { names.a } else { names.b }
-    return "{what} by mast {name}"
+    return "{highest_thing(crest)} by mast {name}"
   }
 
   if not crest.name.is_empty() { return short_name(crest) }

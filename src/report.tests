@@ -1,4 +1,4 @@
-import ./helpers { bare, hop_over, poles }
+import ./helpers { bare, hop_over, hop_over_roofs, poles, usual }
 import ./leg { legs_of }
 import ./survey
 
@@ -111,4 +111,18 @@ test "a later hop's warning counts from A, and a long gap on another hop silence
   ]
   unsure = Plan(hop, poles, 200_000, max_relays: 1)
   expect not summary(unsure, legs_of(unsure)).contains("Take care")
+}
+
+test "a limit at a site is named after the roof, unless the trees are taller" {
+  (trees, name) = each((0, "Roof"), (6, "Roof"), (7, "Trees"))
+  path = hop_over_roofs("0,0,{trees},6\n100,0,0,").survey
+  expect ridge_name(path, sites, Ridge { first: 0, last: 0, crest: 0, spare: 0 })
+    == "{name} by mast A"
+}
+
+// Land as high as these roofs would reach into the zone midway.
+test "the warning about the land doesn't join one roof to the next" {
+  link = Link { ..usual, frequency: 433_000 }
+  expect warning(Plan(hop_over_roofs("0,0,0,6\n200,0,0,6", link), poles, 200_000)) is none
+  expect warning(Plan(hop_over_roofs("0,0,6,6\n200,0,6,6", link), poles, 200_000)) is not none
 }

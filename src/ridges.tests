@@ -1,4 +1,4 @@
-import ./helpers { Steps, bare, hop_along, hop_over, poles }
+import ./helpers { Steps, bare, hop_along, hop_over, hop_over_roofs, poles }
 import ./leg { legs_of }
 import ./plan { Plan }
 import ./survey { Metres }
@@ -110,4 +110,9 @@ test "a ridge is listed if it alone rules out any pair of masts" (
   }
 
   expect ridges_of(hop_over("{rows}\n1000,0,0"), kit).any(ridge => ridge.crest == 3)
+}
+
+test "two buildings on level ground are two ridges" {
+  village = hop_over_roofs("0,0,0,\n200,0,0,10\n400,0,0,\n600,0,0,10\n800,0,0,")
+  expect ridges_of(village).map(ridge => ridge.crest) == [1, 3]
 }

@@ -36,6 +36,7 @@ pub type Survey { pub readonly points: List<Point> }
 pub fn Survey.site_a(self) -> read Point { @points[0] }
 pub fn Survey.site_b(self) -> read Point { @points[@points.size - 1] }
 pub fn Survey.length(self) -> Distance { @site_b().distance }
+pub fn Survey.has_roofs(self) -> Bool { @points.any(point => point.roof > 0) }
 pub fn Survey.is_site(self, index: Size) -> Bool { index == 0 or index == @points.size - 1 }
 
 // A `no` bars only a relay, and not the mast at a site.

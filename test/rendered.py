@@ -20,8 +20,8 @@ if not (shutil.which("chromium") and shutil.which("fc-list") and run("fc-list", 
     sys.exit()
 
 
-def chart(rows, options=""):
-    survey = "distance_m,ground_m,trees_m,name\n" + "\n".join(rows)
+def chart(rows, options="", last_column="name"):
+    survey = f"distance_m,ground_m,trees_m,{last_column}\n" + "\n".join(rows)
     ran = run(os.environ["PROGRAM"], "-", "--mhz", "5800", *options.split(), input=survey)
     assert ran.stdout.endswith("</svg>\n"), ran.stderr
     return ran.stdout
@@ -37,6 +37,13 @@ def route(name, options=""):
     rows = [(0, 0), (12000, 5000), (12020, 5003), (12040, 5000), (12500, 0)]
     page = chart([f"{at},{ground},0,{name}" for at, ground in rows], f"--relays 3 {options}")
     assert ">R1<" in page
+    return page
+
+
+def roofs(options=""):
+    """Is unconfirmed, with a roof at each end, which makes the longest advice."""
+    page = chart(["0,0,0,88.888", "500,0,0,50", "1000,0,0,88.888"], options, "roof_m")
+    assert ">UNCONFIRMED<" in page
     return page
 
 
@@ -90,6 +97,9 @@ check_lettering(
 )
 
 check_lettering([route("W" * 33, options) for options in ["--stock 100", "--max-sections 1"]])
+
+long_figures = "--section 9.999 --max-sections 100 --fresnel 100 --margin 888.888"
+check_lettering([roofs(), roofs(long_figures)])
 
 
 def check_colours(charts):
