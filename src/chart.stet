@@ -13,6 +13,9 @@ const style: Html = embed "style.html"
 // This is kept apart, so that the chart of a direct hop has no trace of relays.
 const relay_style: Html = embed "relay_style.html"
 
+// Nor has a chart with no roofs any trace of them.
+const roof_style: Html = embed "roof_style.html"
+
 // style.html fills the long gaps with this.
 const hatching: Html = """
   <pattern id='hatching' width='8' height='8' patternUnits='userSpaceOnUse' patternTransform='rotate(45)'>
@@ -106,8 +109,14 @@ fn hop_heading(plan: Plan, leg: Leg, top: F64) -> Block {
 
 // One hop's close-up, its chart of pairs and its ridges.
 fn details(plan: Plan, legs: [Leg], index: Size, top: F64) -> Block {
-  close_up =
-    profile.draw_close_up(plan, legs, index, Area { left, top: top + 42.0, width, height: 210.0 })
+  colours = profile.legend(plan, legs[index], Spot { x: left + 280.0, y: top + 28.0 })
+  close_up = profile.draw_close_up(plan, legs, index, Area {
+    left,
+    top: colours.bottom + 14.0,
+    width,
+    height: 210.0,
+  })
+
   square = Area { left, top: close_up.bottom + 42.0, width: 400.0, height: 400.0 }
   pairs = trade_chart.draw(plan, legs, index, square)
   x = square.right() + 50.0
@@ -116,7 +125,7 @@ fn details(plan: Plan, legs: [Leg], index: Size, top: F64) -> Block {
   Block {
     markup: Html.join([
       svg.text("section", left, top + 28.0, "Close-up along the beam"),
-      profile.legend(legs[index], Spot { x: left + 280.0, y: top + 28.0 }),
+      colours.markup,
       close_up.markup,
       svg.text("section", left, close_up.bottom + 28.0, "Which pairs of masts work"),
       pairs.markup,
@@ -145,7 +154,9 @@ pub fn draw(plan: Plan, legs: [Leg]) -> Text {
   }
 
   height = bottom + 24.0
-  styles = if legs.size > 1 { Html.join([style, relay_style]) } else { style }
+  var styles: List<Html> = [style]
+  if legs.size > 1 { styles.push(relay_style) }
+  if plan.hop.survey.has_roofs() { styles.push(roof_style) }
   paper = svg.rectangle("paper", Area { left: 0.0, top: 0.0, width: F64(page_width), height })
   page: Html = """
     <svg xmlns='http://www.w3.org/2000/svg' width='{page_width}' height='{height}' viewBox='0 0 {page_width} {height}'>

@@ -1,11 +1,11 @@
 // These tests read the finished SVG, which has one element on each line.
-import ./helpers { Steps, Terraces, bare, hop_along, hop_over, poles, terraced }
+import ./helpers { Steps, Terraces, bare, hop_along, hop_over, hop_over_roofs, poles, terraced }
 import ./hop { Beam, Height, Hop }
 import ./leg { legs_of }
 import ./masts { Poles, SectionLength }
 import ./radio { Link }
 import ./route { Relays }
-import ./survey { Distance, Elevation, Metres, TreeHeight }
+import ./survey { Distance, Elevation, Metres, RoofHeight, TreeHeight }
 
 fn chart_of(hop: Hop, kit: Poles = poles, max_gap: Distance = 500_000, relays: Relays = 0) -> Text {
   plan = Plan(hop, kit, max_gap, relays)
@@ -36,7 +36,7 @@ fn check_exaggeration(page: Str, id: Str, length: Distance) -> F64 {
   upward
 }
 
-data Row { stride: Distance, ground: Elevation, trees: TreeHeight }
+data Row { stride: Distance, ground: Elevation, trees: TreeHeight, roof: RoofHeight? }
 type Rows = List<Row> where 2 <= it.size <= 6
 type FewSections = Int where 1 <= it <= 8
 
@@ -49,10 +49,11 @@ test "any hop is drawn, to the exaggeration that's stated" (
   var csv = "", length = 0
   for index, row in rows {
     if index > 0 { length += max(row.stride / (rows.size - 1), 1) }
-    csv.add("{Metres.units(length)},{Metres.units(row.ground)},{Metres.units(row.trees)}\n")
+    csv.add("{Metres.units(length)},{Metres.units(row.ground)},{Metres.units(row.trees)},")
+    csv.add("{Metres.units(row.roof else 0)}\n")
   }
 
-  page = chart_of(hop_over(csv, link), Poles { section, max_sections, stock: none })
+  page = chart_of(hop_over_roofs(csv, link), Poles { section, max_sections, stock: none })
   expect not page.contains("NaN") and not page.contains("inf")
   for view in ["profile", "close-up"] { _ = check_exaggeration(page, view, length) }
 
@@ -607,4 +608,77 @@ test "each hop's pairs are marked for the whole route, and each view states its 
 
     expect seen.size == 9
   }
+}
+
+// The middle of the bottom and of the top of each rectangle of a class.
+fn walls(page: Str, id: Str, class: Str = "building") -> List<Spot> {
+  elements(page, id, class).filter(shape => shape.starts_with("<rect")).flat_map(wall => {
+    (x, y) = (attribute(wall, "x") + attribute(wall, "width") / 2.0, attribute(wall, "y"))
+    [Spot { x, y: y + attribute(wall, "height") }, Spot { x, y }]
+  })
+}
+
+fn mast_ends(page: Str, id: Str) -> List<Spot> {
+  elements(page, id, "mast").flat_map(mast => corners(mast))
+}
+
+test "each side view shows a mast rising from its building, on the ground that was surveyed" {
+  page = chart_of(hop_over_roofs("0,100,23,6\n400,110,5,2.5"))
+  expect texts(page, "labels", "label")[0] == "18 m mast"
+  expect texts(page, "labels", "label end")[0] == "3 m mast"
+  expect marked(page, "chosen") == [(18, 3)]
+
+  (id, a, b) = each(("profile", 100.0, 110.0), ("close-up", -24.0, -5.5))
+  scales = axes(page, id)
+  expect are_at(scales, walls(page, id), [(0.0, a), (0.0, a + 6.0), (400.0, b), (400.0, b + 2.5)])
+  expect are_at(scales, mast_ends(page, id), [
+    (0.0, a + 6.0),
+    (0.0, a + 24.0),
+    (400.0, b + 2.5),
+    (400.0, b + 5.5),
+  ])
+  [first, .., last, _, _] = corners(elements(page, id, "ground")[0]) else panic("a closed shape")
+  expect are_at(scales, [first, last], [(0.0, a), (400.0, b)])
+}
+
+test "the close-up reaches the building under a tall mast, at either end" {
+  page = chart_of(hop_over_roofs(each("0,0,23,6\n400,0,0,", "0,0,0,\n400,0,23,6")))
+  [_, roof] = walls(page, "close-up") else panic("there's one building")
+  sky = elements(page, "close-up", "sky")[0]
+  expect roof.y + 20.0 < attribute(sky, "y") + attribute(sky, "height")
+}
+
+// At 5 km of 20, the earth bulges by 4.416 m.
+test "a relay's building is on the earth's curve, and in both of its close-ups" {
+  hop = hop_over_roofs("0,0,0,\n5000,300,4,7.5\n20000,150,0,")
+  page = chart_of(hop, max_gap: 15_000_000, relays: 1)
+  whole = axes(page, "profile")
+  expect are_at(whole, walls(page, "profile"), [(5.0, 304.416), (5.0, 311.916)])
+  expect are_at(whole, mast_ends(page, "profile")[2..4], [(5.0, 311.916), (5.0, 314.916)])
+  for nth in [1, 2] {
+    id = "close-up-{nth}"
+    expect are_at(axes(page, id), walls(page, id), [(5.0, -10.5), (5.0, -3.0)])
+    expect key_of(page, "legend-{nth}").has("building: Building")
+  }
+}
+
+// The beam is at 18 m, and the earth bulges by 15 mm.
+test "a building with no mast is drawn, and the part of it that's too high is in the way" {
+  (trees, roof) = each((0, 25), (30, 25), (30, 17))
+  page = chart_of(hop_over_roofs("0,0,0,\n500,0,{trees},{roof}\n1000,0,0,"))
+  (id, ground) = each(("profile", 0.015), ("close-up", -17.985))
+  scales = axes(page, id)
+  top = (500.0, ground + F64(roof))
+  expect are_at(scales, walls(page, id), [(500.0, ground), top])
+  expect scales.1.shows(centres(page, id, "surveyed")[1].y, ground + F64(max(trees, roof)))
+  in_the_way: List<(F64, F64)> = if roof > 18 { [(500.0, ground + 17.985), top] } else { [] }
+  expect are_at(scales, walls(page, id, "intrusion"), in_the_way)
+}
+
+test "a dense town makes a small chart that still shows its tallest building" {
+  rows = List.filled_by(20_001, metre => "{metre},0,0,{if metre == 10_001 { 9 } else { 4 }}")
+  page = chart_of(hop_over_roofs(rows.join("\n")))
+  expect page.size < 400_000
+  highest = walls(page, "profile").min_by(spot => spot.y) else panic("there are buildings")
+  expect axes(page, "profile").1.shows(highest.y, 9.0 + 5.888)
 }

@@ -1,4 +1,5 @@
-// The side views of a route: the ground, the trees, the masts, the beam and the room that it needs.
+// The side views of a route: the ground, the trees, the buildings, the masts, the beam and the room
+// that it needs.
 import markup
 import ./frame { Frame }
 import ./geometry { base_at, beam_at, bulge_at, outline, required_at, zone_at }
@@ -18,6 +19,9 @@ const curve_steps = 120
 const least_veil = 3.0
 
 const most_marks = 250
+
+// A survey doesn't say how wide a building is, so each is drawn this many pixels wide.
+const building_width = 20.0
 
 // The distances at which curves are drawn. They crowd toward the ends, where the oval bends most.
 fn stations(hop: Hop) -> List<Distance> {
@@ -118,15 +122,68 @@ fn View.unsurveyed(self) -> Html {
   Html.join(parts)
 }
 
-fn View.treetop(self, point: Point) -> Spot {
+fn View.top_of(self, point: Point) -> Spot {
   @spot(point.distance, point.top() + bulge_at(@hop, point.distance))
 }
 
-// A dot on the treetops at each surveyed point, unless there are too many to tell apart.
+// A dot on top of each surveyed point, unless there are too many to tell apart.
 fn View.survey_marks(self) -> Html {
   points = @hop.survey.points
   if points.size > most_marks { return "" }
-  Html.join(points.map(point => svg.circle("surveyed", @treetop(point), 1.6)))
+  Html.join(points.map(point => svg.circle("surveyed", @top_of(point), 1.6)))
+}
+
+// The upper `height` of the building at one of a leg's points.
+fn View.wall(self, leg: Leg, point: Point, height: Int) -> Area {
+  beam = beam_at(leg.hop, @plan.poles.beam(leg.masts), point.distance)
+  offset = point.footing() + bulge_at(leg.hop, point.distance) - beam
+  roof = @above_beam(leg, point.distance, offset)
+  base = @above_beam(leg, point.distance, offset - height)
+  Area {
+    left: roof.x - building_width / 2.0,
+    top: roof.y,
+    width: building_width,
+    height: base.y - roof.y,
+  }
+}
+
+// Joins the walls in each column of pixels, as `skyline` does for the land.
+fn joined(walls: [Area]) -> List<Area> {
+  var kept = List<Area>()
+  for wall in walls {
+    if edit kept.last() is some(last) and last.left.floor() == wall.left.floor() {
+      bottom = max(last.bottom(), wall.bottom())
+      last.top = min(last.top, wall.top)
+      last.height = bottom - last.top
+    } else {
+      kept.push(wall)
+    }
+  }
+
+  kept
+}
+
+// Draws each building from its roof down, by the height that's given for its leg and its index
+// there.
+fn View.buildings(self, class: Str, height_of: fn(Leg, Size) -> Int) -> Html {
+  var walls = List<Area>()
+  for leg in @legs {
+    for index, point in leg.hop.survey.points {
+      if point.roof == 0 { continue }
+      height = height_of(leg, index)
+      if height > 0 { walls.push(@wall(leg, point, height)) }
+    }
+  }
+
+  Html.join(joined(walls).map(wall => svg.rectangle(class, wall)))
+}
+
+// How much of a building reaches into the required clearance. It's negative if there's room to
+// spare.
+fn View.height_in_the_way(self, leg: Leg, index: Size) -> Int {
+  point = leg.hop.survey.points[index]
+  highest_allowed = point.top() + leg.hop.spare(index, @plan.poles.beam(leg.masts))
+  point.footing() - max(highest_allowed, point.ground)
 }
 
 // A leg's zone, and the land that's in its way.
@@ -148,7 +205,9 @@ fn View.scenery(self, clip_id: Literal) -> List<Html> {
   [
     svg.polygon("trees", treetops),
     svg.polygon("ground", ground),
+    @buildings("building", (leg, index) => leg.hop.survey.points[index].roof),
     Html.join(@legs.flat_map(leg => @zone(leg, treetops, clip_id))),
+    @buildings("intrusion", (leg, index) => @height_in_the_way(leg, index)),
     @unsurveyed(),
     @survey_marks(),
     Html.join(@legs.map(leg => svg.line("beam", @around_beam(leg, _ => 0)))),
@@ -216,7 +275,7 @@ fn View.labels(self) -> List<Label> {
   [leg] = @legs else return found
   for index, ridge in leg.limiting {
     found.push(Label {
-      target: @treetop(path.points[ridge.crest]),
+      target: @top_of(path.points[ridge.crest]),
       badge_class: ridge_class(ridge),
       badge: "{index + 1}",
       words: "{report.ridge_name(path, leg.names, ridge)}: {report.room(ridge.spare)}",
@@ -230,7 +289,11 @@ fn View.labels(self) -> List<Label> {
 pub fn draw_whole(plan: Plan, legs: [Leg], area: Area) -> Block {
   hop = plan.hop
   var low = hop.survey.site_a().ground, high = low
-  for point in hop.survey.points { low = min(low, point.ground) }
+  for point in hop.survey.points {
+    low = min(low, point.ground)
+    high = max(high, point.top() + bulge_at(hop, point.distance))
+  }
+
   for land in outline(hop) { high = max(high, land.top) }
   for leg in legs {
     for distance in stations(leg.hop) {
@@ -254,19 +317,23 @@ pub fn draw_whole(plan: Plan, legs: [Leg], area: Area) -> Block {
   }
 }
 
+// How far below the beam a close-up has to reach, to show some of the building under each mast.
+fn depth_of_roofs(hop: Hop, beam: Beam) -> Int {
+  var tallest = 0
+  if hop.survey.site_a().roof > 0 { tallest = beam.a }
+  if hop.survey.site_b().roof > 0 { tallest = max(tallest, beam.b) }
+  tallest * 5 / 4
+}
+
 pub fn draw_close_up(plan: Plan, legs: [Leg], at: Size, area: Area) -> Block {
   leg = legs[at]
   hop = leg.hop
   middle = hop.survey.length() / 2
   radius = max(max(zone_at(hop, middle, 100), required_at(hop, middle)), 1000)
-  frame = Frame(area, leg.start, hop.survey.length(), -2 * radius, radius * 5 / 4)
-  view = View {
-    kind: :close_up(plan.poles.beam(leg.masts)),
-    plan,
-    hop,
-    legs: legs[at..at + 1],
-    frame,
-  }
+  beam = plan.poles.beam(leg.masts)
+  depth = max(2 * radius, depth_of_roofs(hop, beam))
+  frame = Frame(area, leg.start, hop.survey.length(), -depth, radius * 5 / 4)
+  view = View { kind: :close_up(beam), plan, hop, legs: legs[at..at + 1], frame }
 
   grid = frame.levels().map(level => {
     svg.line("grid", [frame.spot(frame.start, level), frame.spot(frame.end(), level)])
@@ -281,7 +348,7 @@ pub fn draw_close_up(plan: Plan, legs: [Leg], at: Size, area: Area) -> Block {
   // The badges stand above the frame, since a ridge may fill its whole height.
   var badges = List<Label>()
   for index, ridge in leg.limiting {
-    crest = view.treetop(hop.survey.points[ridge.crest])
+    crest = view.top_of(hop.survey.points[ridge.crest])
     target = Spot { ..crest, y: crest.y.clamp(area.top, area.bottom()) }
     badges.push(Label { target, badge_class: ridge_class(ridge), badge: "{index + 1}", words: "" })
   }
@@ -293,8 +360,13 @@ pub fn draw_close_up(plan: Plan, legs: [Leg], at: Size, area: Area) -> Block {
   }
 }
 
-// What the colours in both views mean, in one row.
-pub fn legend(leg: Leg, start: Spot) -> Html {
+fn key_entry(class: Str, words: Str, start: Spot) -> List<Html> {
+  swatch = Area { left: start.x, top: start.y - 11.0, width: 18.0, height: 12.0 }
+  [svg.rectangle(class, swatch), svg.text("axis", start.x + 24.0, start.y, words)]
+}
+
+// What the colours in both views mean. The first row is full, so buildings get a second.
+pub fn legend(plan: Plan, leg: Leg, start: Spot) -> Block {
   entries: List<(Text, Text, F64)> = [
     ("ground", "Ground", 90.0),
     ("trees", "Trees", 80.0),
@@ -304,16 +376,15 @@ pub fn legend(leg: Leg, start: Spot) -> Html {
   ]
   var parts = List<Html>(), x = start.x
   for (class, words, width) in entries {
-    parts.push(svg.rectangle(class, Area {
-      left: x,
-      top: start.y - 11.0,
-      width: 18.0,
-      height: 12.0,
-    }))
-
-    parts.push(svg.text("axis", x + 24.0, start.y, words))
+    parts.append(key_entry(class, words, Spot { ..start, x }))
     x += width
   }
 
-  svg.group(leg.id("legend").text(), parts)
+  var y = start.y
+  if plan.hop.survey.has_roofs() {
+    y += 20.0
+    parts.append(key_entry("building", "Building", Spot { ..start, y }))
+  }
+
+  Block { markup: svg.group(leg.id("legend").text(), parts), bottom: y }
 }

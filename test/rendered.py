@@ -113,7 +113,7 @@ def check_colours(charts):
 
     # Whatever a key tells apart looks different.
     marks = "clear unconfirmed out-of-stock obstructs-neighbour obstructed chosen"
-    for key in ["ground trees zone required intrusion", marks]:
+    for key in ["ground trees building zone required intrusion", marks]:
         assert len({paint[kind] for kind in key.split()}) == len(key.split()), key
 
     # Green is for go, and red for stop.
@@ -125,4 +125,4 @@ def check_colours(charts):
     assert all(0 < float(paint[kind][1]) < 0.5 for kind in ["zone", "required"])
 
 
-check_colours([two_ridges("", options) for options in ["", "--max-gap 500", "--max-gap 500 --stock 4"]] + [route("")])
+check_colours([two_ridges("", options) for options in ["", "--max-gap 500", "--max-gap 500 --stock 4"]] + [route(""), roofs()])
