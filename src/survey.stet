@@ -24,7 +24,7 @@ pub fn Point.treetop(self) -> Int { @ground + @trees }
 pub fn Point.footing(self) -> Int { @ground + @roof }
 
 // What a beam has to clear. A building is in the way whether or not a mast stands on it.
-pub fn Point.top(self) -> Int { max(@treetop(), @footing()) }
+pub fn Point.top(self) -> Int { @ground + max(@trees, @roof) }
 
 // The masts stand on the first point, site A, and on the last, site B.
 pub type Survey { pub readonly points: List<Point> }
