@@ -31,6 +31,9 @@ Limiting ridges, with masts of 12 m and 12 m:
 END
 expect_text hop.svg 'Vertical exaggeration ×4<'
 
+# With no roofs, each example's chart is byte for byte what it was before there was a roof_m.
+test "$(cksum < hop.svg)" = '3952623483 93547'
+
 expect_exit 1 "$PROGRAM" "$example" --mhz 2400 --section 2.5 --max-sections 8 --stock 10
 expect_text out '>BLOCKED<'
 
@@ -96,6 +99,12 @@ expect_exit 0 "$PROGRAM" long.csv --mhz 5800 --max-sections 100
 test "$(grep -c "<circle class='clear'" out)" -eq 10001  # and one in the legend
 test "$(wc -c < out)" -lt 1000000
 
+# The same path, with the tallest building at every point.
+sed '1s/$/,roof_m/; 2,$s/$/,100/' long.csv > town.csv
+expect_exit 0 "$PROGRAM" town.csv --mhz 5800 --max-sections 100
+expect_text err 'on the 100 m roof at B.'
+test "$(wc -c < out)" -lt 1000000
+
 expect_exit 0 "$PROGRAM" "$(dirname "$example")/over-the-pass.csv" --mhz 5800 --relays 2 -o route.svg
 diff - err <<'END'
 From Tallo Gaun school (A) to Pari Gaun health post (B), 4.4 km at 5800 MHz
@@ -111,6 +120,7 @@ Hop R1 to B, 2 km
 Limiting ridges, with masts of 9 m and 3 m:
   1. Shrine at 3.3 km: 2.8 m to spare
 END
+test "$(cksum < route.svg)" = '2577321318 131964'
 
 # Writes a survey of $1 points, 10 m apart, over a dome that's $2 m high.
 dome() {
