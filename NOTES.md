@@ -47,6 +47,7 @@
   above the frame, with a dashed line to the crest, or to the frame's edge if the crest is beyond that.
 - Every building is drawn, with or without a mast. Its height is to scale, but its width isn't
   surveyed, so all are drawn equally wide. Any part that's too high for the beam is "In the way".
+- If a survey has roofs, long advice is set smaller, to fit the chart's banner.
 - A close-up reaches down far enough to show the roof under each of its masts.
 - A hop that's both blocked and has a long gap is BLOCKED, and the gap is still reported.
 - Only surveyed points decide the verdict. If land that ran straight between two of them would reach

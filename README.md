@@ -24,7 +24,7 @@ Open hop.svg in a browser. "To spare" is the room that's left beyond the require
 
 The survey is a CSV file, or `-` for standard input. Mast A stands on the first row, at distance 0,
 and mast B on the last. `ground_m` is above sea level, and `trees_m` is above the ground, with 0
-where there are none. The `name` and `relay` columns are optional.
+where there are none. The `name`, `relay` and `roof_m` columns are optional.
 
     distance_m,ground_m,trees_m,name
     0,2260,0,School
@@ -101,6 +101,29 @@ masts stay as suggested. One that leaves a neighbouring hop obstructed has a mar
 With `--relays` above 0, a survey may have at most 1,000 points. On four cores, that many take about
 2 seconds with the default poles, and 10 to 15 with `--max-sections 100`.
 
+## Roofs
+
+Where there's a building, give the height of its roof above the ground in `roof_m`, from 0 to 100.
+Blank or 0 means there's none. Leave `ground_m` and `trees_m` as they were surveyed.
+
+    $ cat school.csv
+    distance_m,ground_m,trees_m,roof_m
+    0,1000,0,6
+    200,1005,0,
+    400,1000,0,
+    $ out/radiopath school.csv --mhz 5800 -o hop.svg
+    From site A to site B, 0.4 km at 5800 MHz
+    CLEAR: Build 3 m (1 section) on the 6 m roof at A and 6 m (2 sections) at B.
+    Limiting ridges, with masts of 3 m and 6 m:
+      1. Ridge at 0.2 km: 0.1 m to spare
+
+A mast at such a point, whether A, B or a relay, always stands on the roof, with at least one section.
+Every mast height counts the poles alone, as do `--max-sections` and `--stock`. The side views show
+each building.
+
+With or without a mast, a building is also something to clear: the beam has to pass over its roof or
+the trees there, whichever is higher. To keep a relay off a roof, write `no` in its `relay` column.
+
 ## What to check yourself
 
 - **Check site B and the length in the summary's first line.** A survey that has lost its last rows
@@ -123,9 +146,12 @@ These are proved, for any survey and options:
   those that are picked to draw a blocked hop.
 - A suggested route leads from A to B, with no more relays than were allowed, and none on a point
   that was read as barred.
-- Each hop's beam passes over every one of its surveyed points, barred or not, by at least its trees,
-  the earth's bulge, the required part of the Fresnel zone and the margin. The bulge and the zone are
-  the textbook formulas for that hop, each rounded up to the next millimetre.
+- Each hop's beam passes over every one of its surveyed points, barred or not, by at least the higher
+  of its trees and its roof, plus the earth's bulge, the required part of the Fresnel zone and the
+  margin. The bulge and the zone are the textbook formulas for that hop, each rounded up to the next
+  millimetre.
+- That beam runs between antennas at exactly the ground, plus any roof, plus the mast's sections.
+  Only the sections count against the stock.
 - If any route does all that, one is suggested, and no other comes before it in the order above.
 - Otherwise the plan has the least stock with which any allowed route would work, if there is one.
 - The verdict is never CLEAR if two neighbouring points are more than `--max-gap` apart. Every such
@@ -145,18 +171,20 @@ These are proved, for any survey and options:
 The proofs leave out most of the reading, and stop before a result is turned into words or pixels.
 So these are only tested:
 
-- **Reading** the survey's values, including `relay`, and the options. Refusing a mistake with its
-  line number, or too many points for `--relays`.
-- **Wording:** that each height, position, gap and option is written in its own place, and the count
-  of gaps.
+- **Reading** the survey's values, including `relay` and `roof_m`, and the options. Refusing a mistake
+  with its line number, or too many points for `--relays`.
+- **Wording:** that each height, roof, position, gap and option is written in its own place, and the
+  count of gaps.
 - **Drawing.** The tests read the finished SVG against its axes. They check each side view's stated
-  exaggeration, its land, masts and labels, and that no badge covers land in the close-up. On the
-  chart of pairs they check the marks, axis titles, key and shading. That includes that the shading
+  exaggeration, its land, buildings, masts and labels, and that no badge covers land in the close-up.
+  On the chart of pairs they check the marks, axis titles, key and shading. That includes that the shading
   reaches the heights that work, to within two pixels, except at the plot's top left and bottom right
   corners. Where Chromium is installed, a script checks the colours, and that long names and figures
   fit. It only tries Latin letters, in one font.
 - **Advice:** finding the limiting ridges, which masts come closest on a blocked hop and how tall
   they'd have to be, and the warning about the land between points.
+- **Surveys with no roofs:** that the two examples' summaries and charts are exactly what they were
+  before `roof_m`, and that a column of blanks or zeros changes nothing.
 - **Saving:** that an empty file or an earlier chart is replaced, the message and the exit code for any
   other, and links, devices and pipes.
 
