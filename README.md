@@ -135,44 +135,40 @@ the trees there, whichever is higher. To keep a relay off a roof, write `no` in 
 
 ## What's proved, and what isn't
 
-These are proved, for any survey and options:
+The proofs take the survey's values and the options as they were read, and stop before the plan is
+turned into words or pixels. These are proved, for any survey and options:
 
-- A survey that's accepted has as many points as it has rows under its header. No cell of those rows
-  has a line break, so none hides another row.
-- The chart and the summary are given a plan for that survey, with the frequency, the clearance, the
-  k-factor, the poles, the relays and the gap limit that the options gave. They're also given each of
-  its hops, with that hop's own land, distance from A and masts.
-- Suggested masts are whole numbers of sections, within the limit for one mast and the stock. So are
-  those that are picked to draw a blocked hop.
-- A suggested route leads from A to B, with no more relays than were allowed, and none on a point
-  that was read as barred.
-- Each hop's beam passes over every one of its surveyed points, barred or not, by at least the higher
-  of its trees and its roof, plus the earth's bulge, the required part of the Fresnel zone and the
-  margin. The bulge and the zone are the textbook formulas for that hop, each rounded up to the next
-  millimetre.
-- That beam runs between antennas at exactly the ground, plus any roof, plus the mast's sections.
-  Only the sections count against the stock.
-- If any route does all that, one is suggested, and no other comes before it in the order above.
-- Otherwise the plan has the least stock with which any allowed route would work, if there is one.
-- The verdict is never CLEAR if two neighbouring points are more than `--max-gap` apart. Every such
-  gap is found, and none is longer than the one that's picked as the longest.
-- Apart from `--help`, only a CLEAR verdict exits with 0, and no run exits with 0 or 1 unless it wrote
-  its output.
-- Saving the chart is the only change to any file. It comes only after the run has seen that `--out`
-  leads to no regular file, or to one that's empty or begins with `<svg`. That doesn't cover what
-  another program writes there while the chart is being saved.
-- No labelled ridge reaches across a long gap, unless that's at most 2% of its hop.
-- For a hop's chart of pairs, a pair is judged to work exactly if the whole route works with it, stock
-  included. It's judged too low exactly if its own hop is obstructed, and out of stock exactly if
-  nothing else is wrong.
-- The corners of the region to shade all clear that hop, and so does any pair between two that do.
-  The shading is about height alone, so it can cover pairs that can't be built.
+- **No row is lost.** Each row in the survey's text becomes a point, or else the survey is refused. No
+  accepted cell under the header has a line break, so none hides another row.
+- **The plan is the one that you asked for.** The chart and the summary are given a plan for your
+  survey and options, and the right land, position and masts for each hop of a suggested route.
+- **Suggested masts can be built.** They're whole numbers of sections, within `--max-sections` and
+  `--stock`. Each antenna is at exactly the ground, plus any roof, plus its sections. A roof uses no
+  stock.
+- **A suggested route is allowed.** It leads from A to B, with no more relays than `--relays`, and none
+  on a barred point.
+- **Its beams clear every surveyed point,** barred or not. A beam passes over the trees or the roof,
+  whichever is higher, by at least the earth's bulge, plus the required part of the Fresnel zone, plus
+  the margin. The bulge and the zone are the textbook ones for that hop, rounded up to the millimetre.
+- **It's the best route.** If any route works, one is suggested, and none comes before it in the order
+  under "Relays". If only more stock would do, the plan has the least that's enough.
+- **A path with a long gap is never CLEAR.** Every gap of over `--max-gap` is found, and so is the
+  longest.
+- **Each pair of masts is judged rightly,** with the other masts as suggested. The pairs that work are
+  exactly those with which the whole route does. Those that are too low are exactly those that fail
+  their own hop, and those that are out of stock are exactly those that only need more sections.
+- **The shading holds no pair that's too low.** Its corners all clear the hop, and so does any pair
+  between two that do. It's about height alone, so it can cover pairs that can't be built.
+- **Only CLEAR exits with 0,** apart from `--help`. A run that can't save or print its chart never
+  exits with 0 or 1. One that can't print its summary still may.
+- **Saving the chart is the only change to any file.** The run first has to see that `--out` leads to no
+  regular file, or to one that's empty or begins with `<svg`. That doesn't cover what another program
+  writes there in the meantime.
 
-The proofs leave out most of the reading, and stop before a result is turned into words or pixels.
-So these are only tested:
+These are only tested:
 
-- **Reading** the survey's values, including `relay` and `roof_m`, and the options. Refusing a mistake
-  with its line number, or too many points for `--relays`.
+- **Reading:** that the whole file is read, and each of its values, including `relay` and `roof_m`, and
+  each option. Refusing a mistake with its line number, or too many points for `--relays`.
 - **Wording:** that each height, roof, position, gap and option is written in its own place, and the
   count of gaps.
 - **Drawing.** The tests read the finished SVG against its axes. They check each side view's stated
@@ -181,8 +177,11 @@ So these are only tested:
   reaches the heights that work, to within two pixels, except at the plot's top left and bottom right
   corners. Where Chromium is installed, a script checks the colours, and that long names and figures
   fit. It only tries Latin letters, in one font.
-- **Advice:** finding the limiting ridges, which masts come closest on a blocked hop and how tall
-  they'd have to be, and the warning about the land between points.
+- **Finding the limiting ridges,** and passing `--max-gap` to that step. One part is proved: no ridge
+  reaches across a long gap, unless the gap is at most 2% of its hop.
+- **A blocked hop:** how tall its masts would have to be, and that the closest pair is picked and drawn.
+  One part is proved: the pair that's picked can be built.
+- **"Take care",** the warning about the land between points.
 - **Surveys with no roofs:** that the two examples' summaries and charts are exactly what they were
   before `roof_m`, and that a column of blanks or zeros changes nothing.
 - **Saving:** that an empty file or an earlier chart is replaced, the message and the exit code for any
