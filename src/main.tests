@@ -517,3 +517,26 @@ test "a roof column with no roofs in it changes nothing" with scenarios {
     expect run_command(command, input) == run_command(command, input: plain)
   })
 }
+
+// What the summary says from its third line on, for rows that have spaces between them.
+fn findings(rows: Str, exit_code: Int) -> List<Text> {
+  copy route_summary("{header}\n{rows.replace(" ", "\n")}\n", "", exit_code)[2..]
+}
+
+test "a hill is listed where it's tightest, and not by the spur beside that" with scenarios {
+  with_tool(() => {
+    blocked = "0,1000,0, 200,1032,0,Pass 400,990,0, 600,1020,0,Summit 800,1015,0,Spur 1000,1000,0,"
+    expect findings(blocked, 1) == [
+      "Limiting ridges, with masts of 18 m and 18 m:",
+      "  1. Pass at 0.2 km: 16.8 m short",
+      "  2. Summit at 0.6 km: 5.2 m short",
+    ]
+    clear =
+      "0,1000,0, 200,1004,0,West 400,1004,0,East 500,990,0, 600,1005,0, 800,990,0, 1000,1000,0,"
+    expect findings(clear, 0) == [
+      "Limiting ridges, with masts of 9 m and 9 m:",
+      "  1. East at 0.4 km: 1.8 m to spare",
+      "  2. Ridge at 0.6 km: 0.8 m to spare",
+    ]
+  })
+}
