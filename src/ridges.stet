@@ -73,10 +73,32 @@ spec fn is_known_land(path: Survey, max_gap: Int, first: Int, last: Int) -> Bool
   }
 }
 
+// The step from this point to the next is no long gap, and has no site at either end.
+spec fn is_inner_step(path: Survey, max_gap: Int, from: Int) -> Bool {
+  points = path.points
+  0 < from < points.size - 2 and points[from + 1].distance - points[from].distance <= max_gap
+}
+
+spec fn has_no_tighter_neighbour(hop: Hop, beam: Beam, max_gap: Int, point: Size) -> Bool {
+  point < hop.survey.points.size
+    and (if is_inner_step(hop.survey, max_gap, point - 1) {
+      hop.spare(point - 1, beam) >= hop.spare(point, beam)
+    })
+    and (if is_inner_step(hop.survey, max_gap, point) {
+      hop.spare(point + 1, beam) >= hop.spare(point, beam)
+    })
+}
+
 // The limiting ridges, from site A to site B.
 pub fn find(hop: Hop, trade: Trade, poles: Poles, masts: Masts, max_gap: Distance) -> List<Ridge> {
   // One label never stands for land that nobody has seen.
   claim every ridge in result { is_known_land(hop.survey, max_gap, ridge.first, ridge.last) }
+
+  // A ridge is listed with the room at its crest, and the land beside that has no less.
+  claim every ridge in result {
+    has_no_tighter_neighbour(hop, poles.beam(masts), max_gap, ridge.crest)
+      and ridge.spare == hop.spare(ridge.crest, poles.beam(masts))
+  }
 
   shown = poles.beam(masts)
   var ridges = List<Ridge>()
