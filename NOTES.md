@@ -20,7 +20,9 @@
 10. No relay ever stands on a point marked `no`.
 11. An antenna on a roof is planned at exactly the ground, plus the roof, plus its whole sections.
     The roof uses none of my stock.
-12. A survey with no roofs gets exactly the summary and the chart that it got before `roof_m` existed.
+12. A survey with no roofs gets the summary and the chart that it got before `roof_m` existed, except
+    where these notes' rules for ridges, badges and the earth's curve call for others.
+13. No listed ridge has a tighter point next to it, apart from sites and long gaps.
 
 ## Other rules
 - The antenna is at the very top of its mast, and a mast has at least one section.
@@ -54,9 +56,12 @@
   into the required clearance, a CLEAR hop also gets a "Take care" line. That's good to about 2 cm.
   That land is the ground and the trees, since a building stands only at its own point.
 - A ridge is limiting if the lowest working beam rests on it for some charted heights of more than
-  one section, or if it's the tightest point for the masts that are drawn. Limiting points count as
-  one ridge if they're within 2% of the path's length, or if there's no long gap between them and the
-  treetops and roofs dip less than 3 m.
+  one section, or if it's the tightest point for the masts that are drawn.
+- A limiting point gives way to its tighter neighbour until neither has less room, but never to or from
+  a site, or across a long gap. Its stretch of boundary keeps the ridge's number. Room is with the drawn
+  masts, before it's rounded for the list, and ties go to the point nearest A.
+- Limiting points then count as one ridge if they're within 2% of the path's length, or if there's no
+  long gap between them and the treetops and roofs dip less than 3 m. A site is always by itself.
 - An unnamed ridge is called after a named point within 2% of the path's length. Names are cut at 32
   characters, and a control character or a direction mark in one is shown as U+FFFD.
 - Room to spare is rounded down to 10 cm, and a shortfall is rounded up.

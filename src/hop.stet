@@ -87,6 +87,18 @@ pub fn Hop.spare(self, index: Size, beam: Beam) -> Int {
   @scaled_spare(index, beam).floor_div(@survey.length())
 }
 
+// Whether one point has less to spare than another, before either is rounded.
+pub fn Hop.is_tighter(self, index: Size, other: Size, beam: Beam) -> Bool {
+  require index < @survey.points.size and other < @survey.points.size
+  claim if result {
+    @spare(index, beam) <= @spare(other, beam)
+  } else {
+    @spare(index, beam) >= @spare(other, beam)
+  }
+
+  @scaled_spare(index, beam) < @scaled_spare(other, beam)
+}
+
 // The index of the point that has the least to spare.
 pub fn Hop.tightest(self, beam: Beam) -> Size {
   claim result < @survey.points.size

@@ -4,7 +4,8 @@ import ./masts { Masts, Poles }
 import ./survey { Distance, Survey }
 import ./trade { Trade }
 
-// The surveyed points from index `first` to index `last`. The trees at a site can be a ridge too.
+// The surveyed points from index `first` to index `last`, which take in those that gave way to a
+// tighter one. The trees at a site can be a ridge too.
 pub data Ridge {
   first: Size,
   last: Size,
@@ -37,11 +38,48 @@ fn has_gap_between(path: Survey, max_gap: Distance, first: Size, last: Size) -> 
 }
 
 fn are_on_one_ridge(path: Survey, max_gap: Distance, first: Size, last: Size) -> Bool {
+  require first <= last
   claim if result { is_known_land(path, max_gap, first, last) }
 
   if path.is_site(first) or path.is_site(last) { return false }
   if path.are_nearby(first, last) { return true }
   not has_gap_between(path, max_gap, first, last) and not has_dip_between(path, first, last)
+}
+
+// Whether a point and the one after it are neighbours. A site has none, and a long gap parts them.
+fn adjoins_next(path: Survey, max_gap: Distance, point: Size) -> Bool {
+  not path.is_site(point)
+    and not path.is_site(point + 1)
+    and not has_gap_between(path, max_gap, point, point + 1)
+}
+
+// A limiting point may be a hill's spur, so it gives way to its tighter neighbour until it has
+// none.
+fn ridge_from(hop: Hop, shown: Beam, max_gap: Distance, point: Size) -> Ridge {
+  require point < hop.survey.points.size
+  claim is_known_land(hop.survey, max_gap, result.first, result.last)
+  claim result.first <= result.crest <= result.last
+  claim has_no_tighter_neighbour(hop, shown, max_gap, result.crest)
+  claim result.spare == hop.spare(result.crest, shown)
+
+  var crest = point
+  loop {
+    var next = crest
+    if crest > 0
+        and adjoins_next(hop.survey, max_gap, crest - 1)
+        and hop.is_tighter(crest - 1, next, shown) {
+      next = crest - 1
+    }
+
+    if adjoins_next(hop.survey, max_gap, crest) and hop.is_tighter(crest + 1, next, shown) {
+      next = crest + 1
+    }
+
+    if next == crest { break }
+    crest = next
+  }
+
+  Ridge { first: min(point, crest), last: max(point, crest), crest, spare: hop.spare(crest, shown) }
 }
 
 // The points that bear on a choice of masts, in order.
@@ -101,19 +139,25 @@ pub fn find(hop: Hop, trade: Trade, poles: Poles, masts: Masts, max_gap: Distanc
   }
 
   shown = poles.beam(masts)
-  var ridges = List<Ridge>()
+  var ridges = List<Ridge>(), previous_crest: Size = 0
   for point in limiting_points(hop, trade, poles, shown) {
-    spare = hop.spare(point, shown)
+    invariant every ridge in ridges { is_known_land(hop.survey, max_gap, ridge.first, ridge.last) }
+    invariant if ridges.last() is some(ridge) { previous_crest <= ridge.last }
+
+    // Points stay in order as they give way, since two that meet go on together.
+    next = ridge_from(hop, shown, max_gap, point)
     if edit ridges.last() is some(ridge)
-        and are_on_one_ridge(hop.survey, max_gap, ridge.last, point) {
-      ridge.last = point
-      if spare < ridge.spare {
-        ridge.crest = point
-        ridge.spare = spare
+        and are_on_one_ridge(hop.survey, max_gap, previous_crest, next.crest) {
+      ridge.last = max(ridge.last, next.last)
+      if next.spare < ridge.spare {
+        ridge.crest = next.crest
+        ridge.spare = next.spare
       }
     } else {
-      ridges.push(Ridge { first: point, last: point, crest: point, spare })
+      ridges.push(next)
     }
+
+    previous_crest = next.crest
   }
 
   ridges

@@ -116,3 +116,41 @@ test "two buildings on level ground are two ridges" {
   village = hop_over_roofs("0,0,0,\n200,0,0,10\n400,0,0,\n600,0,0,10\n800,0,0,")
   expect ridges_of(village).map(ridge => ridge.crest) == [1, 3]
 }
+
+// The beam is at 18 m. The pass is so high that the lowest beams rest on the far hill's spur.
+fn behind_pass(hill: Str) -> List<(Size, Size, Size)> {
+  found = ridges_of(hop_over("0,0,0\n200,40,0\n300,-10,0\n{hill}\n1000,0,0"))
+  found[1..].map(ridge => (ridge.first, ridge.crest, ridge.last))
+}
+
+test "a spur gives way as far as the summit, and stays part of its ridge" {
+  expect behind_pass("500,22,0\n600,21,0\n800,20,0") == [(3, 3, 5)]
+}
+
+test "a spur doesn't give way across a long gap, or to a neighbour with just as much room" {
+  expect behind_pass("599.999,22,0\n800,20,0") == [(4, 4, 4)]
+  expect behind_pass("600,19.995,0\n800,20,0") == [(4, 4, 4)]
+  expect behind_pass("600,19.996,0\n800,20,0") == [(3, 3, 4)]
+}
+
+test "a point gives way to the tighter of its neighbours, or in a tie to the one nearer A" {
+  (east, crest) = each((9, 1), (10, 1), (11, 3))
+  saddle = hop_over("0,0,0\n400,10,0\n500,5,0\n600,{east},0\n1000,0,0")
+  expect ridge_from(saddle, Beam { a: 9000, b: 9000 }, 200_000, 2).crest == crest
+}
+
+test "nothing gives way to or from a site" {
+  point = each(0, 1, 2)
+  wooded = hop_over("0,0,9\n100,{each(5, 12)},0\n200,0,9")
+  expect ridge_from(wooded, Beam { a: 9000, b: 9000 }, 200_000, point).crest == point
+}
+
+test "each stretch of boundary that's charted belongs to just one listed ridge" (steps: Steps) {
+  leg = legs_of(Plan(hop_along(steps), poles, each(1_000_000, 2_000_000)))[0]
+  for rest in leg.trade.boundary {
+    (a, b) = (rest.beam.a, rest.beam.b)
+    if min(a, b) > poles.section and max(a, b) <= leg.trade.reach {
+      expect leg.limiting.count(ridge => ridge.first <= rest.point <= ridge.last) == 1
+    }
+  }
+}
