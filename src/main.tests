@@ -540,3 +540,27 @@ test "a hill is listed where it's tightest, and not by the spur beside that" wit
     ]
   })
 }
+
+test "a blocked hop lists everything that's in the way" with scenarios {
+  with_tool(() => {
+    (rows, first, second) = each(
+      (
+        "0,1000,0, 200,990,0, 400,1005,20,Pines 450,990,0, 500,1018,0,Rock 600,990,0, 800,1000,0,",
+        "Pines at 0.4 km: 10 m short",
+        "Rock at 0.5 km: 2.9 m short",
+      ),
+      (
+        "0,1000,0, 200,1060,0,North 400,1030,0,Saddle 600,1050,0,South 800,1000,0,",
+        "North at 0.2 km: 44.7 m short",
+        "South at 0.6 km: 34.7 m short",
+      ),
+      (
+        "0,1000,0, 200,1040,0,Pass 500,1020,0,Shrine 700,990,0, 900,990,0, 1000,1000,0,",
+        "Pass at 0.2 km: 24.8 m short",
+        "Shrine at 0.5 km: 5.2 m short",
+      ),
+    )
+    expect findings(rows, 1).last_items(3)
+      == ["Limiting ridges, with masts of 18 m and 18 m:", "  1. {first}", "  2. {second}"]
+  })
+}
