@@ -127,6 +127,25 @@ spec fn has_no_tighter_neighbour(hop: Hop, beam: Beam, max_gap: Int, point: Size
     })
 }
 
+// Each step from index `first` up to index `last` is between neighbours that are both short.
+spec fn is_short_run(hop: Hop, beam: Beam, max_gap: Int, first: Size, last: Size) -> Bool {
+  every i in first..last {
+    is_inner_step(hop.survey, max_gap, i) and hop.spare(i, beam) < 0 and hop.spare(i + 1, beam) < 0
+  }
+}
+
+// The ridge has no more room than the point, which is on it, or joined to it by short points.
+spec fn covers(hop: Hop, beam: Beam, max_gap: Int, ridge: Ridge, point: Size) -> Bool {
+  point < hop.survey.points.size
+    and ridge.spare <= hop.spare(point, beam)
+    and is_short_run(hop, beam, max_gap, min(point, ridge.last), max(point, ridge.first))
+}
+
+spec fn keeps_sites_apart(path: Survey, ridge: Ridge) -> Bool {
+  ridge.first <= ridge.crest <= ridge.last
+    and (ridge.first == ridge.last or (ridge.first > 0 and ridge.last < path.points.size - 1))
+}
+
 // The limiting ridges, from site A to site B.
 pub fn find(hop: Hop, trade: Trade, poles: Poles, masts: Masts, max_gap: Distance) -> List<Ridge> {
   // One label never stands for land that nobody has seen.
@@ -137,6 +156,15 @@ pub fn find(hop: Hop, trade: Trade, poles: Poles, masts: Masts, max_gap: Distanc
     has_no_tighter_neighbour(hop, poles.beam(masts), max_gap, ridge.crest)
       and ridge.spare == hop.spare(ridge.crest, poles.beam(masts))
   }
+
+  // Nothing that's in the way is left out, and a site is never listed as part of a hill.
+  claim every point in 0..hop.survey.points.size {
+    if hop.spare(point, poles.beam(masts)) < 0 {
+      any ridge in result { covers(hop, poles.beam(masts), max_gap, ridge, point) }
+    }
+  }
+
+  claim every ridge in result { keeps_sites_apart(hop.survey, ridge) }
 
   shown = poles.beam(masts)
   var ridges = List<Ridge>(), previous_crest: Size = 0
