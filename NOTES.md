@@ -23,6 +23,7 @@
 12. A survey with no roofs gets the summary and the chart that it got before `roof_m` existed, except
     where these notes' rules for ridges, badges and the earth's curve call for others.
 13. No listed ridge has a tighter point next to it, apart from sites and long gaps.
+14. Every point that's short is covered by a listed ridge that's at least as short.
 
 ## Other rules
 - The antenna is at the very top of its mast, and a mast has at least one section.
@@ -57,6 +58,8 @@
   That land is the ground and the trees, since a building stands only at its own point.
 - A ridge is limiting if the lowest working beam rests on it for some charted heights of more than
   one section, or if it's the tightest point for the masts that are drawn.
+- The tightest point of every run of neighbouring points that are short is limiting too. A long gap ends
+  a run, and a site that's short is listed by itself.
 - A limiting point gives way to its tighter neighbour until neither has less room, but never to or from
   a site, or across a long gap. Its stretch of boundary keeps the ridge's number. Room is with the drawn
   masts, before it's rounded for the list, and ties go to the point nearest A.

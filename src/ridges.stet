@@ -40,6 +40,7 @@ fn has_gap_between(path: Survey, max_gap: Distance, first: Size, last: Size) -> 
 fn are_on_one_ridge(path: Survey, max_gap: Distance, first: Size, last: Size) -> Bool {
   require first <= last
   claim if result { is_known_land(path, max_gap, first, last) }
+  claim if result { not path.is_site(first) and not path.is_site(last) }
 
   if path.is_site(first) or path.is_site(last) { return false }
   if path.are_nearby(first, last) { return true }
@@ -58,7 +59,8 @@ fn adjoins_next(path: Survey, max_gap: Distance, point: Size) -> Bool {
 fn ridge_from(hop: Hop, shown: Beam, max_gap: Distance, point: Size) -> Ridge {
   require point < hop.survey.points.size
   claim is_known_land(hop.survey, max_gap, result.first, result.last)
-  claim result.first <= result.crest <= result.last
+  claim result.first <= point <= result.last and result.spare <= hop.spare(point, shown)
+  claim keeps_sites_apart(hop.survey, result)
   claim has_no_tighter_neighbour(hop, shown, max_gap, result.crest)
   claim result.spare == hop.spare(result.crest, shown)
 
@@ -82,8 +84,57 @@ fn ridge_from(hop: Hop, shown: Beam, max_gap: Distance, point: Size) -> Ridge {
   Ridge { first: min(point, crest), last: max(point, crest), crest, spare: hop.spare(crest, shown) }
 }
 
+// Neighbouring points that are all short, as far as index `last`.
+data Run { last: Size, tightest: Size }
+
+fn run_from(hop: Hop, shown: Beam, max_gap: Distance, first: Size) -> Run {
+  require first < hop.survey.points.size and hop.spare(first, shown) < 0
+  claim first <= result.tightest <= result.last < hop.survey.points.size
+  claim is_short_run(hop, shown, max_gap, first, result.last)
+  claim every point in first..result.last + 1 {
+    hop.spare(result.tightest, shown) <= hop.spare(point, shown)
+  }
+
+  var run = Run { last: first, tightest: first }
+  while adjoins_next(hop.survey, max_gap, run.last) and hop.spare(run.last + 1, shown) < 0 {
+    run.last += 1
+    if hop.is_tighter(run.last, run.tightest, shown) { run.tightest = run.last }
+  }
+
+  run
+}
+
+// The tightest point of each run that's short. A site has no neighbours, so it's a run by itself.
+fn obstacles(hop: Hop, shown: Beam, max_gap: Distance) -> List<Size> {
+  claim stand_for_all_short(hop, shown, max_gap, result, hop.survey.points.size)
+
+  var found = List<Size>(), point: Size = 0
+  while point < hop.survey.points.size {
+    invariant point <= hop.survey.points.size
+    invariant stand_for_all_short(hop, shown, max_gap, found, point)
+
+    if hop.spare(point, shown) < 0 {
+      run = run_from(hop, shown, max_gap, point)
+      found.push(run.tightest)
+      point = run.last
+    }
+
+    point += 1
+  }
+
+  found
+}
+
 // The points that bear on a choice of masts, in order.
-fn limiting_points(hop: Hop, trade: Trade, poles: Poles, shown: Beam) -> List<Size> {
+fn limiting_points(
+  hop: Hop,
+  trade: Trade,
+  poles: Poles,
+  shown: Beam,
+  max_gap: Distance,
+) -> List<Size> {
+  claim stand_for_all_short(hop, shown, max_gap, result, hop.survey.points.size)
+
   var points = trade.boundary
     .filter(
       rest => min(rest.beam.a, rest.beam.b) > poles.section
@@ -93,8 +144,9 @@ fn limiting_points(hop: Hop, trade: Trade, poles: Poles, shown: Beam) -> List<Si
 
   // Over a deep valley the tightest point is the foot of a mast, which limits nothing.
   tightest = hop.tightest(shown)
-  if not hop.survey.is_site(tightest) or hop.spare(tightest, shown) < 0 { points.push(tightest) }
+  if not hop.survey.is_site(tightest) { points.push(tightest) }
 
+  points.append(obstacles(hop, shown, max_gap))
   points.sort()
   points.dedup()
   points
@@ -134,6 +186,19 @@ spec fn is_short_run(hop: Hop, beam: Beam, max_gap: Int, first: Size, last: Size
   }
 }
 
+// Each short point before index `end` is in a run with one of `points` that has no more room.
+spec fn stand_for_all_short(hop: Hop, beam: Beam, max_gap: Int, points: [Size], end: Size) -> Bool {
+  end <= hop.survey.points.size and every point in 0..end {
+    if hop.spare(point, beam) < 0 {
+      any other in points {
+        other < hop.survey.points.size
+          and hop.spare(other, beam) <= hop.spare(point, beam)
+          and is_short_run(hop, beam, max_gap, min(point, other), max(point, other))
+      }
+    }
+  }
+}
+
 // The ridge has no more room than the point, which is on it, or joined to it by short points.
 spec fn covers(hop: Hop, beam: Beam, max_gap: Int, ridge: Ridge, point: Size) -> Bool {
   point < hop.survey.points.size
@@ -142,7 +207,7 @@ spec fn covers(hop: Hop, beam: Beam, max_gap: Int, ridge: Ridge, point: Size) ->
 }
 
 spec fn keeps_sites_apart(path: Survey, ridge: Ridge) -> Bool {
-  ridge.first <= ridge.crest <= ridge.last
+  ridge.first <= ridge.crest <= ridge.last < path.points.size
     and (ridge.first == ridge.last or (ridge.first > 0 and ridge.last < path.points.size - 1))
 }
 
@@ -168,14 +233,22 @@ pub fn find(hop: Hop, trade: Trade, poles: Poles, masts: Masts, max_gap: Distanc
 
   shown = poles.beam(masts)
   var ridges = List<Ridge>(), previous_crest: Size = 0
-  for point in limiting_points(hop, trade, poles, shown) {
+  points = limiting_points(hop, trade, poles, shown, max_gap)
+  for at, point in points {
     invariant every ridge in ridges { is_known_land(hop.survey, max_gap, ridge.first, ridge.last) }
-    invariant if ridges.last() is some(ridge) { previous_crest <= ridge.last }
+    invariant every ridge in ridges { keeps_sites_apart(hop.survey, ridge) }
+    invariant if ridges.last() is some(ridge) { ridge.first <= previous_crest <= ridge.last }
+    invariant every done in points[..at] {
+      done < hop.survey.points.size and any ridge in ridges {
+        ridge.first <= done <= ridge.last and ridge.spare <= hop.spare(done, shown)
+      }
+    }
 
     // Points stay in order as they give way, since two that meet go on together.
     next = ridge_from(hop, shown, max_gap, point)
     if edit ridges.last() is some(ridge)
         and are_on_one_ridge(hop.survey, max_gap, previous_crest, next.crest) {
+      ridge.first = min(ridge.first, next.first)
       ridge.last = max(ridge.last, next.last)
       if next.spare < ridge.spare {
         ridge.crest = next.crest

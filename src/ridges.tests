@@ -117,20 +117,16 @@ test "two buildings on level ground are two ridges" {
   expect ridges_of(village).map(ridge => ridge.crest) == [1, 3]
 }
 
-// The beam is at 18 m. The pass is so high that the lowest beams rest on the far hill's spur.
-fn behind_pass(hill: Str) -> List<(Size, Size, Size)> {
-  found = ridges_of(hop_over("0,0,0\n200,40,0\n300,-10,0\n{hill}\n1000,0,0"))
-  found[1..].map(ridge => (ridge.first, ridge.crest, ridge.last))
-}
-
+// The pass is so high that the lowest beams rest on the far hill's spur.
 test "a spur gives way as far as the summit, and stays part of its ridge" {
-  expect behind_pass("500,22,0\n600,21,0\n800,20,0") == [(3, 3, 5)]
+  found = ridges_of(hop_over("0,0,0\n200,40,0\n300,-10,0\n500,22,0\n600,21,0\n800,20,0\n1000,0,0"))
+  expect found.map(ridge => (ridge.first, ridge.crest, ridge.last)) == [(1, 1, 1), (3, 3, 5)]
 }
 
 test "a spur doesn't give way across a long gap, or to a neighbour with just as much room" {
-  expect behind_pass("599.999,22,0\n800,20,0") == [(4, 4, 4)]
-  expect behind_pass("600,19.995,0\n800,20,0") == [(4, 4, 4)]
-  expect behind_pass("600,19.996,0\n800,20,0") == [(3, 3, 4)]
+  (summit, crest) = each(("599.999,22", 2), ("600,19.995", 2), ("600,19.996", 1))
+  hill = hop_over("0,0,0\n{summit},0\n800,20,0\n1000,0,0")
+  expect ridge_from(hill, Beam { a: 18_000, b: 18_000 }, 200_000, 2).crest == crest
 }
 
 test "a point gives way to the tighter of its neighbours, or in a tie to the one nearer A" {
@@ -153,4 +149,22 @@ test "each stretch of boundary that's charted belongs to just one listed ridge" 
       expect leg.limiting.count(ridge => ridge.first <= rest.point <= ridge.last) == 1
     }
   }
+}
+
+// The beam is at 18 m, and the lowest beams all rest on the pass.
+test "a run that's short ends at a point that's cleared, or at a long gap" {
+  expect crests("0,0,0\n200,60,0\n400,17.985,0\n600,19,0\n1000,0,0") == [1, 3]
+  expect crests("0,0,0\n200,60,0\n400,17.986,0\n600,19,0\n1000,0,0") == [1]
+  expect crests("0,0,0\n200,60,0\n400.001,19,0\n1000,0,0") == [1, 2]
+  expect crests("0,0,0\n200,60,0\n400,19,0\n1000,0,0") == [1]
+}
+
+test "a run is listed at its tightest point, or in a tie at the one nearer A" {
+  (east, crest) = each((21, 3), (22, 3), (23, 5))
+  rows = "0,0,0\n200,60,0\n300,0,0\n400,22,0\n500,19,0\n600,{east},0\n1000,0,0"
+  expect crests(rows) == [1, crest]
+}
+
+test "each site that's short is listed by itself, even beside land that's worse" {
+  expect crests("0,0,19\n10,60,0\n990,60,0\n1000,0,19") == [0, 1, 2, 3]
 }
