@@ -564,3 +564,15 @@ test "a blocked hop lists everything that's in the way" with scenarios {
       == ["Limiting ridges, with masts of 18 m and 18 m:", "  1. {first}", "  2. {second}"]
   })
 }
+
+test "trees by a mast are listed, and so is the knoll behind them" with scenarios {
+  with_tool(() => {
+    expect findings("0,1000,2, 20,980,0, 200,1000.5,0,Knoll 400,1000,0,", 0) == [
+      "Limiting ridges, with masts of 3 m and 3 m:",
+      "  1. Trees by mast A at 0 km: 0 m to spare",
+      "  2. Knoll at 0.2 km: 0.1 m to spare",
+    ]
+    expect findings("0,1000,0, 200,980,0, 400,1000,0,", 0)
+      == ["No surveyed ridge limits the masts."]
+  })
+}
