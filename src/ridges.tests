@@ -1,4 +1,4 @@
-import ./helpers { Steps, bare, hop_along, hop_over, hop_over_roofs, poles }
+import ./helpers { Step, Steps, bare, hop_along, hop_over, hop_over_roofs, poles, usual }
 import ./leg { legs_of }
 import ./plan { Plan }
 import ./survey { Metres }
@@ -167,4 +167,34 @@ test "a run is listed at its tightest point, or in a tie at the one nearer A" {
 
 test "each site that's short is listed by itself, even beside land that's worse" {
   expect crests("0,0,19\n10,60,0\n990,60,0\n1000,0,19") == [0, 1, 2, 3]
+}
+
+// Site A is like the others, except that its stride is ignored.
+fn hop_from(steps: [Step], has_trees_at_sites: Bool) -> Hop {
+  var rows = "", at = 0
+  for index, step in steps {
+    if index > 0 { at += step.stride }
+    trees = if has_trees_at_sites or 0 < index < steps.size - 1 { step.trees } else { 0 }
+    rows.add("{at},{step.ground},{trees},{step.roof else 0}\n")
+  }
+
+  hop_over_roofs(rows, usual)
+}
+
+// Long sections often do with one at each end, and then the boundary lists nothing.
+test "the tightest thing is listed, with the sites' trees and without, unless it's a mast's foot" (
+  site: Step,
+  steps: Steps,
+) {
+  kit = Poles { ..poles, section: each(3000, 15_000, 30_000) }
+  leg = legs_of(Plan(hop_from([site] + steps, has_trees_at_sites: true), kit, 1_000_000))[0]
+  shown = kit.beam(leg.masts)
+  for hop in [leg.hop, hop_from([site] + steps, has_trees_at_sites: false)] {
+    tightest = hop.tightest(shown)
+    point = hop.survey.points[tightest]
+    if hop.survey.is_site(tightest) and point.treetop() <= point.footing() { continue }
+    expect leg.limiting.any(ridge => {
+      ridge.first <= tightest <= ridge.last and ridge.spare == hop.spare(tightest, shown)
+    })
+  }
 }
