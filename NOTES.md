@@ -58,6 +58,8 @@
   That land is the ground and the trees, since a building stands only at its own point.
 - A ridge is limiting if the lowest working beam rests on it for some charted heights of more than
   one section, or if it's the tightest point for the masts that are drawn.
+- A site that's the tightest point is limiting if its trees rise above the mast's foot. The point that
+  would be tightest without the sites' trees is limiting too, unless it's a site.
 - The tightest point of every run of neighbouring points that are short is limiting too. A long gap ends
   a run, and a site that's short is listed by itself.
 - A limiting point gives way to its tighter neighbour until neither has less room, but never to or from

@@ -119,6 +119,23 @@ pub fn Hop.tightest(self, beam: Beam) -> Size {
   tightest
 }
 
+// The point that would be tightest if no trees rose above the foot of either mast.
+pub fn Hop.tightest_without_site_trees(self, beam: Beam) -> Size {
+  claim result < @survey.points.size
+
+  var tightest: Size = 0, least = Int.max_value()
+  for index in 0..@floors.size {
+    felled = if @survey.is_site(index) { @survey.points[index].trees_above_footing() } else { 0 }
+    spare = @scaled_spare(index, beam) + felled * @survey.length()
+    if spare < least {
+      tightest = index
+      least = spare
+    }
+  }
+
+  tightest
+}
+
 pub fn Hop.least_spare(self, beam: Beam) -> Int { @spare(@tightest(beam), beam) }
 
 // Masts of heights a and b clear a point if the straight line between their antennas is no lower

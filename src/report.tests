@@ -104,10 +104,12 @@ test "a later hop's warning counts from A, and a long gap on another hop silence
   clear = Plan(hop, poles, 250_000, max_relays: 1)
   expect summary(clear, legs_of(clear)).lines()[5..] == [
     "Hop A to R1, 0.4 km",
-    "No surveyed ridge limits the masts.",
+    "Limiting ridges, with masts of 3 m and 3 m:",
+    "  1. Trees by mast R1 at 0.4 km: 2.4 m to spare",
     "Hop R1 to B, 0.2 km",
     "Take care: between surveyed points, near 0.5 km, the beam may be 0.1 m short. Survey a point there.",
-    "No surveyed ridge limits the masts.",
+    "Limiting ridges, with masts of 3 m and 3 m:",
+    "  1. Trees by mast R1 at 0.4 km: 2.4 m to spare",
   ]
   unsure = Plan(hop, poles, 200_000, max_relays: 1)
   expect not summary(unsure, legs_of(unsure)).contains("Take care")

@@ -143,8 +143,15 @@ fn limiting_points(
     .map(rest => rest.point)
 
   // Over a deep valley the tightest point is the foot of a mast, which limits nothing.
+  path = hop.survey
   tightest = hop.tightest(shown)
-  if not hop.survey.is_site(tightest) { points.push(tightest) }
+  if path.is_site(tightest) and path.points[tightest].trees_above_footing() > 0 {
+    points.push(tightest)
+  }
+
+  // If the tightest point isn't a site, it's this one too.
+  behind_trees = hop.tightest_without_site_trees(shown)
+  if not path.is_site(behind_trees) { points.push(behind_trees) }
 
   points.append(obstacles(hop, shown, max_gap))
   points.sort()

@@ -198,3 +198,19 @@ test "the tightest thing is listed, with the sites' trees and without, unless it
     })
   }
 }
+
+test "a site's trees are only listed if they rise above the roof that its mast stands on" {
+  (trees, listed) = each(("6", 0), ("6.001", 1))
+  expect ridges_of(hop_over_roofs("0,50,{trees},6\n500,0,0,\n1000,50,0,")).size == listed
+}
+
+// The beam is at 3 m, and the earth bulges by 15 mm.
+test "a knoll behind a site's trees is listed if it's tighter than the foot of mast A" {
+  expect crests("0,0,2\n500,-0.014,0\n1000,0,0") == [0, 1]
+  expect crests("0,0,2\n500,-0.015,0\n1000,0,0") == [0]
+  expect crests("0,0,0\n500,-0.014,0\n1000,0,2") == [1, 2]
+}
+
+test "of two sites whose trees are as tight, A is listed" {
+  expect crests("0,50,2\n500,0,0\n1000,50,2") == [0]
+}

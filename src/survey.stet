@@ -26,6 +26,8 @@ pub fn Point.footing(self) -> Int { @ground + @roof }
 // What a beam has to clear. A building is in the way whether or not a mast stands on it.
 pub fn Point.top(self) -> Int { @ground + max(@trees, @roof) }
 
+pub fn Point.trees_above_footing(self) -> Int { max(@trees - @roof, 0) }
+
 // The masts stand on the first point, site A, and on the last, site B.
 pub type Survey { pub readonly points: List<Point> }
   claim @points.size >= 2 and @points[0].distance == 0
