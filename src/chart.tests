@@ -1,5 +1,7 @@
 // These tests read the finished SVG, which has one element on each line.
-import ./helpers { Steps, Terraces, bare, hop_along, hop_over, hop_over_roofs, poles, terraced }
+import ./helpers {
+  Steps, Terraces, bare, hop_along, hop_over, hop_over_roofs, poles, terraced, usual,
+}
 import ./hop { Beam, Height, Hop }
 import ./leg { legs_of }
 import ./masts { Poles, SectionLength }
@@ -681,4 +683,33 @@ test "a dense town makes a small chart that still shows its tallest building" {
   expect page.size < 400_000
   highest = walls(page, "profile").min_by(spot => spot.y) else panic("there are buildings")
   expect axes(page, "profile").1.shows(highest.y, 9.0 + 5.888)
+}
+
+data Disc { centre: Spot, radius: F64 }
+
+fn discs(page: Str, id: Str, classes: [Str]) -> List<Disc> {
+  classes.flat_map(class => elements(page, id, class)).map(circle => Disc {
+    centre: Spot { x: attribute(circle, "cx"), y: attribute(circle, "cy") },
+    radius: attribute(circle, "r"),
+  })
+}
+
+// Each has an outline, which reaches up to a pixel beyond its radius.
+fn Disc.touches(self, other: Disc) -> Bool {
+  (other.centre.x - @centre.x).hypot(other.centre.y - @centre.y) < @radius + other.radius + 2.0
+}
+
+fn pair_marks(page: Str, id: Str) -> List<Disc> {
+  discs(page, id, ["clear", "unconfirmed", "out-of-stock", "obstructs-neighbour", "obstructed"])
+}
+
+fn pair_badges(page: Str, id: Str) -> List<Disc> {
+  discs(page, id, ["ridge outlined", "blocked outlined"])
+}
+
+test "a ridge's badge doesn't hide whether a pair works" {
+  page = chart_of(hop_over("0,1000,0\n200,1007,0\n400,1000,0", usual))
+  [badge] = pair_badges(page, "trade-ridges") else panic("there's one ridge")
+  expect pair_marks(page, "trade").size == 36
+  expect not pair_marks(page, "trade").any(mark => mark.touches(badge))
 }
