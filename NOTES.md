@@ -3,6 +3,9 @@
 ## Open questions about the spec
 - Is a building in the way where no mast stands on it? The ticket on roofs doesn't say. Rule 1 is
   taken to cover it, so a beam has to clear the roof or the trees there, whichever is higher.
+- Should the chart of pairs magnify its marks on a hop that's far out of reach? It's scaled to the masts
+  that the hop would take. Once those are about 270 sections tall, the marks, which are all "Too low", are
+  under a pixel apart and run together. Nothing covers them, and the marks were to stay as they are.
 
 ## Rules that must always hold
 1. The masts that I'm told to build clear every surveyed point of every hop, by the margin that I
@@ -24,6 +27,7 @@
     where these notes' rules for ridges, badges and the earth's curve call for others.
 13. No listed ridge has a tighter point next to it, apart from sites and long gaps.
 14. Every point that's short is covered by a listed ridge that's at least as short.
+15. I can see every mark on the chart of pairs.
 
 ## Other rules
 - The antenna is at the very top of its mast, and a mast has at least one section.
@@ -48,6 +52,10 @@
   explains it, with a swatch that's green, or amber like the shading if there's a long gap.
 - In the close-up, a ridge's badge never covers its crest or anything that's "In the way". It stands
   above the frame, with a dashed line to the crest, or to the frame's edge if the crest is beyond that.
+- On the chart of pairs, no badge overlaps a mark, the ring, the axes' figures or another badge. Where
+  there's no room beside its stretch of boundary, it stands further off, with a thin line to that stretch.
+  That may be above the plot or to its right. The marks are painted over those lines and the ring. A ridge
+  that sets none of the charted boundary has no badge there.
 - Every building is drawn, with or without a mast. Its height is to scale, but its width isn't
   surveyed, so all are drawn equally wide. Any part that's too high for the beam is "In the way".
 - If a survey has roofs, long advice is set smaller, to fit the chart's banner.

@@ -817,5 +817,12 @@ test "dozens of ridges are all numbered, however many marks there are" {
   })
 
   max_sections: Sections = each(6, 60, 100)
-  _ = check_each_hops_pairs(hop_over(rows.join("\n")), Poles { ..poles, max_sections })
+  lines = check_each_hops_pairs(hop_over(rows.join("\n")), Poles { ..poles, max_sections })
+  if max_sections > 6 { expect lines > 24 }
+}
+
+test "a badge has a line only if there's no room for it between the marks" {
+  (section, max_sections, lines) = each((3000, 6, 0), (1000, 24, 1))
+  hill = hop_over("0,1000,0\n200,1007,0\n400,1000,0", usual)
+  expect check_each_hops_pairs(hill, Poles { section, max_sections, stock: none }) == lines
 }

@@ -5,7 +5,7 @@ import ./svg { Area, Spot }
 pub data Label { target: Spot, badge_class: Text, badge: Text, words: Text }
 
 const row_height = 24.0
-const badge_radius = 10.0
+pub const badge_radius = 10.0
 const words_offset = 15.0
 const font_size = 13.0  // as in style.html
 

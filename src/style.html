@@ -37,6 +37,7 @@ polyline { fill: none; stroke-linejoin: round }
 .label { font-size: 13px }
 .label, .gap { stroke: #fff; stroke-width: 5; stroke-linejoin: round; paint-order: stroke }
 .leader { stroke: #56616b; stroke-dasharray: 2 3 }
+[id^=trade] .leader { stroke: #22292f; stroke-dasharray: none }
 .section { font-size: 17px; font-weight: bold }
 .surveyed { fill: #23452a }
 .strong { font-weight: bold }

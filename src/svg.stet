@@ -4,6 +4,8 @@ import unicode
 
 pub data Spot { x: F64, y: F64 }
 
+pub fn Spot.distance_to(self, other: Spot) -> F64 { (other.x - @x).hypot(other.y - @y) }
+
 pub data Area { left: F64, top: F64, width: F64, height: F64 }
 
 pub fn Area.right(self) -> F64 { @left + @width }

@@ -1,15 +1,13 @@
 // The chart of which pairs of mast heights work, with a hop's first mast across and its second up.
 import markup
 import ./hop { Beam }
-import ./labels
+import ./labels { badge_radius }
 import ./leg { Leg, outcome }
-import ./masts { Outcome }
+import ./masts { Masts, Outcome, Poles }
 import ./plan { Plan }
 import ./profile { ridge_class }
 import ./report
-import ./ridges { Ridge }
 import ./svg { Area, Block, Spot }
-import ./trade { Trade }
 
 // A square, with the heights from 0 to `span` along both sides.
 type Plot { area: Area, span: Int }
@@ -95,50 +93,129 @@ fn Plot.region(self, plan: Plan, leg: Leg) -> Html {
   ])
 }
 
+fn Plot.mark_radius(self, poles: Poles) -> F64 { (@pixels(poles.section) * 0.3).clamp(0.5, 6.0) }
+
+fn Plot.ring_radius(self, poles: Poles) -> F64 { @mark_radius(poles) + 5.0 }
+
+// The ring goes first, since it crosses the marks around it when they're close together.
 fn Plot.marks(self, plan: Plan, legs: [Leg], index: Size) -> List<Html> {
   poles = plan.poles
-  radius = (@pixels(poles.section) * 0.3).clamp(0.5, 6.0)
-  var parts = poles.pairs().map(pair => {
-    svg.circle(mark_class(plan, outcome(plan, legs, index, pair)), @spot(poles.beam(pair)), radius)
+  ring = svg.circle("chosen", @spot(poles.beam(legs[index].masts)), @ring_radius(poles))
+  [ring] + poles.pairs().map(pair => {
+    class = mark_class(plan, outcome(plan, legs, index, pair))
+    svg.circle(class, @spot(poles.beam(pair)), @mark_radius(poles))
   })
-
-  parts.push(svg.circle("chosen", @spot(poles.beam(legs[index].masts)), radius + 5.0))
-  parts
 }
 
-// Each ridge's number goes beside the middle of the stretch of boundary that it sets, but keeps
-// off the axes' figures.
-fn Plot.badges(self, trade: Trade, limiting: [Ridge]) -> List<Html> {
-  var parts = List<Html>()
-  for index, ridge in limiting {
-    stretch = trade.boundary.filter(rest => {
-      ridge.first <= rest.point <= ridge.last and max(rest.beam.a, rest.beam.b) <= trade.reach
-    })
+// The page leaves this many pixels to the right of the plot, where badges may stand.
+pub const gutter = 50.0
 
-    middle = stretch.get(stretch.size / 2) else continue
-    spot = @spot(middle.beam)
-    centre = Spot {
-      x: max(spot.x - 9.0, @area.left + 3.0),
-      y: min(spot.y + 9.0, @area.bottom() - 3.0),
-    }
+// Nothing else comes this close to a badge's centre, which allows for both outlines.
+const badge_reach = badge_radius + 2.5
 
-    parts.push(labels.badge(ridge_class(ridge), centre, "{index + 1}"))
+// The badge of the ridge at `index`. If it stands further off, a line leads from it to `target`.
+data Badge { index: Size, centre: Spot, target: Spot? }
+
+// The axes' figures are to the left of the plot and under it, so a badge never goes there.
+fn Plot.has_room(self, poles: Poles, leg: Leg, placed: [Badge], centre: Spot) -> Bool {
+  (across, up) = (centre.x - @area.left, @area.bottom() - centre.y)
+  nearest = Masts {
+    a: (across / @pixels(poles.section)).round().to_int_clamped(1, poles.max_sections),
+    b: (up / @pixels(poles.section)).round().to_int_clamped(1, poles.max_sections),
   }
 
-  parts
+  min(across, up) >= badge_reach
+    and centre.distance_to(@spot(poles.beam(nearest))) >= badge_reach + @mark_radius(poles)
+    and centre.distance_to(@spot(poles.beam(leg.masts))) >= badge_reach + @ring_radius(poles)
+    and placed.all(other => centre.distance_to(other.centre) >= badge_reach + badge_radius)
 }
 
+// A place beside a stretch of boundary, as near its middle as there's room. With no line to follow,
+// it mustn't be nearer to any of the `others`, which are the rest of the boundary.
+fn beside(stretch: [Spot], others: [Spot], has_room: fn(Spot) -> Bool) -> Spot? {
+  middle = stretch[stretch.size / 2]
+  for spot in stretch.sorted_by(each => each.distance_to(middle)) {
+    for offset in [-9.0, 9.0] {
+      centre = Spot { x: spot.x + offset, y: spot.y - offset }
+      if has_room(centre)
+          and others.all(other => centre.distance_to(other) > centre.distance_to(spot)) {
+        return centre
+      }
+    }
+  }
+
+  none
+}
+
+// The nearest place that a line can lead from. The line slants, so that it can't be lost in the
+// boundary or the grid. There's always room in the end, since the page grows above the plot.
+fn Plot.further_off(self, target: Spot, has_room: fn(Spot) -> Bool) -> Spot {
+  var length = 2.0 * badge_reach
+  loop {
+    for degrees in 20..=70 by 5 {
+      angle = F64(degrees).to_radians()
+      for reach in [-length, length] {
+        centre = Spot {
+          x: min(target.x + reach * angle.cos(), @area.right() + gutter / 2.0),
+          y: target.y - reach * angle.sin(),
+        }
+
+        if has_room(centre) { return centre }
+      }
+    }
+
+    length += 2.0
+  }
+}
+
+// A ridge has a badge if it sets any of the boundary that's charted.
+fn Plot.badges(self, poles: Poles, leg: Leg) -> List<Badge> {
+  charted = leg.trade.boundary.filter(rest => max(rest.beam.a, rest.beam.b) <= leg.trade.reach)
+  var placed = List<Badge>()
+  for index, ridge in leg.limiting {
+    var stretch = List<Spot>(), others = List<Spot>()
+    for rest in charted {
+      edit spots = if ridge.first <= rest.point <= ridge.last { stretch } else { others }
+      spots.push(@spot(rest.beam))
+    }
+
+    middle = stretch.get(stretch.size / 2) else continue
+    badge = match beside(stretch, others, spot => @has_room(poles, leg, placed, spot)) {
+      some(centre) => Badge { index, centre, target: none }
+      none => {
+        centre = @further_off(middle, spot => @has_room(poles, leg, placed, spot))
+        Badge { index, centre, target: middle }
+      }
+    }
+
+    placed.push(badge)
+  }
+
+  placed
+}
+
+// Draws the chart in `area`, which is moved down to make room for any badges above it.
 pub fn draw(plan: Plan, legs: [Leg], index: Size, area: Area) -> Block {
   leg = legs[index]
   trade = leg.trade
   plot = Plot { area, span: trade.reach + min(plan.poles.section / 2, trade.reach / 10) }
-  parts = plot.axes(plan, leg) + [plot.region(plan, leg)] + plot.marks(plan, legs, index)
+
+  var leaders = List<Html>(), numbers = List<Html>(), headroom = 0.0
+  for badge in plot.badges(plan.poles, leg) {
+    if badge.target is some(target) { leaders.push(svg.line("leader", [badge.centre, target])) }
+    class = ridge_class(leg.limiting[badge.index])
+    numbers.push(labels.badge(class, badge.centre, "{badge.index + 1}"))
+    headroom = max(headroom, (area.top + badge_radius - badge.centre.y).ceil())
+  }
+
+  // The marks are painted over the lines, and the badges keep off them.
+  parts = plot.axes(plan, leg) + [plot.region(plan, leg)] + leaders + plot.marks(plan, legs, index)
   Block {
-    markup: Html.join([
+    markup: svg.moved_down(headroom, [
       svg.group(leg.id("trade").text(), parts),
-      svg.group(leg.id("trade-ridges").text(), plot.badges(trade, leg.limiting)),
+      svg.group(leg.id("trade-ridges").text(), numbers),
     ]),
-    bottom: area.bottom() + 44.0,
+    bottom: area.bottom() + 44.0 + headroom,
   }
 }
 

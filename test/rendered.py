@@ -102,6 +102,30 @@ long_figures = "--section 9.999 --max-sections 100 --fresnel 100 --margin 888.88
 check_lettering([roofs(), roofs(long_figures)])
 
 
+def poplars(options):
+    """Has dozens of ridges, whose badges crowd the chart of pairs."""
+    return chart([f"{at * 10},{at % 2 * (50 + at * (96 - at) / 50)},0," for at in range(97)], options)
+
+
+def check_pair_badges(charts):
+    """No badge on the chart of pairs reaches any lettering but its own number."""
+    covered = """svg => [...svg.querySelectorAll("[id^=trade-ridges] circle")].flatMap(badge => {
+        const disc = badge.getBoundingClientRect(), x = disc.x + disc.width / 2, y = disc.y + disc.height / 2
+        return [...svg.querySelectorAll("text")].filter(text => {
+            const box = text.getBoundingClientRect()
+            const apart = Math.hypot(Math.max(box.left - x, x - box.right, 0), Math.max(box.top - y, y - box.bottom, 0))
+            return text != badge.nextElementSibling && apart < disc.width / 2
+        }).map(text => text.textContent)
+    })"""
+    assert all("trade-ridges'>\n<circle" in page for page in charts)
+    faults = [words for texts in measure(charts, covered) for words in texts]
+    assert not faults, f"badges cover {faults}"
+
+
+sizes = [f"--max-sections {count}" for count in [1, 6, 14, 20, 60, 100]]
+check_pair_badges([poplars(size) for size in sizes] + [two_ridges("", size) for size in sizes])
+
+
 def check_colours(charts):
     paints = """svg => [...svg.querySelectorAll("[class]:not(text, [class=''])")].map(shape => {
         const { fill, fillOpacity, stroke } = getComputedStyle(shape)
