@@ -826,3 +826,24 @@ test "a badge has a line only if there's no room for it between the marks" {
   hill = hop_over("0,1000,0\n200,1007,0\n400,1000,0", usual)
   expect check_each_hops_pairs(hill, Poles { section, max_sections, stock: none }) == lines
 }
+
+// The classes that a side view paints after the first shape or text of this class.
+fn painted_over(page: Str, id: Str, class: Str) -> List<Text> {
+  view = after(page, "<g id='{id}'>").cut_text("<g id=").0
+  after(view, " class='{class}'")
+    .split_text(" class='")
+    .list()[1..]
+    .map(rest => Text(rest.cut('\'').0))
+}
+
+test "the earth's curve doesn't hide the words on a gap" {
+  page = chart_of(hop_over("0,80,0\n8000,80,0\n12000,80,0\n20000,80,0", usual), max_gap: 200_000)
+  expect texts(page, "profile", "gap middle") == ["not surveyed"]
+  expect not painted_over(page, "profile", "gap middle").has("earth")
+}
+
+test "the earth's curve doesn't hide a beam that goes through it, or what's in the way" {
+  plain = hop_over(List.filled_by(251, at => "{at * 200},80,0").join("\n"), usual)
+  class = each("beam", "required", "intrusion")
+  expect not painted_over(chart_of(plain), "profile", class).has("earth")
+}
