@@ -847,3 +847,33 @@ test "the earth's curve doesn't hide a beam that goes through it, or what's in t
   class = each("beam", "required", "intrusion")
   expect not painted_over(chart_of(plain), "profile", class).has("earth")
 }
+
+// These are thin, small or see-through, so whatever is under one still shows. A clip has no class.
+const see_through: List<Text> = [
+  "", "zone", "required", "veil", "gap middle", "surveyed", "beam", "grid", "note middle",
+]
+
+// What's painted inside a side view's frame, over the first shape of a class.
+fn inside_over(page: Str, id: Str, class: Str) -> List<Text> {
+  classes = painted_over(page, id, class)
+  copy classes[..classes.find("border") else panic("a frame has a border")]
+}
+
+test "nothing solid is painted over a side view's findings, or over the curve's note" (
+  terraces: Terraces,
+  relays: Relays,
+) {
+  plan = Plan(terraced(terraces), poles, each(100_000, 200_000), relays)
+  legs = legs_of(plan)
+  page = draw(plan, legs)
+  for id in [Text("profile")] + legs.map(leg => leg.id("close-up").text()) {
+    // The land in the zone is meant to be red.
+    expect inside_over(page, id, "zone").all(over => over == "intrusion" or see_through.has(over))
+    for class in ["veil", "surveyed", "beam"] {
+      if elements(page, id, class).is_empty() { continue }
+      expect inside_over(page, id, class).all(over => see_through.has(over))
+    }
+  }
+
+  expect inside_over(page, "profile", "note middle").is_empty()
+}
