@@ -56,6 +56,8 @@
   there's no room beside its stretch of boundary, it stands further off, with a thin line to that stretch.
   That may be above the plot or to its right. The marks are painted over those lines and the ring. A ridge
   that sets none of the charted boundary has no badge there.
+- On the profile, the earth's curve is part of the land. The zone, the clearance, what's "In the way", the
+  hatching, "not surveyed" and the beam are painted over it. Its note is on top, outlined in white.
 - Every building is drawn, with or without a mast. Its height is to scale, but its width isn't
   surveyed, so all are drawn equally wide. Any part that's too high for the beam is "In the way".
 - If a survey has roofs, long advice is set smaller, to fit the chart's banner.

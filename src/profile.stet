@@ -198,6 +198,13 @@ fn View.zone(self, leg: Leg, treetops: [Spot], clip_id: Literal) -> List<Html> {
   ]
 }
 
+// The earth's curve, under the whole profile's ground.
+fn View.earth(self) -> Html {
+  if @kind is :close_up(_) { return "" }
+  svg.polygon("earth", @curve(distance => @frame.low + bulge_at(@hop, distance)))
+}
+
+// All the land is painted first, since a blocked beam and its zone go through it.
 fn View.scenery(self, clip_id: Literal) -> List<Html> {
   lands = outline(@hop)
   treetops = @closed(skyline(lands.map(land => @spot(land.distance, land.top))))
@@ -205,6 +212,7 @@ fn View.scenery(self, clip_id: Literal) -> List<Html> {
   [
     svg.polygon("trees", treetops),
     svg.polygon("ground", ground),
+    @earth(),
     @buildings("building", (leg, index) => leg.hop.survey.points[index].roof),
     Html.join(@legs.flat_map(leg => @zone(leg, treetops, clip_id))),
     @buildings("intrusion", (leg, index) => @height_in_the_way(leg, index)),
@@ -245,7 +253,6 @@ fn View.curvature(self) -> List<Html> {
   area = @frame.area
   var parts = @frame.levels()
     .map(level => svg.line("grid", @curve(distance => level + bulge_at(@hop, distance))))
-  parts.push(svg.polygon("earth", @curve(distance => @frame.low + bulge_at(@hop, distance))))
   most = report.metres(bulge_at(@hop, @hop.survey.length() / 2).round_up(10))
   parts.push(
     svg.text(

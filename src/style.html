@@ -35,7 +35,7 @@ polyline { fill: none; stroke-linejoin: round }
 .outlined { stroke: #fff; stroke-width: 1.5 }
 .badge { font-size: 12px; font-weight: bold; fill: #fff }
 .label { font-size: 13px }
-.label, .gap { stroke: #fff; stroke-width: 5; stroke-linejoin: round; paint-order: stroke }
+.label, .gap, .note { stroke: #fff; stroke-width: 5; stroke-linejoin: round; paint-order: stroke }
 .leader { stroke: #56616b; stroke-dasharray: 2 3 }
 [id^=trade] .leader { stroke: #22292f; stroke-dasharray: none }
 .section { font-size: 17px; font-weight: bold }

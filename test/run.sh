@@ -32,7 +32,7 @@ END
 expect_text hop.svg 'Vertical exaggeration ×4<'
 
 # Neither example has roofs, and each one's chart is pinned, so that it never changes by accident.
-test "$(cksum < hop.svg)" = '721219150 93647'
+test "$(cksum < hop.svg)" = '2776456500 93654'
 
 expect_exit 1 "$PROGRAM" "$example" --mhz 2400 --section 2.5 --max-sections 8 --stock 10
 expect_text out '>BLOCKED<'
@@ -120,7 +120,7 @@ Hop R1 to B, 2 km
 Limiting ridges, with masts of 9 m and 3 m:
   1. Shrine at 3.3 km: 2.8 m to spare
 END
-test "$(cksum < route.svg)" = '2633166001 132100'
+test "$(cksum < route.svg)" = '1053389810 132107'
 
 # Writes a survey of $1 points, 10 m apart, over a dome that's $2 m high.
 dome() {
