@@ -49,23 +49,43 @@ fn are_on_one_ridge(path: Survey, max_gap: Distance, first: Size, last: Size) ->
 
 // Whether a point and the one after it are neighbours. A site has none, and a long gap parts them.
 fn adjoins_next(path: Survey, max_gap: Distance, point: Size) -> Bool {
+  require point < path.points.size
+  claim result == is_inner_step(path, max_gap, point)
+
   not path.is_site(point)
     and not path.is_site(point + 1)
     and not has_gap_between(path, max_gap, point, point + 1)
 }
 
 // A limiting point may be a hill's spur, so it gives way to its tighter neighbour until it has
-// none.
-fn ridge_from(hop: Hop, shown: Beam, max_gap: Distance, point: Size) -> Ridge {
+// none. If it meets the way that an `earlier` one went, it ends where that did, which saves
+// climbing a long slope hundreds of times.
+fn ridge_from(
+  hop: Hop,
+  shown: Beam,
+  max_gap: Distance,
+  point: Size,
+  earlier: Ridge? = none,
+) -> Ridge {
   require point < hop.survey.points.size
-  claim is_known_land(hop.survey, max_gap, result.first, result.last)
-  claim result.first <= point <= result.last and result.spare <= hop.spare(point, shown)
-  claim keeps_sites_apart(hop.survey, result)
-  claim has_no_tighter_neighbour(hop, shown, max_gap, result.crest)
-  claim result.spare == hop.spare(result.crest, shown)
+  proved require if earlier is some(ridge) { is_summit(hop, shown, max_gap, ridge) }
+  claim is_summit(hop, shown, max_gap, result) and result.first <= point <= result.last
 
   var crest = point
   loop {
+    invariant crest < hop.survey.points.size
+    invariant every step in min(point, crest)..max(point, crest) {
+      is_inner_step(hop.survey, max_gap, step)
+    }
+
+    invariant every passed in min(point, crest)..max(point, crest) + 1 {
+      hop.spare(crest, shown) <= hop.spare(passed, shown)
+    }
+
+    if earlier is some(ridge) and ridge.first <= crest <= ridge.last {
+      return Ridge { ..ridge, first: min(ridge.first, point), last: max(ridge.last, point) }
+    }
+
     var next = crest
     if crest > 0
         and adjoins_next(hop.survey, max_gap, crest - 1)
@@ -218,6 +238,15 @@ spec fn keeps_sites_apart(path: Survey, ridge: Ridge) -> Bool {
     and (ridge.first == ridge.last or (ridge.first > 0 and ridge.last < path.points.size - 1))
 }
 
+// The ridge is on known land, and nothing on it or beside its crest is tighter than that.
+spec fn is_summit(hop: Hop, beam: Beam, max_gap: Int, ridge: Ridge) -> Bool {
+  is_known_land(hop.survey, max_gap, ridge.first, ridge.last)
+    and keeps_sites_apart(hop.survey, ridge)
+    and has_no_tighter_neighbour(hop, beam, max_gap, ridge.crest)
+    and ridge.spare == hop.spare(ridge.crest, beam)
+    and every point in ridge.first..ridge.last + 1 { ridge.spare <= hop.spare(point, beam) }
+}
+
 // The limiting ridges, from site A to site B.
 pub fn find(hop: Hop, trade: Trade, poles: Poles, masts: Masts, max_gap: Distance) -> List<Ridge> {
   // One label never stands for land that nobody has seen.
@@ -239,12 +268,17 @@ pub fn find(hop: Hop, trade: Trade, poles: Poles, masts: Masts, max_gap: Distanc
   claim every ridge in result { keeps_sites_apart(hop.survey, ridge) }
 
   shown = poles.beam(masts)
-  var ridges = List<Ridge>(), previous_crest: Size = 0
+  var ridges = List<Ridge>(), previous: Ridge? = none
   points = limiting_points(hop, trade, poles, shown, max_gap)
   for at, point in points {
     invariant every ridge in ridges { is_known_land(hop.survey, max_gap, ridge.first, ridge.last) }
     invariant every ridge in ridges { keeps_sites_apart(hop.survey, ridge) }
-    invariant if ridges.last() is some(ridge) { ridge.first <= previous_crest <= ridge.last }
+    invariant if previous is some(earlier) {
+      is_summit(hop, shown, max_gap, earlier)
+        and ridges.last() is some(ridge)
+        and ridge.first <= earlier.crest <= ridge.last
+    }
+
     invariant every done in points[..at] {
       done < hop.survey.points.size and any ridge in ridges {
         ridge.first <= done <= ridge.last and ridge.spare <= hop.spare(done, shown)
@@ -252,9 +286,10 @@ pub fn find(hop: Hop, trade: Trade, poles: Poles, masts: Masts, max_gap: Distanc
     }
 
     // Points stay in order as they give way, since two that meet go on together.
-    next = ridge_from(hop, shown, max_gap, point)
-    if edit ridges.last() is some(ridge)
-        and are_on_one_ridge(hop.survey, max_gap, previous_crest, next.crest) {
+    next = ridge_from(hop, shown, max_gap, point, previous)
+    if previous is some(earlier)
+        and edit ridges.last() is some(ridge)
+        and are_on_one_ridge(hop.survey, max_gap, earlier.crest, next.crest) {
       ridge.first = min(ridge.first, next.first)
       ridge.last = max(ridge.last, next.last)
       if next.spare < ridge.spare {
@@ -265,7 +300,7 @@ pub fn find(hop: Hop, trade: Trade, poles: Poles, masts: Masts, max_gap: Distanc
       ridges.push(next)
     }
 
-    previous_crest = next.crest
+    previous = next
   }
 
   ridges
