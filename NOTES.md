@@ -1,8 +1,6 @@
 # Notes
 
 ## Open questions about the spec
-- Is a building in the way where no mast stands on it? The ticket on roofs doesn't say. Rule 1 is
-  taken to cover it, so a beam has to clear the roof or the trees there, whichever is higher.
 - Should the chart of pairs magnify its marks on a hop that's far out of reach? It's scaled to the masts
   that the hop would take. Once those are about 270 sections tall, the marks, which are all "Too low", are
   under a pixel apart and run together. Nothing covers them, and the marks were to stay as they are.
@@ -77,8 +75,8 @@
   masts, before it's rounded for the list, and ties go to the point nearest A.
 - Limiting points then count as one ridge if they're within 2% of the path's length, or if there's no
   long gap between them and the treetops and roofs dip less than 3 m. A site is always by itself.
-- An unnamed ridge is called after a named point within 2% of the path's length. Names are cut at 32
-  characters, and a control character or a direction mark in one is shown as U+FFFD.
+- An unnamed ridge is called after a named point within 2% of the path's length, but never after a site.
+  Names are cut at 32 characters, and a control character or a direction mark in one is shown as U+FFFD.
 - Room to spare is rounded down to 10 cm, and a shortfall is rounded up.
 - A survey is UTF-8 with commas, and its lengths are read to the nearest millimetre. A blank height,
   an unknown column, and a distance that repeats or goes back are all refused.

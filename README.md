@@ -21,6 +21,8 @@ Build it with `stet release -o out/radiopath`. Then try the example, whose hills
       2. Salla Danda at 5.6 km: 1.1 m to spare
 
 Open hop.svg in a browser. "To spare" is the room that's left beyond the required clearance.
+Each ridge is listed where it's tightest, and a blocked hop lists every stretch that's in the way.
+Points that are close together, or have no real dip between them, count as one ridge.
 
 The survey is a CSV file, or `-` for standard input. Mast A stands on the first row, at distance 0,
 and mast B on the last. `ground_m` is above sea level, and `trees_m` is above the ground, with 0
@@ -128,6 +130,12 @@ the trees there, whichever is higher. To keep a relay off a roof, write `no` in 
 
 - **Check site B and the length in the summary's first line.** A survey that has lost its last rows
   is planned as a shorter hop, which may be CLEAR.
+- **Check the profile against the land, and the last row for lost digits.** A wrong number that's
+  well formed gets no warning. If a file is cut short so that trees of 14 m read as 1 m, the hop may be
+  CLEAR with too short a mast.
+- **Survey the edge of a roof, and points along a long one.** A survey can't show how far a roof
+  extends, so a building counts only at its own point. A downhill beam can otherwise pass through the
+  roof and be CLEAR.
 - **Raise `--fresnel` for a steep hop.** The zone is the textbook one, with map distances and with
   clearance measured straight up. On a beam that climbs at 10° it really reaches about 2% further
   down, and at 20° about 10%, so use 66 there in place of 60. On 3 km at 20°, the error is 0.37 m at
@@ -173,17 +181,25 @@ These are only tested:
   count of gaps.
 - **Drawing.** The tests read the finished SVG against its axes. They check each side view's stated
   exaggeration, its land, buildings, masts and labels, and that no badge covers land in the close-up.
-  On the chart of pairs they check the marks, axis titles, key and shading. That includes that the shading
-  reaches the heights that work, to within two pixels, except at the plot's top left and bottom right
-  corners. Where Chromium is installed, a script checks the colours, and that long names and figures
-  fit. It only tries Latin letters, in one font.
-- **Finding the limiting ridges,** and passing `--max-gap` to that step. One part is proved: no ridge
-  reaches across a long gap, unless the gap is at most 2% of its hop.
+  They check that no land is painted over the zone, except as "In the way", or over a gap or the beam.
+  On the chart of pairs they check the marks, axis titles, key and shading. That includes that the
+  shading reaches the heights that work, to within two pixels, except at the plot's top left and bottom
+  right corners. They also check that nothing there covers a mark, and that each badge is clear of the
+  ring and the figures, and is beside its stretch of boundary or has a line to it. Where Chromium is
+  installed, a script checks the colours, and that long names and figures fit. It only tries Latin
+  letters, in one font.
+- **Finding the limiting ridges:** which are listed though they have room to spare, which points count
+  as one ridge, ties, and passing the drawn masts and `--max-gap` to that step. These parts are proved:
+  - A ridge is listed with the room at its crest. No point next to that has a millimetre less, apart
+    from sites and points across a long gap.
+  - Every point that's short is covered by a listed ridge that's at least as short. It's on that
+    ridge, or joined to it by points that are short, with no long gap. A site is listed by itself.
+  - No ridge reaches across a long gap, unless the gap is at most 2% of its hop.
 - **A blocked hop:** how tall its masts would have to be, and that the closest pair is picked and drawn.
   One part is proved: the pair that's picked can be built.
 - **"Take care",** the warning about the land between points.
-- **Surveys with no roofs:** that the two examples' summaries and charts are exactly what they were
-  before `roof_m`, and that a column of blanks or zeros changes nothing.
+- **Surveys with no roofs:** that the two examples' summaries and charts match those on record, and
+  that a column of blanks or zeros changes nothing.
 - **Saving:** that an empty file or an earlier chart is replaced, the message and the exit code for any
   other, and links, devices and pipes.
 
