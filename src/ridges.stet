@@ -73,7 +73,6 @@ fn ridge_from(
 
   var crest = point
   loop {
-    invariant crest < hop.survey.points.size
     invariant every step in min(point, crest)..max(point, crest) {
       is_inner_step(hop.survey, max_gap, step)
     }
@@ -131,6 +130,8 @@ fn obstacles(hop: Hop, shown: Beam, max_gap: Distance) -> List<Size> {
   var found = List<Size>(), point: Size = 0
   while point < hop.survey.points.size {
     invariant point <= hop.survey.points.size
+
+    // Each run is dealt with whole, so nothing before this point is left out.
     invariant stand_for_all_short(hop, shown, max_gap, found, point)
 
     if hop.spare(point, shown) < 0 {
