@@ -7,6 +7,8 @@ the trees, it suggests the masts that take the fewest pole sections, and draws o
 - a **close-up** along the beam, since in mountains the zone is only a sliver on the profile
 - a chart of **which pairs of mast heights work**
 
+On a hop that would need masts of about 270 sections or more, that chart's marks run together.
+
 If a ridge is in the way, it can also find a route over it, with relays.
 
 ## Running it
