@@ -110,12 +110,12 @@ With `--relays` above 0, a survey may have at most 1,000 points. On four cores, 
 Where there's a building, give the height of its roof above the ground in `roof_m`, from 0 to 100.
 Blank or 0 means there's none. Leave `ground_m` and `trees_m` as they were surveyed.
 
-    $ cat school.csv
+    $ cat examples/school.csv
     distance_m,ground_m,trees_m,roof_m
     0,1000,0,6
     200,1005,0,
     400,1000,0,
-    $ out/radiopath school.csv --mhz 5800 -o hop.svg
+    $ out/radiopath examples/school.csv --mhz 5800 -o school.svg
     From site A to site B, 0.4 km at 5800 MHz
     CLEAR: Build 3 m (1 section) on the 6 m roof at A and 6 m (2 sections) at B.
     Limiting ridges, with masts of 3 m and 6 m:

@@ -304,8 +304,8 @@ test "a mistake in the relay column is refused, even without --relays" with scen
   })
 }
 
-fn route_summary(input: Str, options: Str, exit_code: Int) -> List<Text> {
-  ran = run_command("- --mhz 5800 {options} -o route.svg", input)
+fn route_summary(input: Str, options: Str, exit_code: Int, mhz: Int = 5800) -> List<Text> {
+  ran = run_command("- --mhz {mhz} {options} -o route.svg", input)
   expect ran.exit_code == exit_code and ran.stdout == ""
   ran.stderr.lines().map(line => Text(line))
 }
@@ -574,5 +574,85 @@ test "trees by a mast are listed, and so is the knoll behind them" with scenario
     ]
     expect findings("0,1000,0, 200,980,0, 400,1000,0,", 0)
       == ["No surveyed ridge limits the masts."]
+  })
+}
+
+test "options with decimals are read in metres, and k as a multiple" with scenarios {
+  with_tool(() => {
+    input = "{header}\n0,1200,0,\n300,1203,5,Pass\n600,1180,0,\n900,1201,4,Pines\n1200,1200,0,\n"
+    options = "--section 2.5 --max-sections 8 --fresnel 80 --margin 0.5 --k-factor 0.67"
+    expect route_summary(input, "{options} --max-gap 300", 0, mhz: 2400)[1..] == [
+      "CLEAR: Build 15 m (6 sections) at A and 10 m (4 sections) at B.",
+      "Limiting ridges, with masts of 15 m and 10 m:",
+      "  1. Pass at 0.3 km: 0.9 m to spare",
+      "  2. Pines at 0.9 km: 1.4 m to spare",
+    ]
+  })
+}
+
+test "a hop can have a warning and no limiting ridge" with scenarios {
+  with_tool(() => {
+    expect route_summary("{header}\n0,100,0,\n200,100,0,\n", "", 0, mhz: 900)[2..] == [
+      "Take care: between surveyed points, near 0.1 km, the beam may be 0.5 m short. Survey a point there.",
+      "No surveyed ridge limits the masts.",
+    ]
+  })
+}
+
+test "a route that needs no relay is worded as a direct hop" with scenarios {
+  with_tool(() => {
+    input =
+      "{header}\n0,1000,0,\n200,990,0,\n400,1008,0,\n410,1001,0,Shrine\n600,990,0,\n800,1000,0,\n"
+    expect route_summary(input, "--relays 3", 0)[1..] == [
+      "CLEAR: Build 12 m (4 sections) at A and 12 m (4 sections) at B.",
+      "Limiting ridges, with masts of 12 m and 12 m:",
+      "  1. Near Shrine at 0.4 km: 1 m to spare",
+    ]
+  })
+}
+
+test "a blocked hop reports its gaps, and the closest masts that are in stock" with scenarios {
+  with_tool(() => {
+    input = "{header}\n0,1000,0,\n100,1025,0,Spur\n400,990,0,\n900,1000,0,\n"
+    expect route_summary(input, "--stock 9", 1)[1..] == [
+      "BLOCKED: No masts of up to 18 m (6 sections) will do. Equal masts would have to be 27.3 m tall.",
+      "2 unsurveyed gaps of over 200 m. The longest runs from 0.4 km to 0.9 km.",
+      "Limiting ridges, with masts of 18 m and 9 m:",
+      "  1. Spur at 0.1 km: 10.3 m short",
+    ]
+  })
+}
+
+test "a tower that's barred to relays blocks every route" with scenarios {
+  with_tool(() => {
+    input = "{roof_header},relay,name\n0,1000,0,,,\n200,1000,0,30,no,Tower\n400,1000,0,,,\n"
+    expect route_summary(input, "--relays 2", 1)[1..] == [
+      "BLOCKED: No route with up to 2 relays will do.",
+      "Limiting ridges, with masts of 18 m and 18 m:",
+      "  1. Tower at 0.2 km: 14.4 m short",
+    ]
+  })
+}
+
+test "a margin of over a section makes the roof or the ground under a mast a limit" with scenarios {
+  with_tool(() => {
+    input = "{roof_header},relay,name\n0,1000,0,6,,\n200,960,0,,,\n400,1000,0,,,\n"
+    expect route_summary(input, "--margin 4", 0).last_items(3) == [
+      "Limiting ridges, with masts of 6 m and 6 m:",
+      "  1. Roof by mast A at 0 km: 2 m to spare",
+      "  2. Ground by mast B at 0.4 km: 2 m to spare",
+    ]
+  })
+}
+
+test "a mistake in the survey is reported before an --out that names it" with scenarios {
+  with_tool(() => {
+    field = "{header}\n0,100,0,\n200,100,0,\n"
+    write_file("hop.csv", field)
+    expect run_command("hop.csv --mhz 5800 -o ./hop.csv")
+      == refused("--out would overwrite the survey")
+    write_file("hop.csv", "{field}200,101,0,\n")
+    expect run_command("hop.csv --mhz 5800 -o hop.csv")
+      == refused("line 4: distance_m must be greater than in the row above")
   })
 }

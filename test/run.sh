@@ -31,7 +31,7 @@ Limiting ridges, with masts of 12 m and 12 m:
 END
 expect_text hop.svg 'Vertical exaggeration ×4<'
 
-# Neither example has roofs, and each one's chart is pinned, so that it never changes by accident.
+# Each example's chart is pinned, so that it never changes by accident.
 test "$(cksum < hop.svg)" = '2776456500 93654'
 
 expect_exit 1 "$PROGRAM" "$example" --mhz 2400 --section 2.5 --max-sections 8 --stock 10
@@ -121,6 +121,15 @@ Limiting ridges, with masts of 9 m and 3 m:
   1. Shrine at 3.3 km: 2.8 m to spare
 END
 test "$(cksum < route.svg)" = '1053389810 132107'
+
+expect_exit 0 "$PROGRAM" "$(dirname "$example")/school.csv" --mhz 5800 -o school.svg
+diff - err <<'END'
+From site A to site B, 0.4 km at 5800 MHz
+CLEAR: Build 3 m (1 section) on the 6 m roof at A and 6 m (2 sections) at B.
+Limiting ridges, with masts of 3 m and 6 m:
+  1. Ridge at 0.2 km: 0.1 m to spare
+END
+test "$(cksum < school.svg)" = '77243296 64259'
 
 # Writes a survey of $1 points, 10 m apart, over a dome that's $2 m high.
 dome() {
