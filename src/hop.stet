@@ -99,41 +99,41 @@ pub fn Hop.is_tighter(self, index: Size, other: Size, beam: Beam) -> Bool {
   @scaled_spare(index, beam) < @scaled_spare(other, beam)
 }
 
-// The index of the point that has the least to spare.
-pub fn Hop.tightest(self, beam: Beam) -> Size {
-  claim result < @survey.points.size
-  claim every index in 0..@survey.points.size { @spare(result, beam) <= @spare(index, beam) }
+// The index of the point that has the least `room`. A tie goes to the one nearest A.
+fn Hop.tightest_by(self, room: fn(Size) -> Int) -> Size {
+  claim result < @floors.size and every index in 0..@floors.size { room(result) <= room(index) }
 
-  var tightest: Size = 0, least = @scaled_spare(0, beam)
+  var tightest: Size = 0, least = room(0)
   for index in 1..@floors.size {
-    invariant tightest < index and least == @scaled_spare(tightest, beam)
-    invariant every seen in 0..index { least <= @scaled_spare(seen, beam) }
+    invariant tightest < index and least == room(tightest)
+    invariant every seen in 0..index { least <= room(seen) }
 
-    spare = @scaled_spare(index, beam)
-    if spare < least {
+    here = room(index)
+    if here < least {
       tightest = index
-      least = spare
+      least = here
     }
   }
 
   tightest
 }
 
+// The index of the point that has the least to spare.
+pub fn Hop.tightest(self, beam: Beam) -> Size {
+  claim result < @survey.points.size
+  claim every index in 0..@survey.points.size { @spare(result, beam) <= @spare(index, beam) }
+
+  @tightest_by(index => @scaled_spare(index, beam))
+}
+
 // The point that would be tightest if no trees rose above the foot of either mast.
 pub fn Hop.tightest_without_site_trees(self, beam: Beam) -> Size {
   claim result < @survey.points.size
 
-  var tightest: Size = 0, least = Int.max_value()
-  for index in 0..@floors.size {
+  @tightest_by(index => {
     felled = if @survey.is_site(index) { @survey.points[index].trees_above_footing() } else { 0 }
-    spare = @scaled_spare(index, beam) + felled * @survey.length()
-    if spare < least {
-      tightest = index
-      least = spare
-    }
-  }
-
-  tightest
+    @scaled_spare(index, beam) + felled * @survey.length()
+  })
 }
 
 pub fn Hop.least_spare(self, beam: Beam) -> Int { @spare(@tightest(beam), beam) }

@@ -146,6 +146,28 @@ fn obstacles(hop: Hop, shown: Beam, max_gap: Distance) -> List<Size> {
   found
 }
 
+// The points that the lowest working beams rest on, for charted heights of more than one section.
+fn boundary_points(trade: Trade, poles: Poles) -> List<Size> {
+  trade.charted()
+    .filter(rest => min(rest.beam.a, rest.beam.b) > poles.section)
+    .map(rest => rest.point)
+}
+
+// The tightest point, if it's a site with trees above the mast's foot. Over a deep valley the
+// tightest point may be just that foot, which limits nothing.
+fn tightest_wooded_site(hop: Hop, shown: Beam) -> Size? {
+  path = hop.survey
+  point = hop.tightest(shown)
+  if path.is_site(point) and path.points[point].trees_above_footing() > 0 { point } else { none }
+}
+
+// The tightest point, if it's between the sites. Their trees are left out, so that a few bushes by
+// a mast can't keep a hill off the list.
+fn tightest_on_the_way(hop: Hop, shown: Beam) -> Size? {
+  point = hop.tightest_without_site_trees(shown)
+  if hop.survey.is_site(point) { none } else { point }
+}
+
 // The points that bear on a choice of masts, in order.
 fn limiting_points(
   hop: Hop,
@@ -156,25 +178,9 @@ fn limiting_points(
 ) -> List<Size> {
   claim stand_for_all_short(hop, shown, max_gap, result, hop.survey.points.size)
 
-  var points = trade.boundary
-    .filter(
-      rest => min(rest.beam.a, rest.beam.b) > poles.section
-        and max(rest.beam.a, rest.beam.b) <= trade.reach
-    )
-    .map(rest => rest.point)
-
-  // Over a deep valley the tightest point is the foot of a mast, which limits nothing.
-  path = hop.survey
-  tightest = hop.tightest(shown)
-  if path.is_site(tightest) and path.points[tightest].trees_above_footing() > 0 {
-    points.push(tightest)
-  }
-
-  // If the tightest point isn't a site, it's this one too.
-  behind_trees = hop.tightest_without_site_trees(shown)
-  if not path.is_site(behind_trees) { points.push(behind_trees) }
-
-  points.append(obstacles(hop, shown, max_gap))
+  var points = boundary_points(trade, poles) + obstacles(hop, shown, max_gap)
+  if tightest_wooded_site(hop, shown) is some(site) { points.push(site) }
+  if tightest_on_the_way(hop, shown) is some(point) { points.push(point) }
   points.sort()
   points.dedup()
   points

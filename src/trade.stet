@@ -74,6 +74,11 @@ pub fn Trade.new(hop: Hop, poles: Poles) -> Trade {
   Trade { reach, boundary }
 }
 
+// The part of the boundary that's on the chart.
+pub fn Trade.charted(self) -> List<Rest> {
+  @boundary.filter(rest => max(rest.beam.a, rest.beam.b) <= @reach)
+}
+
 // The corners of the region to shade: the boundary, closed by masts that are `extra` taller than
 // those at its ends.
 pub fn Trade.outline(self, extra: Height) -> List<Beam> {

@@ -170,7 +170,7 @@ fn Plot.further_off(self, target: Spot, has_room: fn(Spot) -> Bool) -> Spot {
 
 // A ridge has a badge if it sets any of the boundary that's charted.
 fn Plot.badges(self, poles: Poles, leg: Leg) -> List<Badge> {
-  charted = leg.trade.boundary.filter(rest => max(rest.beam.a, rest.beam.b) <= leg.trade.reach)
+  charted = leg.trade.charted()
   var placed = List<Badge>()
   for index, ridge in leg.limiting {
     var stretch = List<Spot>(), others = List<Spot>()
