@@ -126,19 +126,19 @@ test "a spur gives way as far as the summit, and stays part of its ridge" {
 test "a spur doesn't give way across a long gap, or to a neighbour with just as much room" {
   (summit, crest) = each(("599.999,22", 2), ("600,19.995", 2), ("600,19.996", 1))
   hill = hop_over("0,0,0\n{summit},0\n800,20,0\n1000,0,0")
-  expect ridge_from(hill, Beam { a: 18_000, b: 18_000 }, 200_000, 2).crest == crest
+  expect climb_from(hill, Beam { a: 18_000, b: 18_000 }, 200_000, 2).summit == crest
 }
 
 test "a point gives way to the tighter of its neighbours, or in a tie to the one nearer A" {
   (east, crest) = each((9, 1), (10, 1), (11, 3))
   saddle = hop_over("0,0,0\n400,10,0\n500,5,0\n600,{east},0\n1000,0,0")
-  expect ridge_from(saddle, Beam { a: 9000, b: 9000 }, 200_000, 2).crest == crest
+  expect climb_from(saddle, Beam { a: 9000, b: 9000 }, 200_000, 2).summit == crest
 }
 
 test "nothing gives way to or from a site" {
   point = each(0, 1, 2)
   wooded = hop_over("0,0,9\n100,{each(5, 12)},0\n200,0,9")
-  expect ridge_from(wooded, Beam { a: 9000, b: 9000 }, 200_000, point).crest == point
+  expect climb_from(wooded, Beam { a: 9000, b: 9000 }, 200_000, point).summit == point
 }
 
 test "each stretch of boundary that's charted belongs to just one listed ridge" (steps: Steps) {
