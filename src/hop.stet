@@ -166,12 +166,13 @@ pub spec fn clears(path: Survey, link: Link, a: Int, b: Int, point: Point) -> Bo
   clears_between(path.points[0], path.points[path.points.size - 1], link, a, b, point)
 }
 
-pub spec fn clears_path(hop: Hop, a: Int, b: Int) -> Bool {
+// Masts of these heights at the two sites clear every point of the hop.
+pub spec fn heights_clear_hop(hop: Hop, a: Int, b: Int) -> Bool {
   every point in hop.survey.points { clears(hop.survey, hop.link, a, b, point) }
 }
 
 // The same for masts on any two points, over just the points from one to the other.
-pub spec fn clears_stretch(hop: Hop, first: Int, last: Int, a: Int, b: Int) -> Bool {
+pub spec fn heights_clear_stretch(hop: Hop, first: Int, last: Int, a: Int, b: Int) -> Bool {
   opaque
 
   claim if result { 0 <= first < last < hop.survey.points.size }
@@ -185,7 +186,7 @@ pub spec fn clears_stretch(hop: Hop, first: Int, last: Int, a: Int, b: Int) -> B
 // Judging a stretch as a survey of its own comes to the same as judging it where it lies.
 pub proof fn stretch_clears(part: Hop, hop: Hop, first: Int, last: Int, a: Int, b: Int) {
   require is_stretch(part.survey, hop.survey, first, last) and part.link == hop.link
-  claim clears_path(part, a, b) == clears_stretch(hop, first, last, a, b)
+  claim heights_clear_hop(part, a, b) == heights_clear_stretch(hop, first, last, a, b)
 
   points = hop.survey.points
   prove every i in first..last + 1 {
@@ -201,7 +202,7 @@ pub proof fn stretch_clears(part: Hop, hop: Hop, first: Int, last: Int, a: Int, 
 
 // A beam that's judged clear never hits a building or a tree, whichever of them is taller.
 pub proof fn clear_beam_hits_nothing(hop: Hop, first: Int, last: Int, a: Int, b: Int, index: Int) {
-  require clears_stretch(hop, first, last, a, b) and first <= index <= last
+  require heights_clear_stretch(hop, first, last, a, b) and first <= index <= last
   claim {
     (from, point, to) =
       (hop.survey.points[first], hop.survey.points[index], hop.survey.points[last])

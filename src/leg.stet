@@ -1,9 +1,9 @@
 // One hop of a plan, with all that the summary and the chart say about it.
 import ./hop { Hop, stretch_clears }
-import ./masts { Masts, Outcome, clears_every_point }
+import ./masts { Masts, Outcome, sections_clear_hop }
 import ./plan { Plan }
 import ./ridges { Ridge }
-import ./route { Route, could_work, is_hop, works }
+import ./route { Route, could_work, sections_clear_stretch, works }
 import ./survey { Distance, is_stretch }
 import ./svg { Id }
 import ./trade { Trade }
@@ -63,7 +63,7 @@ pub fn outcome(plan: Plan, legs: [Leg], index: Size, pair: Masts) -> Outcome {
 
   // With the masts in their places, only a hop's clearance or the stock can be wrong.
   prove if are_legs_of(plan, legs) and max(pair.a, pair.b) <= plan.poles.max_sections {
-    legs_decide(plan, legs, changed) and clears_hop(plan, changed, index)
+    legs_decide(plan, legs, changed) and route_clears_leg(plan, changed, index)
   }
 
   for other, leg in legs {
@@ -75,10 +75,11 @@ pub fn outcome(plan: Plan, legs: [Leg], index: Size, pair: Masts) -> Outcome {
   if plan.poles.has_stock_for(changed.total()) { :works } else { :out_of_stock }
 }
 
-spec fn clears_hop(plan: Plan, route: Route, index: Int) -> Bool {
+// The route's own masts clear its hop at `index`.
+spec fn route_clears_leg(plan: Plan, route: Route, index: Int) -> Bool {
   (points, sections) = (route.points, route.sections)
   0 <= index < min(points.size, sections.size) - 1
-    and is_hop(
+    and sections_clear_stretch(
       plan.hop,
       plan.poles,
       points[index],
@@ -92,7 +93,7 @@ spec fn is_outcome(plan: Plan, changed: Route, index: Int, kind: Outcome) -> Boo
   (kind == :works) == works(plan.hop, plan.poles, plan.max_relays, changed)
     and (kind is :works | :out_of_stock)
       == could_work(plan.hop, plan.poles, plan.max_relays, changed)
-    and (kind == :obstructed) == not clears_hop(plan, changed, index)
+    and (kind == :obstructed) == not route_clears_leg(plan, changed, index)
 }
 
 // The leg has the land, the position and the masts of this hop of the route.
@@ -123,13 +124,13 @@ pub spec fn are_legs_of(plan: Plan, legs: [Leg]) -> Bool {
 spec fn legs_decide(plan: Plan, legs: [Leg], route: Route) -> Bool {
   route.sections.size == legs.size + 1
     and (every i, leg in legs {
-      clears_hop(plan, route, i) == clears_every_point(leg.hop, plan.poles, route.pair(i))
+      route_clears_leg(plan, route, i) == sections_clear_hop(leg.hop, plan.poles, route.pair(i))
     })
     and (if legs.size == 1 {
-      clears_hop(plan, route, 0) == clears_every_point(plan.hop, plan.poles, route.pair(0))
+      route_clears_leg(plan, route, 0) == sections_clear_hop(plan.hop, plan.poles, route.pair(0))
     })
     and could_work(plan.hop, plan.poles, plan.max_relays, route)
-      == every i in 0..legs.size { clears_hop(plan, route, i) }
+      == every i in 0..legs.size { route_clears_leg(plan, route, i) }
 }
 
 proof fn legs_decide_with_pair(plan: Plan, legs: [Leg], index: Size, pair: Masts) {
@@ -148,7 +149,7 @@ proof fn legs_decide_with_pair(plan: Plan, legs: [Leg], index: Size, pair: Masts
     pair.b * section,
   )
   prove every i, leg in legs {
-    clears_hop(plan, route, i) == clears_every_point(leg.hop, plan.poles, route.pair(i))
+    route_clears_leg(plan, route, i) == sections_clear_hop(leg.hop, plan.poles, route.pair(i))
   } by {
     stretch_clears(
       leg.hop,

@@ -56,7 +56,7 @@ pub type Outcome =
 
 pub fn outcome(hop: Hop, poles: Poles, masts: Masts) -> Outcome {
   claim result != :obstructs_neighbour
-  claim (result == :obstructed) == not clears_every_point(hop, poles, masts)
+  claim (result == :obstructed) == not sections_clear_hop(hop, poles, masts)
   claim if masts.a <= poles.max_sections and masts.b <= poles.max_sections {
     (result == :works) == is_usable(hop, poles, masts)
   }
@@ -87,7 +87,8 @@ pub fn suggest(hop: Hop, poles: Poles) -> Masts? {
   working.min_by(masts => (masts.total(), max(masts.a, masts.b), masts.a))
 }
 
-pub spec fn clears_every_point(hop: Hop, poles: Poles, masts: Masts) -> Bool {
+// Masts of this many sections at the two sites clear every point of the hop.
+pub spec fn sections_clear_hop(hop: Hop, poles: Poles, masts: Masts) -> Bool {
   every point in hop.survey.points {
     clears(hop.survey, hop.link, masts.a * poles.section, masts.b * poles.section, point)
   }
@@ -100,11 +101,11 @@ pub spec fn can_build(poles: Poles, masts: Masts) -> Bool {
 }
 
 pub spec fn is_usable(hop: Hop, poles: Poles, masts: Masts) -> Bool {
-  can_build(poles, masts) and clears_every_point(hop, poles, masts)
+  can_build(poles, masts) and sections_clear_hop(hop, poles, masts)
 }
 
 pub proof fn taller_masts_clear(hop: Hop, poles: Poles, low: Masts, high: Masts) {
-  claim if clears_every_point(hop, poles, low) and low.a <= high.a and low.b <= high.b {
-    clears_every_point(hop, poles, high)
+  claim if sections_clear_hop(hop, poles, low) and low.a <= high.a and low.b <= high.b {
+    sections_clear_hop(hop, poles, high)
   }
 }

@@ -1,5 +1,5 @@
 // The masts that carry a link from A to B.
-import ./hop { Hop, clears_stretch }
+import ./hop { Hop, heights_clear_stretch }
 import ./masts { Masts, Poles, Sections }
 import ./survey { Survey }
 
@@ -49,13 +49,20 @@ pub spec fn reaches_b(hop: Hop, poles: Poles, route: Route) -> Bool {
     and (every point in points { may_stand(hop.survey, point) })
     and (every count in sections { count <= poles.max_sections })
     and every i in 1..points.size {
-      is_hop(hop, poles, points[i - 1], points[i], sections[i - 1], sections[i])
+      sections_clear_stretch(hop, poles, points[i - 1], points[i], sections[i - 1], sections[i])
     }
 }
 
 // Masts of `a` and `b` sections, on these two points, clear every point from one to the other.
-pub spec fn is_hop(hop: Hop, poles: Poles, first: Int, last: Int, a: Int, b: Int) -> Bool {
-  clears_stretch(hop, first, last, a * poles.section, b * poles.section)
+pub spec fn sections_clear_stretch(
+  hop: Hop,
+  poles: Poles,
+  first: Int,
+  last: Int,
+  a: Int,
+  b: Int,
+) -> Bool {
+  heights_clear_stretch(hop, first, last, a * poles.section, b * poles.section)
 }
 
 // The route would work if there were enough stock.

@@ -5,7 +5,8 @@ part proofs/search
 import ./hop { Hop, stretch_clears }
 import ./masts { Masts, Poles, Sections, is_usable }
 import ./route {
-  Relays, Route, could_work, is_hop, is_least_stock, is_no_worse, may_stand, reaches_b, works,
+  Relays, Route, could_work, sections_clear_stretch, is_least_stock, is_no_worse, may_stand,
+  reaches_b, works,
 }
 import ./spans { Spans }
 

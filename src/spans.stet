@@ -1,8 +1,8 @@
 // Which masts would work for a hop between any two points of a survey.
 import parallel
 import ./hop { Hop, stretch_clears }
-import ./masts { Masts, Poles, Sections, clears_every_point, taller_masts_clear }
-import ./route { is_hop, may_stand }
+import ./masts { Masts, Poles, Sections, sections_clear_hop, taller_masts_clear }
+import ./route { sections_clear_stretch, may_stand }
 
 pub type Spans {
   pub readonly hop: read Hop,
@@ -22,14 +22,14 @@ spec fn are_needs(hop: Hop, poles: Poles, first: Int, last: Int, needs: [u8]) ->
 
   needs.size == poles.max_sections and every a in 1..needs.size + 1 {
     needs[a - 1] >= 1 and every b in 1..needs.size + 1 {
-      is_hop(hop, poles, first, last, a, b) == (needs[a - 1] <= b)
+      sections_clear_stretch(hop, poles, first, last, a, b) == (needs[a - 1] <= b)
     }
   }
 }
 
 spec fn is_need(hop: Hop, poles: Poles, a: Sections, need: Int) -> Bool {
   need >= 1 and every b in 1..poles.max_sections + 1 {
-    clears_every_point(hop, poles, Masts { a, b }) == (need <= b)
+    sections_clear_hop(hop, poles, Masts { a, b }) == (need <= b)
   }
 }
 
@@ -40,8 +40,8 @@ fn needs_at_b(hop: Hop, poles: Poles) -> List<u8> {
 
   prove every low: Masts {
     every high: Masts {
-      if clears_every_point(hop, poles, low) and low.a <= high.a and low.b <= high.b {
-        clears_every_point(hop, poles, high)
+      if sections_clear_hop(hop, poles, low) and low.a <= high.a and low.b <= high.b {
+        sections_clear_hop(hop, poles, high)
       }
     }
   } by {
@@ -57,7 +57,7 @@ fn needs_at_b(hop: Hop, poles: Poles) -> List<u8> {
     // A taller mast at A never needs a taller one at B.
     while b > 1 and hop.is_cleared_by(poles.beam(Masts { a, b: b - 1 })) {
       invariant 1 <= b <= poles.max_sections + 1
-      invariant b > poles.max_sections or clears_every_point(hop, poles, Masts { a, b })
+      invariant b > poles.max_sections or sections_clear_hop(hop, poles, Masts { a, b })
 
       b -= 1
     }
@@ -76,7 +76,8 @@ fn needs_between(hop: Hop, poles: Poles, first: Size, last: Size) -> List<u8> {
     part = hop.stretch(first, last)
     prove every a in 1..poles.max_sections + 1 {
       every b in 1..poles.max_sections + 1 {
-        is_hop(hop, poles, first, last, a, b) == clears_every_point(part, poles, Masts { a, b })
+        sections_clear_stretch(hop, poles, first, last, a, b)
+          == sections_clear_hop(part, poles, Masts { a, b })
       }
     } by {
       stretch_clears(part, hop, first, last, a * poles.section, b * poles.section)
@@ -108,7 +109,7 @@ pub fn Spans.need(self, first: Size, sections: Sections, last: Size) -> Sections
     (result is some(need) and need <= b)
       == (may_stand(@hop.survey, first)
         and may_stand(@hop.survey, last)
-        and is_hop(@hop, @poles, first, last, sections, b))
+        and sections_clear_stretch(@hop, @poles, first, last, sections, b))
   }
 
   needs = @needs[first][last]

@@ -1,5 +1,5 @@
 // The trade between the two masts: how much lower one may be if the other is raised.
-import ./hop { Beam, Height, Hop, clears, clears_path }
+import ./hop { Beam, Height, Hop, clears, heights_clear_hop }
 import ./masts { Poles }
 
 // A beam that can't be lowered, and the index of the surveyed point that it rests on.
@@ -17,7 +17,7 @@ const tilt_steps = 200
 
 // The beam clears the path, and a millimetre lower it wouldn't clear its point.
 pub spec fn is_resting(hop: Hop, rest: Rest) -> Bool {
-  clears_path(hop, rest.beam.a, rest.beam.b)
+  heights_clear_hop(hop, rest.beam.a, rest.beam.b)
     and rest.point < hop.survey.points.size
     and not clears(
       hop.survey,
@@ -50,7 +50,8 @@ fn rests_between(hop: Hop, from: Rest, to: Rest) -> List<Rest> {
 
 // The least height at which two equal masts would work.
 pub fn equal_height(hop: Hop) -> Height {
-  claim clears_path(hop, result, result) and not clears_path(hop, result - 1, result - 1)
+  claim heights_clear_hop(hop, result, result)
+    and not heights_clear_hop(hop, result - 1, result - 1)
 
   rest_at(hop, 0).beam.a
 }
@@ -84,7 +85,7 @@ pub fn Trade.charted(self) -> List<Rest> {
 pub fn Trade.outline(self, extra: Height) -> List<Beam> {
   claim every hop: Hop {
     if every rest in @boundary { is_resting(hop, rest) } {
-      every corner in result { clears_path(hop, corner.a, corner.b) }
+      every corner in result { heights_clear_hop(hop, corner.a, corner.b) }
     }
   }
 
@@ -93,9 +94,9 @@ pub fn Trade.outline(self, extra: Height) -> List<Beam> {
   // A taller mast never hurts.
   prove every hop: Hop {
     if is_resting(hop, first) and is_resting(hop, last) {
-      clears_path(hop, last.beam.a, last.beam.b + extra)
-        and clears_path(hop, last.beam.a + extra, last.beam.b + extra)
-        and clears_path(hop, first.beam.a + extra, first.beam.b)
+      heights_clear_hop(hop, last.beam.a, last.beam.b + extra)
+        and heights_clear_hop(hop, last.beam.a + extra, last.beam.b + extra)
+        and heights_clear_hop(hop, first.beam.a + extra, first.beam.b)
     }
   }
 
@@ -117,11 +118,11 @@ pub proof fn pairs_between_clear(
   whole: Int,
   pair: Beam,
 ) {
-  require clears_path(hop, from.a, from.b) and clears_path(hop, to.a, to.b)
+  require heights_clear_hop(hop, from.a, from.b) and heights_clear_hop(hop, to.a, to.b)
   require 0 <= part <= whole and whole > 0
   require pair.a * whole >= from.a * (whole - part) + to.a * part
   require pair.b * whole >= from.b * (whole - part) + to.b * part
-  claim clears_path(hop, pair.a, pair.b)
+  claim heights_clear_hop(hop, pair.a, pair.b)
 
   // Over each point, the beam is no lower than the lower of the other two.
   prove every point in hop.survey.points {

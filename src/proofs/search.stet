@@ -102,7 +102,14 @@ spec fn can_lead(
 ) -> Bool {
   is_tail(spans, hops, cap, rest)
     and may_stand(spans.hop.survey, point)
-    and is_hop(spans.hop, spans.poles, point, rest.points[0], sections, rest.sections[0])
+    and sections_clear_stretch(
+      spans.hop,
+      spans.poles,
+      point,
+      rest.points[0],
+      sections,
+      rest.sections[0],
+    )
 }
 
 // All but the first mast.
