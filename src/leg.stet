@@ -1,6 +1,6 @@
 // One hop of a plan, with all that the summary and the chart say about it.
 import ./hop { Hop, stretch_clears }
-import ./masts { Masts, Outcome, sections_clear_hop }
+import ./masts { Masts, sections_clear_hop }
 import ./plan { Plan }
 import ./ridges { Ridge }
 import ./route { Route, could_work, sections_clear_stretch, works }
@@ -43,6 +43,12 @@ pub fn legs_of(plan: Plan) -> List<Leg> {
   List.filled_by(shown.hops(), index => Leg(plan, shown, index))
 }
 
+pub type Outcome =
+  | works
+  | out_of_stock
+  | obstructs_neighbour  // The pair clears its own hop, but a relay's mast is too low for the next.
+  | obstructed
+
 // What becomes of the route if one hop gets this pair of masts, and the others stay as suggested.
 pub fn outcome(plan: Plan, legs: [Leg], index: Size, pair: Masts) -> Outcome {
   require index < legs.size
@@ -50,24 +56,31 @@ pub fn outcome(plan: Plan, legs: [Leg], index: Size, pair: Masts) -> Outcome {
     is_outcome(plan, route_of(plan, legs).with_pair(index, pair), index, result)
   }
 
-  prove if are_legs_of(plan, legs) and max(pair.a, pair.b) <= plan.poles.max_sections {
+  claim (result == :obstructed) == not sections_clear_hop(legs[index].hop, plan.poles, pair)
+  claim if legs.size == 1 { result != :obstructs_neighbour }
+
+  spec is_in_range = are_legs_of(plan, legs) and max(pair.a, pair.b) <= plan.poles.max_sections
+  prove if is_in_range {
     legs_decide(plan, legs, route_of(plan, legs).with_pair(index, pair))
   } by {
     legs_decide_with_pair(plan, legs, index, pair)
   }
 
-  chosen = plan.relayed() else return masts.outcome(plan.hop, plan.poles, pair)
   if not legs[index].hop.is_cleared_by(plan.poles.beam(pair)) { return :obstructed }
 
-  changed = chosen.with_pair(index, pair)
+  changed = match plan.verdict.route() {
+    some(chosen) => chosen.with_pair(index, pair)
+    none => Route.direct(plan.hop.survey, pair)
+  }
 
   // With the masts in their places, only a hop's clearance or the stock can be wrong.
-  prove if are_legs_of(plan, legs) and max(pair.a, pair.b) <= plan.poles.max_sections {
+  prove if is_in_range { changed == route_of(plan, legs).with_pair(index, pair) }
+  prove if is_in_range {
     legs_decide(plan, legs, changed) and route_clears_leg(plan, changed, index)
   }
 
   for other, leg in legs {
-    if not leg.hop.is_cleared_by(plan.poles.beam(changed.pair(other))) {
+    if other != index and not leg.hop.is_cleared_by(plan.poles.beam(changed.pair(other))) {
       return :obstructs_neighbour
     }
   }
@@ -126,9 +139,6 @@ spec fn legs_decide(plan: Plan, legs: [Leg], route: Route) -> Bool {
     and (every i, leg in legs {
       route_clears_leg(plan, route, i) == sections_clear_hop(leg.hop, plan.poles, route.pair(i))
     })
-    and (if legs.size == 1 {
-      route_clears_leg(plan, route, 0) == sections_clear_hop(plan.hop, plan.poles, route.pair(0))
-    })
     and could_work(plan.hop, plan.poles, plan.max_relays, route)
       == every i in 0..legs.size { route_clears_leg(plan, route, i) }
 }
@@ -140,14 +150,6 @@ proof fn legs_decide_with_pair(plan: Plan, legs: [Leg], index: Size, pair: Masts
 
   route = route_of(plan, legs).with_pair(index, pair)
   (points, sections, section) = (route.points, route.sections, plan.poles.section)
-  stretch_clears(
-    plan.hop,
-    plan.hop,
-    0,
-    plan.hop.survey.points.size - 1,
-    pair.a * section,
-    pair.b * section,
-  )
   prove every i, leg in legs {
     route_clears_leg(plan, route, i) == sections_clear_hop(leg.hop, plan.poles, route.pair(i))
   } by {

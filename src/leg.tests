@@ -1,5 +1,11 @@
 import ./helpers { hop_over, poles }
 
+test "a direct hop's pair is judged by its clearance, and then by the stock" {
+  plan = Plan(hop_over("0,0,0\n500,8,0\n1000,0,0"), masts.Poles { ..poles, stock: 5 }, 500_000)
+  expect outcome(plan, legs_of(plan), 0, Masts { a: 3, b: 3 }) == :out_of_stock
+  expect outcome(plan, legs_of(plan), 0, Masts { a: 2, b: 3 }) == :obstructed
+}
+
 test "a pair is judged by its own hop, then by its neighbour, and then by the stock" {
   // The relay needs three sections to see over the shoulder at 110 m.
   hop = hop_over("0,0,0\n100,90,0\n110,0,97\n1000,0,0")

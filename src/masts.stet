@@ -48,43 +48,27 @@ pub fn Poles.pairs(self) -> List<Masts> {
   pairs
 }
 
-pub type Outcome =
-  | works
-  | out_of_stock
-  | obstructs_neighbour  // The pair clears its own hop, but a relay's mast is too low for the next.
-  | obstructed
-
-pub fn outcome(hop: Hop, poles: Poles, masts: Masts) -> Outcome {
-  claim result != :obstructs_neighbour
-  claim (result == :obstructed) == not sections_clear_hop(hop, poles, masts)
-  claim if masts.a <= poles.max_sections and masts.b <= poles.max_sections {
-    (result == :works) == is_usable(hop, poles, masts)
-  }
-
-  if not hop.is_cleared_by(poles.beam(masts)) { return :obstructed }
-  if poles.has_stock_for(masts.total()) { :works } else { :out_of_stock }
-}
-
-// The working pair with the fewest sections. A tie goes to the pair whose taller mast is shortest,
-// since that's the easiest to raise, and then to the shorter mast at A.
+// The pair with the fewest sections that clears the hop, whatever the stock. A tie goes to the pair
+// whose taller mast is shortest, since that's the easiest to raise, and then to the shorter mast at
+// A.
 pub fn suggest(hop: Hop, poles: Poles) -> Masts? {
-  claim if result is some(chosen) { is_usable(hop, poles, chosen) }
+  claim if result is some(chosen) { pair_could_work(hop, poles, chosen) }
   claim every other: Masts {
-    if is_usable(hop, poles, other) {
+    if pair_could_work(hop, poles, other) {
       result is some(chosen) and chosen.a + chosen.b <= other.a + other.b
     }
   }
 
   claim every other: Masts {
-    if is_usable(hop, poles, other)
+    if pair_could_work(hop, poles, other)
         and result is some(chosen)
         and chosen.a + chosen.b == other.a + other.b {
       (max(chosen.a, chosen.b), chosen.a) <= (max(other.a, other.b), other.a)
     }
   }
 
-  working = poles.pairs().filter(masts => outcome(hop, poles, masts) == :works)
-  working.min_by(masts => (masts.total(), max(masts.a, masts.b), masts.a))
+  clearing = poles.pairs().filter(masts => hop.is_cleared_by(poles.beam(masts)))
+  clearing.min_by(masts => (masts.total(), max(masts.a, masts.b), masts.a))
 }
 
 // Masts of this many sections at the two sites clear every point of the hop.
@@ -100,8 +84,9 @@ pub spec fn can_build(poles: Poles, masts: Masts) -> Bool {
     and (if poles.stock is some(stock) { masts.a + masts.b <= stock } else { true })
 }
 
-pub spec fn is_usable(hop: Hop, poles: Poles, masts: Masts) -> Bool {
-  can_build(poles, masts) and sections_clear_hop(hop, poles, masts)
+// The pair would work if there were enough stock.
+pub spec fn pair_could_work(hop: Hop, poles: Poles, masts: Masts) -> Bool {
+  max(masts.a, masts.b) <= poles.max_sections and sections_clear_hop(hop, poles, masts)
 }
 
 pub proof fn taller_masts_clear(hop: Hop, poles: Poles, low: Masts, high: Masts) {

@@ -18,11 +18,3 @@ test "nothing is suggested if the masts would be too tall" {
   expect suggest(hop_over("0,0,0\n500,17.9,0\n1000,0,0"), poles) == Masts { a: 6, b: 6 }
   expect suggest(hop_over("0,0,0\n500,18,0\n1000,0,0"), poles) is none
 }
-
-test "nothing is suggested if there aren't enough sections" {
-  ridge = hop_over("0,0,0\n500,8,0\n1000,0,0")
-  expect suggest(ridge, Poles { ..poles, stock: 6 }) == Masts { a: 3, b: 3 }
-  expect suggest(ridge, Poles { ..poles, stock: 5 }) is none
-  expect outcome(ridge, Poles { ..poles, stock: 5 }, Masts { a: 3, b: 3 }) == :out_of_stock
-  expect outcome(ridge, Poles { ..poles, stock: 5 }, Masts { a: 2, b: 3 }) == :obstructed
-}

@@ -3,7 +3,7 @@
 part proofs/search
 
 import ./hop { Hop, stretch_clears }
-import ./masts { Masts, Poles, Sections, is_usable }
+import ./masts { Masts, Poles, Sections, pair_could_work }
 import ./route {
   Relays, Route, could_work, sections_clear_stretch, is_least_stock, is_no_worse, may_stand,
   reaches_b, works,
@@ -188,9 +188,8 @@ fn best_direct(hop: Hop, poles: Poles) -> Route? {
     if could_work(hop, poles, 0, other) { result is some(best) and is_no_worse(best, other) }
   }
 
-  unlimited = Poles { ..poles, stock: none }
   prove every pair: Masts {
-    is_usable(hop, unlimited, pair) == could_work(hop, poles, 0, Route.direct(hop.survey, pair))
+    pair_could_work(hop, poles, pair) == could_work(hop, poles, 0, Route.direct(hop.survey, pair))
   } by {
     stretch_clears(
       hop,
@@ -204,11 +203,12 @@ fn best_direct(hop: Hop, poles: Poles) -> Route? {
 
   prove every other: Route {
     if could_work(hop, poles, 0, other) {
-      other == Route.direct(hop.survey, other.pair(0)) and is_usable(hop, unlimited, other.pair(0))
+      other == Route.direct(hop.survey, other.pair(0))
+        and pair_could_work(hop, poles, other.pair(0))
     }
   }
 
-  Route.direct(hop.survey, try masts.suggest(hop, unlimited))
+  Route.direct(hop.survey, try masts.suggest(hop, poles))
 }
 
 pub type Finding =

@@ -3,6 +3,12 @@ import ./masts { Masts }
 
 fn found(points: [Size], sections: [Sections]) -> Finding { :found(Route { points, sections }) }
 
+test "nothing is suggested if there aren't enough sections" {
+  ridge = hop_over("0,0,0\n500,8,0\n1000,0,0")
+  expect best_route(ridge, Poles { ..poles, stock: 6 }, 0) == found([0, 2], [3, 3])
+  expect best_route(ridge, Poles { ..poles, stock: 5 }, 0) == :missing(6)
+}
+
 test "fewer relays come before fewer sections, unless the stock runs out" {
   hill = hop_over("0,0,0\n500,10,0\n1000,0,0")
   expect best_route(hill, poles, 3) == found([0, 2], [3, 4])

@@ -2,8 +2,8 @@
 import markup
 import ./hop { Beam }
 import ./labels { badge_radius }
-import ./leg { Leg, outcome }
-import ./masts { Masts, Outcome, Poles }
+import ./leg { Leg, Outcome, outcome }
+import ./masts { Masts, Poles }
 import ./plan { Plan }
 import ./profile { ridge_class }
 import ./report
