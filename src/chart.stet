@@ -41,7 +41,7 @@ fn advice(plan: Plan, banner: Area) -> Html {
 fn heading(plan: Plan, legs: [Leg]) -> Block {
   status = report.status(plan)
   colour = status.lower_ascii()
-  caution = if legs is [leg] { report.caution(plan, leg) } else { none }
+  caution = if plan.has_relays() { none } else { report.caution(plan, legs[0]) }
   warning = report.gap_warning(plan) else caution
   banner = Area { left, top: 86.0, width, height: if warning is none { 42.0 } else { 64.0 } }
   var parts: List<Html> = [
@@ -142,7 +142,7 @@ pub fn draw(plan: Plan, legs: [Leg]) -> Text {
     profile.draw_whole(plan, legs, Area { left, top: top.bottom + 24.0, width, height: 300.0 })
   var parts: List<Html> = [top.markup, whole.markup], bottom = whole.bottom
   for index, leg in legs {
-    if legs.size > 1 {
+    if plan.has_relays() {
       title = hop_heading(plan, leg, bottom)
       parts.push(title.markup)
       bottom = title.bottom
@@ -155,7 +155,7 @@ pub fn draw(plan: Plan, legs: [Leg]) -> Text {
 
   height = bottom + 24.0
   var styles: List<Html> = [style]
-  if legs.size > 1 { styles.push(relay_style) }
+  if plan.has_relays() { styles.push(relay_style) }
   if plan.hop.survey.has_roofs() { styles.push(roof_style) }
   paper = svg.rectangle("paper", Area { left: 0.0, top: 0.0, width: F64(page_width), height })
   page: Html = """

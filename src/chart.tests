@@ -583,7 +583,8 @@ test "each hop's pairs are marked for the whole route, and each view states its 
 ) {
   hop = terraced(terraces)
   kit = Poles { section: 3000, max_sections: 3, stock: 4 + spare_sections }
-  route = Plan(hop, kit, 500_000, 3).relayed() else return
+  route = Plan(hop, kit, 500_000, 3).verdict.route() else return
+  if route.hops() == 1 { return }
   page = chart_of(hop, kit, relays: 3)
   _ = check_exaggeration(page, "profile", hop.survey.length())
   hops = List.filled_by(route.hops(), at => hop.stretch(route.points[at], route.points[at + 1]))

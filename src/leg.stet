@@ -24,7 +24,7 @@ pub data Leg {
 fn Leg.new(plan: Plan, shown: Route, index: Size) -> Leg {
   hop = plan.hop.stretch(shown.points[index], shown.points[index + 1])
   start = plan.hop.survey.points[shown.points[index]].distance
-  number: Int? = if shown.hops() > 1 { index + 1 } else { none }
+  number: Int? = if plan.has_relays() { index + 1 } else { none }
   names = Names { a: shown.name(index), b: shown.name(index + 1) }
   pair = shown.pair(index)
   trade = Trade(hop, plan.poles)

@@ -77,11 +77,8 @@ pub fn Plan.longest_gap(self) -> Gap? {
   @gaps.max_by(gap => gap.to - gap.from)
 }
 
-// The suggested route, if it has any relays.
-pub fn Plan.relayed(self) -> Route? {
-  chosen = try @verdict.route()
-  if chosen.hops() > 1 { chosen } else { none }
-}
+// A blocked plan has none, since it shows the direct hop.
+pub fn Plan.has_relays(self) -> Bool { @verdict.route() is some(chosen) and chosen.hops() > 1 }
 
 // The masts to draw: those that are suggested, or else the buildable pair that comes closest.
 pub fn Plan.shown_route(self) -> Route {

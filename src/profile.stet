@@ -279,7 +279,8 @@ fn View.labels(self) -> List<Label> {
   })
 
   // Each hop numbers its ridges from 1, so with several hops only the close-ups label them.
-  [leg] = @legs else return found
+  if @plan.has_relays() { return found }
+  leg = @legs[0]
   for index, ridge in leg.limiting {
     found.push(Label {
       target: @top_of(path.points[ridge.crest]),

@@ -58,7 +58,7 @@ fn placed_mast(plan: Plan, chosen: Route, index: Size) -> Text {
 }
 
 fn to_build(plan: Plan, chosen: Route) -> Text {
-  if chosen.hops() == 1 {
+  if not plan.has_relays() {
     return "{placed_mast(plan, chosen, 0)} at A and {placed_mast(plan, chosen, 1)} at B"
   }
 
@@ -67,7 +67,8 @@ fn to_build(plan: Plan, chosen: Route) -> Text {
 
 // A line for each mast if there are relays. Otherwise the advice says it all.
 pub fn mast_lines(plan: Plan) -> List<Text> {
-  chosen = plan.relayed() else return []
+  if not plan.has_relays() { return [] }
+  chosen = plan.shown_route()
   List.filled_by(chosen.points.size, index => {
     var place = chosen.name(index)
     if 0 < index < chosen.hops() {
@@ -196,7 +197,7 @@ pub fn summary(plan: Plan, legs: [Leg]) -> Text {
   for line in mast_lines(plan) { lines.push("  {line}") }
   if gap_warning(plan) is some(words) { lines.push(words) }
   for leg in legs {
-    if legs.size > 1 { lines.push(hop_heading(leg)) }
+    if plan.has_relays() { lines.push(hop_heading(leg)) }
     if caution(plan, leg) is some(words) { lines.push(words) }
     lines.push(ridges_heading(plan, leg))
     for index, ridge in leg.limiting { lines.push("  {index + 1}. {ridge_line(leg, ridge)}") }

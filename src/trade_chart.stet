@@ -221,7 +221,6 @@ pub fn draw(plan: Plan, legs: [Leg], index: Size, area: Area) -> Block {
 
 // What the marks and the shading mean, with one on each line.
 pub fn legend(plan: Plan, leg: Leg, start: Spot) -> Block {
-  has_relays = plan.relayed() is not none
   works = if plan.gaps.is_empty() {
     "Works"
   } else {
@@ -230,13 +229,13 @@ pub fn legend(plan: Plan, leg: Leg, start: Spot) -> Block {
 
   var entries: List<(Text, Text)> = [(working_class(plan), works)]
   if plan.poles.stock is some(stock) {
-    takes = if has_relays { "the route takes" } else { "takes" }
+    takes = if plan.has_relays() { "the route takes" } else { "takes" }
     entries.push(
       ("out-of-stock", "Tall enough, but {takes} more than the {stock} sections in stock")
     )
   }
 
-  if has_relays {
+  if plan.has_relays() {
     entries.push(
       ("obstructs-neighbour", "Clears this hop, but leaves a neighbouring hop obstructed")
     )
@@ -268,7 +267,7 @@ pub fn legend(plan: Plan, leg: Leg, start: Spot) -> Block {
   }
 
   swatch = Area { left: start.x, top: y - 12.0, width: 20.0, height: 14.0 }
-  whose = if has_relays { "this hop's" } else { "the" }
+  whose = if plan.has_relays() { "this hop's" } else { "the" }
   shaded = "Heights that clear {whose} surveyed points, whether or not they can be built"
   parts.push(svg.rectangle(shading_class(plan), swatch))
   parts.push(svg.text("", start.x + 28.0, y, shaded))
