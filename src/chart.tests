@@ -1,6 +1,7 @@
 // These tests read the finished SVG, which has one element on each line.
 import ./helpers {
-  Steps, Terraces, bare, hop_along, hop_over, hop_over_roofs, poles, terraced, usual,
+  FewSections, Steps, Terraces, bare, hop_along, hop_over, hop_over_roofs, poles, terraced, usual,
+  usual_2400,
 }
 import ./hop { Beam, Height, Hop }
 import ./leg { legs_of }
@@ -40,7 +41,6 @@ fn check_exaggeration(page: Str, id: Str, length: Distance) -> F64 {
 
 data Row { stride: Distance, ground: Elevation, trees: TreeHeight, roof: RoofHeight? }
 type Rows = List<Row> where 2 <= it.size <= 6
-type FewSections = Int where 1 <= it <= 8
 
 test "any hop is drawn, to the exaggeration that's stated" (
   rows: Rows,
@@ -112,8 +112,7 @@ test "a long gap is veiled, and the chart doesn't say that the path is clear" {
 }
 
 test "the close-up shows the room that's required, and the crest under it" {
-  link = Link { ..bare, fresnel_percent: 60, margin: 1000 }
-  page = chart_of(hop_over("0,0,0\n500,4,6\n1000,0,0", link))
+  page = chart_of(hop_over("0,0,0\n500,4,6\n1000,0,0", usual_2400))
   expect page.contains("Build 15 m (5 sections) at A and 15 m")
   scale = check_exaggeration(page, "close-up", 1_000_000)
   beam = attribute(elements(page, "close-up", "antenna")[0], "cy")
@@ -140,15 +139,18 @@ fn marked(page: Str, class: Str, id: Str = "trade") -> List<(Int, Int)> {
   })
 }
 
-test "each pair of masts is marked for what it is" (steps: Steps, spare_sections: FewSections) {
+// A stock that often runs out.
+type TightStock = Int where 5 <= it <= 12
+
+test "each pair of masts is marked for what it is" (steps: Steps, stock: TightStock) {
   hop = hop_along(steps)
-  kit = Poles { section: 5000, max_sections: 6, stock: 4 + spare_sections }
+  kit = Poles { section: 5000, max_sections: 6, stock }
   var works = List<(Int, Int)>(), too_many = List<(Int, Int)>(), too_low = List<(Int, Int)>()
   for a in 5..=30 by 5 {
     for b in 5..=30 by 5 {
       if not hop.is_cleared_by(Beam { a: a * 1000, b: b * 1000 }) {
         too_low.push((a, b))
-      } else if a + b > 5 * (4 + spare_sections) {
+      } else if a + b > 5 * stock {
         too_many.push((a, b))
       } else {
         works.push((a, b))
@@ -394,12 +396,7 @@ fn covers_land(page: Str, badge: Str) -> Bool {
 }
 
 test "a badge in the close-up doesn't cover a crest that's in the way" {
-  page = chart_of(hop_over("0,0,0\n500,10,6\n1000,0,0", Link {
-    ..bare,
-    fresnel_percent: 60,
-    margin: 1000,
-  }))
-
+  page = chart_of(hop_over("0,0,0\n500,10,6\n1000,0,0", usual_2400))
   expect close_up_badges(page).map(badge => covers_land(page, badge)) == [false]
 }
 
@@ -474,12 +471,7 @@ test "a long hop's land and beam are where the axes say, with the earth's curve"
 
 // At mid-path, 60% of the zone is 3.353 m.
 test "what's coloured as in the way is the land above the required clearance" {
-  page = chart_of(hop_over("0,0,0\n500,10,6\n1000,0,0", Link {
-    ..bare,
-    fresnel_percent: 60,
-    margin: 1000,
-  }))
-
+  page = chart_of(hop_over("0,0,0\n500,10,6\n1000,0,0", usual_2400))
   (id, beam) = each(("profile", 18.0), ("close-up", 0.0))
   [clip, _, group, land, ..] =
     after(page, "<clipPath id='{id}-intrusion-clip'>").lines() else panic("a clipped shape")
@@ -579,10 +571,10 @@ test "a later hop's views count from A, and name its own masts" {
 
 test "each hop's pairs are marked for the whole route, and each view states its exaggeration" (
   terraces: Terraces,
-  spare_sections: FewSections,
+  stock: TightStock,
 ) {
   hop = terraced(terraces)
-  kit = Poles { section: 3000, max_sections: 3, stock: 4 + spare_sections }
+  kit = Poles { section: 3000, max_sections: 3, stock }
   route = Plan(hop, kit, 500_000, 3).verdict.route() else return
   if route.hops() == 1 { return }
   page = chart_of(hop, kit, relays: 3)
@@ -604,7 +596,7 @@ test "each hop's pairs are marked for the whole route, and each view states its 
         expect class == match (cleared[index], cleared.has(false)) {
           (false, _) => "obstructed"
           (true, true) => "obstructs-neighbour"
-          else => if heights.sum() > 3 * (4 + spare_sections) { "out-of-stock" } else { "clear" }
+          else => if heights.sum() > 3 * stock { "out-of-stock" } else { "clear" }
         }
       }
     }
@@ -791,6 +783,7 @@ fn check_each_hops_pairs(hop: Hop, kit: Poles, relays: Relays = 0) -> Int {
   legs.sum(leg => check_pairs(page, leg))
 }
 
+// Up to more marks than a badge can fit between.
 type SomeSections = Int where 1 <= it <= 20
 
 test "no badge overlaps a mark, the ring, a figure or another badge" (

@@ -9,7 +9,12 @@ pub const bare = Link { frequency: 2_400_000, k_factor: 1333, fresnel_percent: 0
 
 pub const usual = Link { frequency: 5_800_000, k_factor: 1333, fresnel_percent: 60, margin: 1000 }
 
+// The usual clearance at 2.4 GHz, where the zone is wider.
+pub const usual_2400 = Link { ..usual, frequency: 2_400_000 }
+
 pub const poles = Poles { section: 3000, max_sections: 6, stock: none }
+
+pub type FewSections = Int where 1 <= it <= 12
 
 pub fn hop_over(rows: Str, link: Link = bare) -> Hop {
   Hop(survey.parse("distance_m,ground_m,trees_m\n{rows}"), link)
@@ -26,9 +31,11 @@ pub type Stride = Int where 1 <= it <= 2000
 pub data Step { stride: Stride, ground: Rise, trees: Rise, roof: Rise? }
 pub type Steps = List<Step> where 1 <= it.size <= 12
 
-// A hop at 5.8 GHz with the usual clearance. The ground at site A is at 10 m.
-pub fn hop_along(steps: [Step]) -> Hop {
-  var rows = "0,10,0,", at = 0
+const open_site = Step { stride: 1, ground: 10, trees: 0, roof: none }
+
+// A hop at 5.8 GHz with the usual clearance. Site A's stride is ignored.
+pub fn hop_along(steps: [Step], site_a: Step = open_site) -> Hop {
+  var rows = "0,{site_a.ground},{site_a.trees},{site_a.roof else 0}", at = 0
   for step in steps {
     at += step.stride
     rows.add("\n{at},{step.ground},{step.trees},{step.roof else 0}")

@@ -1,8 +1,7 @@
-import ./helpers { bare, hop_over, hop_over_roofs }
+import ./helpers { bare, hop_over, hop_over_roofs, usual_2400 }
 
 test "trees, the bulge, the zone and the margin all add up" {
-  link = Link { ..bare, fresnel_percent: 60, margin: 1000 }
-  plain = hop_over("0,100,0\n5000,100,8\n10000,100,0", link)
+  plain = hop_over("0,100,0\n5000,100,8\n10000,100,0", usual_2400)
   needed = 8000 + 1472 + 10_603 + 1000
   expect plain.is_cleared_by(Beam { a: needed, b: needed })
   expect not plain.is_cleared_by(Beam { a: needed, b: needed - 1 })
@@ -28,9 +27,8 @@ test "the tightest point depends on the tilt of the beam" {
 }
 
 test "a stretch of a hop is judged as a survey of its own" {
-  link = Link { ..bare, fresnel_percent: 60, margin: 1000 }
-  whole = hop_over("0,90,0\n2000,100,2\n7000,100,8\n12000,110,0\n13000,300,0", link)
-  expect whole.stretch(1, 3) == hop_over("0,100,2\n5000,100,8\n10000,110,0", link)
+  whole = hop_over("0,90,0\n2000,100,2\n7000,100,8\n12000,110,0\n13000,300,0", usual_2400)
+  expect whole.stretch(1, 3) == hop_over("0,100,2\n5000,100,8\n10000,110,0", usual_2400)
   expect whole.stretch(0, 4) == whole
 }
 

@@ -1,4 +1,6 @@
-import ./helpers { Step, Steps, Stride, Terraces, hop_along, hop_over, poles, terraced }
+import ./helpers {
+  FewSections, Step, Steps, Stride, Terraces, hop_along, hop_over, poles, terraced,
+}
 import ./survey { Metres }
 
 test "a long gap turns a clear path into an unconfirmed one" {
@@ -13,8 +15,6 @@ test "a blocked path is blocked whatever its gaps hide" {
   expect plan.verdict == :blocked(none)
   expect plan.gaps.size == 2
 }
-
-type FewSections = Int where 1 <= it <= 12
 
 // The least clearance beyond what's required, in metres, from the textbook formulas. The ground at
 // site A is at 10 m.

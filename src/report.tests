@@ -84,7 +84,7 @@ expect kilometres(1_234_500) == "1.235 km"
 // The antenna is just the margin above the bushes at its site, and the land falls by 1 in 20. At
 // 12 m out it has fallen 0.6 m, while 60% of the zone is 1.198 m and the bulge is 3 mm.
 test "the warning finds land that's in the way just beside a mast" {
-  link = Link { ..bare, frequency: 900_000, fresnel_percent: 60, margin: 1000 }
+  link = Link { ..usual, frequency: 900_000 }
   (rows, place) = each(
     ("0,50,2\n200,40,2\n2000,0,0\n4000,50,0", "0.01"),
     ("0,50,0\n2000,0,0\n3800,40,2\n4000,50,2", "3.98"),

@@ -1,4 +1,4 @@
-import ./helpers { Step, Steps, bare, hop_along, hop_over, hop_over_roofs, poles, usual }
+import ./helpers { Step, Steps, bare, hop_along, hop_over, hop_over_roofs, poles }
 import ./leg { legs_of }
 import ./plan { Plan }
 import ./survey { Metres }
@@ -169,17 +169,7 @@ test "each site that's short is listed by itself, even beside land that's worse"
   expect crests("0,0,19\n10,60,0\n990,60,0\n1000,0,19") == [0, 1, 2, 3]
 }
 
-// Site A is like the others, except that its stride is ignored.
-fn hop_from(steps: [Step], has_trees_at_sites: Bool) -> Hop {
-  var rows = "", at = 0
-  for index, step in steps {
-    if index > 0 { at += step.stride }
-    trees = if has_trees_at_sites or 0 < index < steps.size - 1 { step.trees } else { 0 }
-    rows.add("{at},{step.ground},{trees},{step.roof else 0}\n")
-  }
-
-  hop_over_roofs(rows, usual)
-}
+fn felled(step: Step) -> Step { Step { ..step, trees: 0 } }
 
 // Long sections often do with one at each end, and then the boundary lists nothing.
 test "the tightest thing is listed, with the sites' trees and without, unless it's a mast's foot" (
@@ -187,9 +177,11 @@ test "the tightest thing is listed, with the sites' trees and without, unless it
   steps: Steps,
 ) {
   kit = Poles { ..poles, section: each(3000, 15_000, 30_000) }
-  leg = legs_of(Plan(hop_from([site] + steps, has_trees_at_sites: true), kit, 1_000_000))[0]
+  leg = legs_of(Plan(hop_along(steps, site), kit, 1_000_000))[0]
   shown = kit.beam(leg.masts)
-  for hop in [leg.hop, hop_from([site] + steps, has_trees_at_sites: false)] {
+  last = steps.size - 1
+  without_trees = hop_along(steps[..last] + [felled(steps[last])], felled(site))
+  for hop in [leg.hop, without_trees] {
     tightest = hop.tightest(shown)
     point = hop.survey.points[tightest]
     if hop.survey.is_site(tightest) and point.treetop() <= point.footing() { continue }
