@@ -1,7 +1,6 @@
-// These tests read the finished SVG, which has one element on each line.
 import ./helpers {
-  FewSections, Steps, Terraces, bare, hop_along, hop_over, hop_over_roofs, poles, terraced, usual,
-  usual_2400,
+  FewSections, Steps, Terraces, bare, chart_of, hop_along, hop_over, hop_over_roofs, poles,
+  terraced, usual, usual_2400,
 }
 import ./hop { Beam, Height, Hop }
 import ./leg { legs_of }
@@ -9,34 +8,10 @@ import ./masts { Poles, SectionLength, Sections }
 import ./radio { Link }
 import ./route { Relays }
 import ./survey { Distance, Elevation, Metres, RoofHeight, TreeHeight }
-
-fn chart_of(hop: Hop, kit: Poles = poles, max_gap: Distance = 500_000, relays: Relays = 0) -> Text {
-  plan = Plan(hop, kit, max_gap, relays)
-  draw(plan, legs_of(plan))
-}
-
-fn after(text: Str, marker: Str) -> Str { text.cut_text(marker).1 else panic("no {marker}") }
-fn number(text: Str) -> F64 { text.to_float() else panic("{text} isn't a number") }
-fn attribute(element: Str, name: Str) -> F64 { number(after(element, " {name}='").cut('\'').0) }
-fn content(element: Str) -> Str { after(element, ">").cut('<').0 }
-
-// The elements of a class, from the start of the group `id` to the start of the next named group.
-fn elements(page: Str, id: Str, class: Str) -> List<Text> {
-  lines = after(page, "<g id='{id}'>").cut_text("<g id=").0.lines()
-  lines.filter(line => line.contains(" class='{class}'")).map(line => Text(line))
-}
-
-// Compares a view's stated exaggeration with the one that's measured from its axes, and returns
-// its pixels for each metre of height.
-fn check_exaggeration(page: Str, id: Str, length: Distance) -> F64 {
-  [statement] = elements(page, id, "exaggeration end") else panic("each view has one")
-  stated = number(after(content(statement), "Vertical exaggeration ×"))
-  [lowest, .., highest] = elements(page, id, "tick end") else panic("an axis has two labels")
-  upward = (attribute(lowest, "y") - attribute(highest, "y"))
-    / (number(content(highest)) - number(content(lowest)))
-  across = attribute(elements(page, id, "sky")[0], "width") / (F64(length) / 1000.0)
-  expect (upward / across / stated - 1.0).abs() < 0.001
-  upward
+import ./svg_readers {
+  Axis, Disc, after, are_at, attribute, axes, centre_of, centres, check_exaggeration, class_of,
+  content, corners, disc_of, discs, elements, is_inside, key_of, marked, number, painted,
+  painted_over, texts,
 }
 
 data Row { stride: Distance, ground: Elevation, trees: TreeHeight, roof: RoofHeight? }
@@ -129,16 +104,6 @@ test "the close-up shows the room that's required, and the crest under it" {
   }
 }
 
-// The pairs of heights in whole metres that have a mark of this class, read against the axes.
-fn marked(page: Str, class: Str, id: Str = "trade") -> List<(Int, Int)> {
-  (across, up) = axes(page, id)
-  centres(page, id, class).map(mark => {
-    (a, b) = (across.value(mark.x).round(), up.value(mark.y).round())
-    expect across.shows(mark.x, a) and up.shows(mark.y, b)
-    (a.to_int() else panic("a height"), b.to_int() else panic("a height"))
-  })
-}
-
 // A stock that often runs out.
 type TightStock = Int where 5 <= it <= 12
 
@@ -171,40 +136,6 @@ test "the suggested pair is ringed, and each ridge has its stretch of the bounda
   expect elements(page, "trade-ridges", "ridge outlined").size == 2
 }
 
-fn corners(shape: Str) -> List<Spot> {
-  after(shape, " points='")
-    .cut('\'').0
-    .words()
-    .map(pair => Spot { x: number(pair.cut(',').0), y: number(after(pair, ",")) })
-}
-
-// An axis as a reader sees it, from its labels.
-data Axis { zero: F64, pixels_per_unit: F64 }
-
-fn Axis.value(self, pixel: F64) -> F64 { (pixel - @zero) / @pixels_per_unit }
-
-fn Axis.shows(self, pixel: F64, value: F64) -> Bool {
-  (@zero + value * @pixels_per_unit - pixel).abs() < 0.05
-}
-
-// Each tick is a pixel and the value that it's labelled with. They all have to be on one scale.
-fn axis_through(ticks: [(F64, F64)]) -> Axis {
-  [first, .., last] = ticks else panic("an axis has two labels")
-  pixels_per_unit = (last.0 - first.0) / (last.1 - first.1)
-  axis = Axis { zero: first.0 - first.1 * pixels_per_unit, pixels_per_unit }
-  expect ticks.all(((pixel, value)) => axis.shows(pixel, value))
-  axis
-}
-
-// A view's axes, across and up. A label's baseline is 4 pixels under its level.
-fn axes(page: Str, id: Str) -> (Axis, Axis) {
-  across =
-    elements(page, id, "tick middle").map(tick => (attribute(tick, "x"), number(content(tick))))
-  up = elements(page, id, "tick end")
-    .map(tick => (attribute(tick, "y") - 4.0, number(content(tick))))
-  (axis_through(across), axis_through(up))
-}
-
 // The other tests read mast A across and mast B up.
 test "the chart of pairs says that mast A is across and mast B is up" {
   page = chart_of(hop_over("0,0,0\n200,12,0\n1000,0,0"))
@@ -214,21 +145,6 @@ test "the chart of pairs says that mast A is across and mast B is up" {
   expect attribute(across, "y") > attribute(plot, "y") + attribute(plot, "height")
   expect content(up) == "Mast at B (m)" and up.contains("rotate(-90)")
   expect number(after(up, "translate(").cut(' ').0) < attribute(plot, "x")
-}
-
-// A ray from a spot inside a polygon crosses an odd number of its sides.
-fn is_inside(polygon: [Spot], spot: Spot) -> Bool {
-  var crossings = 0, from = polygon[polygon.size - 1]
-  for to in polygon {
-    if (from.y > spot.y) != (to.y > spot.y)
-        and spot.x < from.x + (to.x - from.x) * (spot.y - from.y) / (to.y - from.y) {
-      crossings += 1
-    }
-
-    from = to
-  }
-
-  crossings % 2 == 1
 }
 
 fn millimetres(metres: F64) -> Height { (metres * 1000.0).round().to_int_clamped(0, 1_000_000_000) }
@@ -282,12 +198,6 @@ test "the hop that needs the tallest masts of all is shaded too" {
   check_shading(hop_over("0,-1000,0\n250000,9000,1000\n500000,-1000,0", link), poles)
 }
 
-// Each mark's class, with the words beside it.
-fn key_of(page: Str, id: Str = "trade-legend") -> List<Text> {
-  lines = after(page, "<g id='{id}'>\n").cut_text("\n</g>").0.lines()
-  lines.chunks(2).map(entry => "{after(entry[0], "class='").cut('\'').0}: {content(entry[1])}")
-}
-
 const shading_words = "Heights that clear the surveyed points, whether or not they can be built"
 
 test "the key explains the shading in its own colour, whatever the verdict" {
@@ -315,23 +225,6 @@ test "the key says what each mark means" {
   ]
   expect key_of(chart_of(ridge, Poles { ..poles, max_sections: 2 }))
     .has("chosen: Drawn above: the closest that can be built")
-}
-
-fn texts(page: Str, id: Str, class: Str) -> List<Text> {
-  elements(page, id, class).map(element => Text(content(element)))
-}
-
-fn centres(page: Str, id: Str, class: Str) -> List<Spot> {
-  elements(page, id, class)
-    .map(circle => Spot { x: attribute(circle, "cx"), y: attribute(circle, "cy") })
-}
-
-// Whether the spots are at these values, in order, when they're read against a view's axes.
-fn are_at(scales: (Axis, Axis), spots: [Spot], values: [(F64, F64)]) -> Bool {
-  (across, up) = scales
-  spots.size == values.size and every i in 0..spots.size {
-    across.shows(spots[i].x, values[i].0) and up.shows(spots[i].y, values[i].1)
-  }
 }
 
 test "each label names what it points to" {
@@ -375,7 +268,7 @@ test "a ridge has the same number in the list and in each view" {
 fn close_up_badges(page: Str) -> List<Text> {
   ["ridge outlined", "blocked outlined"]
     .flat_map(class => elements(page, "close-up", class))
-    .sorted_by(badge => attribute(badge, "cx"))
+    .sorted_by(badge => centre_of(badge).x)
 }
 
 // Whether any land shows in a badge's square, or within two pixels of it. What's in the way is
@@ -383,11 +276,11 @@ fn close_up_badges(page: Str) -> List<Text> {
 fn covers_land(page: Str, badge: Str) -> Bool {
   land = corners(elements(page, "close-up", "trees")[0])
   top = attribute(elements(page, "close-up", "sky")[0], "y")
-  (x, y, step) =
-    (attribute(badge, "cx"), attribute(badge, "cy"), (attribute(badge, "r") + 2.0) / 6.0)
+  disc = disc_of(badge)
+  step = (disc.radius + 2.0) / 6.0
   for column in -6..=6 {
     for row in -6..=6 {
-      spot = Spot { x: x + F64(column) * step, y: y + F64(row) * step }
+      spot = Spot { x: disc.centre.x + F64(column) * step, y: disc.centre.y + F64(row) * step }
       if spot.y >= top and is_inside(land, spot) { return true }
     }
   }
@@ -400,7 +293,7 @@ test "a badge in the close-up doesn't cover a crest that's in the way" {
   expect close_up_badges(page).map(badge => covers_land(page, badge)) == [false]
 }
 
-fn check_badges(hop: Hop, kit: Poles) {
+fn check_close_up_badges(hop: Hop, kit: Poles) {
   page = chart_of(hop, kit)
   limiting = legs_of(Plan(hop, kit, 500_000))[0].limiting
   badges = close_up_badges(page)
@@ -409,7 +302,7 @@ fn check_badges(hop: Hop, kit: Poles) {
 
   sky = elements(page, "close-up", "sky")[0]
   (top, bottom) = (attribute(sky, "y"), attribute(sky, "y") + attribute(sky, "height"))
-  spots = badges.map(badge => Spot { x: attribute(badge, "cx"), y: attribute(badge, "cy") })
+  spots = badges.map(badge => centre_of(badge))
   for index, centre in spots {
     expect spots[..index].all(other => (other.x - centre.x).hypot(other.y - centre.y) > 20.0)
 
@@ -424,7 +317,7 @@ test "each badge in the close-up points to its crest, and covers no land or othe
   steps: Steps,
   max_sections: FewSections,
 ) {
-  check_badges(hop_along(steps), Poles { ..poles, max_sections })
+  check_close_up_badges(hop_along(steps), Poles { ..poles, max_sections })
 }
 
 test "a badge points to a crest that's above the frame, below it, or beside a blocked site" {
@@ -433,7 +326,7 @@ test "a badge points to a crest that's above the frame, below it, or beside a bl
     "0,0,0\n100,15,0\n500,-90,0\n900,-75,0\n1000,-90,0",
     "0,0,30\n5,30,0\n1000,0,0",
   )
-  check_badges(hop_over(rows), poles)
+  check_close_up_badges(hop_over(rows), poles)
 }
 
 // At 5 km of 20, the earth bulges by 4.416 m, and at 10 km by 5.888 m.
@@ -678,15 +571,6 @@ test "a dense town makes a small chart that still shows its tallest building" {
   expect axes(page, "profile").1.shows(highest.y, 9.0 + 5.888)
 }
 
-data Disc { centre: Spot, radius: F64 }
-
-fn discs(page: Str, id: Str, classes: [Str]) -> List<Disc> {
-  classes.flat_map(class => elements(page, id, class)).map(circle => Disc {
-    centre: Spot { x: attribute(circle, "cx"), y: attribute(circle, "cy") },
-    radius: attribute(circle, "r"),
-  })
-}
-
 // Each has an outline, which reaches up to a pixel beyond its radius.
 fn Disc.touches(self, other: Disc) -> Bool {
   (other.centre.x - @centre.x).hypot(other.centre.y - @centre.y) < @radius + other.radius + 2.0
@@ -720,30 +604,31 @@ fn Disc.touches_figure(self, figure: Str) -> Bool {
   @touches(Disc { centre: nearest, radius: 0.0 })
 }
 
-// Checks that nothing on a hop's chart of pairs hides a mark, and that each stretch of boundary has
-// its ridge's number. Returns how many badges stand further off, with a line.
-fn check_pairs(page: Str, leg: Leg) -> Int {
-  (id, badges_id) = (leg.id("trade").text(), leg.id("trade-ridges").text())
+// The marks are painted last, so not even the ring or a line is over one.
+fn check_marks_are_on_top(page: Str, leg: Leg) {
+  id = leg.id("trade").text()
+  expect painted(page, id)
+    .last_items(pair_marks(page, id).size)
+    .all(shape => { shape.starts_with("<circle") and class_of(shape) != "chosen" })
+}
+
+// Checks that no badge on a hop's chart of pairs hides anything, and that each stretch of boundary
+// has its ridge's number. Returns how many badges stand further off, with a line.
+fn check_pair_badges(page: Str, leg: Leg) -> Int {
+  id = leg.id("trade").text()
   marks = pair_marks(page, id)
   ring = discs(page, id, ["chosen"])
-
-  // The marks are painted last, so not even the ring or a line is over one.
-  painted = after(page, "<g id='{id}'>").cut_text("</g>\n<g id=").0.lines()
-  expect painted.last_items(marks.size).all(line => {
-    line.starts_with("<circle") and not line.contains("'chosen'")
-  })
-
   (across, up) = axes(page, id)
   boundary = leg.trade.boundary.filter(rest => max(rest.beam.a, rest.beam.b) <= leg.trade.reach)
   figures = elements(page, id, "tick middle") + elements(page, id, "tick end")
   key = centres(page, leg.id("trade-legend").text(), "chosen")[0]
   lines = elements(page, id, "leader").map(leader => corners(leader))
-  shapes = after(page, "<g id='{badges_id}'>\n").cut_text("</g>").0.lines()
+  shapes = painted(page, leg.id("trade-ridges").text())
 
   var numbers = List<Text>(), seen = List<Disc>()
   for shape in shapes.chunks(2) {
-    centre = Spot { x: attribute(shape[0], "cx"), y: attribute(shape[0], "cy") }
-    badge = Disc { centre, radius: attribute(shape[0], "r") }
+    badge = disc_of(shape[0])
+    centre = badge.centre
     expect not (marks + ring + seen).any(other => other.touches(badge))
     expect not figures.any(figure => badge.touches_figure(figure))
     expect centre.x + badge.radius < key.x - 10.0
@@ -776,11 +661,13 @@ fn check_pairs(page: Str, leg: Leg) -> Int {
   lines.size
 }
 
-fn check_each_hops_pairs(hop: Hop, kit: Poles, relays: Relays = 0) -> Int {
+// Checks each hop's chart of pairs, and returns how many badges have a line.
+fn check_marks_and_badges(hop: Hop, kit: Poles, relays: Relays = 0) -> Int {
   plan = Plan(hop, kit, 2_000_000, relays)
   legs = legs_of(plan)
   page = draw(plan, legs)
-  legs.sum(leg => check_pairs(page, leg))
+  for leg in legs { check_marks_are_on_top(page, leg) }
+  legs.sum(leg => check_pair_badges(page, leg))
 }
 
 // Up to more marks than a badge can fit between.
@@ -792,7 +679,7 @@ test "no badge overlaps a mark, the ring, a figure or another badge" (
   max_sections: SomeSections,
 ) {
   for length in [3000, section] {
-    _ = check_each_hops_pairs(hop_along(steps), Poles {
+    _ = check_marks_and_badges(hop_along(steps), Poles {
       section: length,
       max_sections,
       stock: none,
@@ -801,7 +688,7 @@ test "no badge overlaps a mark, the ring, a figure or another badge" (
 }
 
 test "nor does one on any hop of a route" (terraces: Terraces) {
-  _ = check_each_hops_pairs(terraced(terraces), Poles { ..poles, max_sections: 3, stock: 8 }, 3)
+  _ = check_marks_and_badges(terraced(terraces), Poles { ..poles, max_sections: 3, stock: 8 }, 3)
 }
 
 // A row of poplars on a dome, where the lowest beams rest on each in turn.
@@ -811,23 +698,14 @@ test "dozens of ridges are all numbered, however many marks there are" {
   })
 
   max_sections: Sections = each(6, 60, 100)
-  lines = check_each_hops_pairs(hop_over(rows.join("\n")), Poles { ..poles, max_sections })
+  lines = check_marks_and_badges(hop_over(rows.join("\n")), Poles { ..poles, max_sections })
   if max_sections > 6 { expect lines > 24 }
 }
 
 test "a badge has a line only if there's no room for it between the marks" {
   (section, max_sections, lines) = each((3000, 6, 0), (1000, 24, 1))
   hill = hop_over("0,1000,0\n200,1007,0\n400,1000,0", usual)
-  expect check_each_hops_pairs(hill, Poles { section, max_sections, stock: none }) == lines
-}
-
-// The classes that a side view paints after the first shape or text of this class.
-fn painted_over(page: Str, id: Str, class: Str) -> List<Text> {
-  view = after(page, "<g id='{id}'>").cut_text("<g id=").0
-  after(view, " class='{class}'")
-    .split_text(" class='")
-    .list()[1..]
-    .map(rest => Text(rest.cut('\'').0))
+  expect check_marks_and_badges(hill, Poles { section, max_sections, stock: none }) == lines
 }
 
 test "the earth's curve doesn't hide the words on a gap" {

@@ -1,8 +1,12 @@
-// Hops for the tests of several modules.
+// Hops and charts for the tests of several modules.
+import ./chart
 import ./hop { Hop }
+import ./leg { legs_of }
 import ./masts { Poles }
+import ./plan { Plan }
 import ./radio { Link }
-import ./survey
+import ./route { Relays }
+import ./survey { Distance }
 
 // A link that needs only a line of sight.
 pub const bare = Link { frequency: 2_400_000, k_factor: 1333, fresnel_percent: 0, margin: 0 }
@@ -63,4 +67,14 @@ pub fn terraced(terraces: [Terrace]) -> Hop {
   }
 
   Hop(survey.parse(rows), usual)
+}
+
+pub fn chart_of(
+  hop: Hop,
+  kit: Poles = poles,
+  max_gap: Distance = 500_000,
+  relays: Relays = 0,
+) -> Text {
+  plan = Plan(hop, kit, max_gap, relays)
+  chart.draw(plan, legs_of(plan))
 }
