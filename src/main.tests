@@ -19,6 +19,17 @@ fn refused(message: Str) -> CommandResult {
   CommandResult { exit_code: 2, stderr: "radiopath: {message}\n" }
 }
 
+// A survey whose rows are given with spaces between them.
+fn survey_of(rows: Str) -> Text { "{header}\n{rows.replace(" ", "\n")}\n" }
+
+// The summary's lines for a survey. The chart goes to plan.svg, and the exit code has to be this
+// one.
+fn summary(input: Str, options: Str, exit_code: Int, mhz: Int = 5800) -> List<Text> {
+  ran = run_command("- --mhz {mhz} {options} -o plan.svg", input)
+  expect ran.exit_code == exit_code and ran.stdout == ""
+  ran.stderr.lines().map(line => Text(line))
+}
+
 test "a survey comes from a file or from standard input" with scenarios {
   with_tool(() => {
     expect run_command("hill.csv --mhz 5800 -o hill.svg") == CommandResult {
@@ -68,32 +79,23 @@ test "a name on one line is read whole, commas and all" with scenarios {
   })
 }
 
-// The exit code and the verdict's line.
-fn verdict(options: Str) -> (Int, Text) {
-  ran = run_command("hill.csv {options}")
-  (ran.exit_code, ran.stderr.lines()[1])
-}
-
 // Deurali needs 5 m for its trees, 1 cm for the bulge, 1.93 m for the zone and 1 m of margin.
 test "each option changes the plan" with scenarios {
   with_tool(() => {
-    expect verdict("--mhz 5800 --section 1 --max-sections 9")
-      == (0, "CLEAR: Build 8 m (8 sections) at A and 8 m (8 sections) at B.")
-    expect verdict("--mhz 900")
-      == (0, "CLEAR: Build 12 m (4 sections) at A and 12 m (4 sections) at B.")
-    expect verdict("--mhz 5800 --fresnel 100")
-      == (0, "CLEAR: Build 9 m (3 sections) at A and 12 m (4 sections) at B.")
-    expect verdict("--mhz 5800 --margin 0.5 --section 2.5")
-      == (0, "CLEAR: Build 7.5 m (3 sections) at A and 7.5 m (3 sections) at B.")
-    expect verdict("--mhz 5800 --section 8 --k-factor 0.1")
-      == (0, "CLEAR: Build 8 m (1 section) at A and 16 m (2 sections) at B.")
-    expect verdict("--mhz 5800 --stock 5")
-      == (1, "BLOCKED: The hop needs at least 6 sections, and there are only 5.")
-    expect verdict("--mhz 5800 --max-sections 2")
-      == (
-        1,
-        "BLOCKED: No masts of up to 6 m (2 sections) will do. Equal masts would have to be 8 m tall.",
-      )
+    expect summary(hill, "--section 1 --max-sections 9", 0)[1]
+      == "CLEAR: Build 8 m (8 sections) at A and 8 m (8 sections) at B."
+    expect summary(hill, "", 0, mhz: 900)[1]
+      == "CLEAR: Build 12 m (4 sections) at A and 12 m (4 sections) at B."
+    expect summary(hill, "--fresnel 100", 0)[1]
+      == "CLEAR: Build 9 m (3 sections) at A and 12 m (4 sections) at B."
+    expect summary(hill, "--margin 0.5 --section 2.5", 0)[1]
+      == "CLEAR: Build 7.5 m (3 sections) at A and 7.5 m (3 sections) at B."
+    expect summary(hill, "--section 8 --k-factor 0.1", 0)[1]
+      == "CLEAR: Build 8 m (1 section) at A and 16 m (2 sections) at B."
+    expect summary(hill, "--stock 5", 1)[1]
+      == "BLOCKED: The hop needs at least 6 sections, and there are only 5."
+    expect summary(hill, "--max-sections 2", 1)[1]
+      == "BLOCKED: No masts of up to 6 m (2 sections) will do. Equal masts would have to be 8 m tall."
   })
 }
 
@@ -105,7 +107,7 @@ test "a long gap is reported, and the path isn't called clear" with scenarios {
       "UNCONFIRMED: Survey the gaps first. The known points alone need 9 m (3 sections) at A and 9 m (3 sections) at B.",
       "1 unsurveyed gap of over 200 m. It runs from 0.4 km to 0.8 km.",
     ]
-    expect verdict("--mhz 5800 --max-gap 199.999").0 == 1
+    expect summary(hill, "--max-gap 199.999", 1)[1].starts_with("UNCONFIRMED")
   })
 }
 
@@ -304,17 +306,11 @@ test "a mistake in the relay column is refused, even without --relays" with scen
   })
 }
 
-fn route_summary(input: Str, options: Str, exit_code: Int, mhz: Int = 5800) -> List<Text> {
-  ran = run_command("- --mhz {mhz} {options} -o route.svg", input)
-  expect ran.exit_code == exit_code and ran.stdout == ""
-  ran.stderr.lines().map(line => Text(line))
-}
-
 test "a route's summary lists its masts, and then each hop's ridges" with scenarios {
   with_tool(() => {
     input = "{header}\n0,2000,0,School\n200,2020,8,\n400,2062,0,\n600,2100,4,Pass\n"
       + "800,2075,5,Pine wood\n1000,2050,0,Post\n"
-    expect route_summary(input, "--relays 1", 0) == [
+    expect summary(input, "--relays 1", 0) == [
       "From School (A) to Post (B), 1 km at 5800 MHz",
       "CLEAR: Build 3 masts, with 6 sections in all.",
       "  A: 3 m (1 section)",
@@ -328,7 +324,7 @@ test "a route's summary lists its masts, and then each hop's ridges" with scenar
       "  1. Trees by mast R1 at 0.6 km: 1 m to spare",
       "  2. Pine wood at 0.8 km: 0.1 m to spare",
     ]
-    expect route_summary(input, "", 1) == route_summary(input, "--relays 0", 1)
+    expect summary(input, "", 1) == summary(input, "--relays 0", 1)
   })
 }
 
@@ -336,7 +332,7 @@ test "a barred point takes no relay, but still has to be cleared" with scenarios
   with_tool(() => {
     input = "{header},relay\n0,2000,0,School,no\n200,2030,0,,\n250,2036,0,Shrine, No\n"
       + "300,2030,0,,yes\n500,2000,0,Post,\n"
-    expect route_summary(input, "--relays 1", 0)[1..6] == [
+    expect summary(input, "--relays 1", 0)[1..6] == [
       "CLEAR: Build 3 masts, with 8 sections in all.",
       "  A: 3 m (1 section)",
       "  R1 at 0.2 km: 18 m (6 sections)",
@@ -351,14 +347,14 @@ const dome =
 
 test "a route has the fewest relays that the stock allows" with scenarios {
   with_tool(() => {
-    expect route_summary(dome, "--relays 3", 0)[1..6] == [
+    expect summary(dome, "--relays 3", 0)[1..6] == [
       "CLEAR: Build 4 masts, with 9 sections in all.",
       "  A: 3 m (1 section)",
       "  R1 at 0.2 km: 9 m (3 sections)",
       "  R2 at 0.6 km: 12 m (4 sections)",
       "  B: 3 m (1 section)",
     ]
-    expect route_summary(dome, "--relays 3 --stock 5", 0)[1..7] == [
+    expect summary(dome, "--relays 3 --stock 5", 0)[1..7] == [
       "CLEAR: Build 5 masts, with 5 sections in all.",
       "  A: 3 m (1 section)",
       "  R1 at 0.2 km: 3 m (1 section)",
@@ -384,8 +380,7 @@ test "if no route works, only the advice differs from the direct hop's" with sce
       stderr: direct.stderr.replace(usual, advice),
     }
 
-    expect route_summary(dome, "--relays 1", 1)[2]
-      == "Limiting ridges, with masts of 18 m and 18 m:"
+    expect summary(dome, "--relays 1", 1)[2] == "Limiting ridges, with masts of 18 m and 18 m:"
   })
 }
 
@@ -399,7 +394,7 @@ test "if the direct hop works, gaps or not, --relays changes nothing" with scena
 test "a route with a long gap is unconfirmed" with scenarios {
   with_tool(() => {
     input = "distance_m,ground_m,trees_m\n0,2000,0\n200,2060,0\n900,2000,0\n"
-    expect route_summary(input, "--relays 2", 1)[1..7] == [
+    expect summary(input, "--relays 2", 1)[1..7] == [
       "UNCONFIRMED: Survey the gaps first. The known points alone need 3 masts, with 3 sections in all.",
       "  A: 3 m (1 section)",
       "  R1 at 0.2 km: 3 m (1 section)",
@@ -413,9 +408,9 @@ test "a route with a long gap is unconfirmed" with scenarios {
 test "--relays refuses over 1,000 points, even if the direct hop works" with scenarios {
   with_tool(() => {
     level = header + List.filled_by(1000, metre => "\n{metre},0,0,").join("")
-    expect route_summary(level, "--relays 1", 0)[1].starts_with("CLEAR")
+    expect summary(level, "--relays 1", 0)[1].starts_with("CLEAR")
     input = "{level}\n1000,0,0,"
-    expect route_summary(input, "--relays 0", 0)[1].starts_with("CLEAR")
+    expect summary(input, "--relays 0", 0)[1].starts_with("CLEAR")
     expect run_command("- --mhz 5800 --relays 1", input)
       == refused("--relays takes at most 1000 points")
   })
@@ -470,7 +465,7 @@ test "a roof uses none of the stock, and isn't part of its mast's height" with s
   with_tool(() => {
     input = "distance_m,roof_m,ground_m,trees_m,name\n"
       + "0,12,1000,0,School\n200,,1010,0,Knoll\n400,8,1000,0,Post\n"
-    expect route_summary(input, "--stock 2 --max-sections 1", 0)[1..] == [
+    expect summary(input, "--stock 2 --max-sections 1", 0)[1..] == [
       "CLEAR: Build 3 m (1 section) on the 12 m roof at A and 3 m (1 section) on the 8 m roof at B.",
       "Limiting ridges, with masts of 3 m and 3 m:",
       "  1. Knoll at 0.2 km: 0.6 m to spare",
@@ -482,7 +477,7 @@ test "a route's list of masts names each roof" with scenarios {
   with_tool(() => {
     input = "{roof_header},name\n0,1000,0,,School\n200,1020,0,,\n400,1060,9,7.5,Gompa\n"
       + "600,1020,0,,\n800,1000,0,4,Post\n"
-    lines = route_summary(input, "--relays 1", 0)
+    lines = summary(input, "--relays 1", 0)
     expect lines[1..6] == [
       "CLEAR: Build 3 masts, with 3 sections in all.",
       "  A: 3 m (1 section)",
@@ -490,7 +485,7 @@ test "a route's list of masts names each roof" with scenarios {
       "  B: 3 m (1 section) on the 4 m roof",
       "Hop A to R1, 0.4 km",
     ]
-    page = read_file("route.svg") else panic("the chart was saved")
+    page = read_file("plan.svg") else panic("the chart was saved")
     expect lines[2..5].all(line => page.contains(">{line.trim()}</text>"))
   })
 }
@@ -498,7 +493,7 @@ test "a route's list of masts names each roof" with scenarios {
 test "a relay moves to a roof if that saves a section" with scenarios {
   with_tool(() => {
     input = "{roof_header}\n0,1000,0,\n200,1060,4,\n220,1060,4,9\n420,1000,0,\n"
-    expect route_summary(input, "--relays 1", 0)[1..5] == [
+    expect summary(input, "--relays 1", 0)[1..5] == [
       "CLEAR: Build 3 masts, with 3 sections in all.",
       "  A: 3 m (1 section)",
       "  R1 at 0.22 km: 3 m (1 section) on the 9 m roof",
@@ -518,22 +513,17 @@ test "a roof column with no roofs in it changes nothing" with scenarios {
   })
 }
 
-// What the summary says from its third line on, for rows that have spaces between them.
-fn findings(rows: Str, exit_code: Int) -> List<Text> {
-  copy route_summary("{header}\n{rows.replace(" ", "\n")}\n", "", exit_code)[2..]
-}
-
 test "a hill is listed where it's tightest, and not by the spur beside that" with scenarios {
   with_tool(() => {
     blocked = "0,1000,0, 200,1032,0,Pass 400,990,0, 600,1020,0,Summit 800,1015,0,Spur 1000,1000,0,"
-    expect findings(blocked, 1) == [
+    expect summary(survey_of(blocked), "", 1)[2..] == [
       "Limiting ridges, with masts of 18 m and 18 m:",
       "  1. Pass at 0.2 km: 16.8 m short",
       "  2. Summit at 0.6 km: 5.2 m short",
     ]
     clear =
       "0,1000,0, 200,1004,0,West 400,1004,0,East 500,990,0, 600,1005,0, 800,990,0, 1000,1000,0,"
-    expect findings(clear, 0) == [
+    expect summary(survey_of(clear), "", 0)[2..] == [
       "Limiting ridges, with masts of 9 m and 9 m:",
       "  1. East at 0.4 km: 1.8 m to spare",
       "  2. Ridge at 0.6 km: 0.8 m to spare",
@@ -560,19 +550,19 @@ test "a blocked hop lists everything that's in the way" with scenarios {
         "Shrine at 0.5 km: 5.2 m short",
       ),
     )
-    expect findings(rows, 1).last_items(3)
+    expect summary(survey_of(rows), "", 1).last_items(3)
       == ["Limiting ridges, with masts of 18 m and 18 m:", "  1. {first}", "  2. {second}"]
   })
 }
 
 test "trees by a mast are listed, and so is the knoll behind them" with scenarios {
   with_tool(() => {
-    expect findings("0,1000,2, 20,980,0, 200,1000.5,0,Knoll 400,1000,0,", 0) == [
+    expect summary(survey_of("0,1000,2, 20,980,0, 200,1000.5,0,Knoll 400,1000,0,"), "", 0)[2..] == [
       "Limiting ridges, with masts of 3 m and 3 m:",
       "  1. Trees by mast A at 0 km: 0 m to spare",
       "  2. Knoll at 0.2 km: 0.1 m to spare",
     ]
-    expect findings("0,1000,0, 200,980,0, 400,1000,0,", 0)
+    expect summary(survey_of("0,1000,0, 200,980,0, 400,1000,0,"), "", 0)[2..]
       == ["No surveyed ridge limits the masts."]
   })
 }
@@ -581,7 +571,7 @@ test "options with decimals are read in metres, and k as a multiple" with scenar
   with_tool(() => {
     input = "{header}\n0,1200,0,\n300,1203,5,Pass\n600,1180,0,\n900,1201,4,Pines\n1200,1200,0,\n"
     options = "--section 2.5 --max-sections 8 --fresnel 80 --margin 0.5 --k-factor 0.67"
-    expect route_summary(input, "{options} --max-gap 300", 0, mhz: 2400)[1..] == [
+    expect summary(input, "{options} --max-gap 300", 0, mhz: 2400)[1..] == [
       "CLEAR: Build 15 m (6 sections) at A and 10 m (4 sections) at B.",
       "Limiting ridges, with masts of 15 m and 10 m:",
       "  1. Pass at 0.3 km: 0.9 m to spare",
@@ -592,7 +582,7 @@ test "options with decimals are read in metres, and k as a multiple" with scenar
 
 test "a hop can have a warning and no limiting ridge" with scenarios {
   with_tool(() => {
-    expect route_summary("{header}\n0,100,0,\n200,100,0,\n", "", 0, mhz: 900)[2..] == [
+    expect summary("{header}\n0,100,0,\n200,100,0,\n", "", 0, mhz: 900)[2..] == [
       "Take care: between surveyed points, near 0.1 km, the beam may be 0.5 m short. Survey a point there.",
       "No surveyed ridge limits the masts.",
     ]
@@ -603,7 +593,7 @@ test "a route that needs no relay is worded as a direct hop" with scenarios {
   with_tool(() => {
     input =
       "{header}\n0,1000,0,\n200,990,0,\n400,1008,0,\n410,1001,0,Shrine\n600,990,0,\n800,1000,0,\n"
-    expect route_summary(input, "--relays 3", 0)[1..] == [
+    expect summary(input, "--relays 3", 0)[1..] == [
       "CLEAR: Build 12 m (4 sections) at A and 12 m (4 sections) at B.",
       "Limiting ridges, with masts of 12 m and 12 m:",
       "  1. Near Shrine at 0.4 km: 1 m to spare",
@@ -614,7 +604,7 @@ test "a route that needs no relay is worded as a direct hop" with scenarios {
 test "a blocked hop reports its gaps, and the closest masts that are in stock" with scenarios {
   with_tool(() => {
     input = "{header}\n0,1000,0,\n100,1025,0,Spur\n400,990,0,\n900,1000,0,\n"
-    expect route_summary(input, "--stock 9", 1)[1..] == [
+    expect summary(input, "--stock 9", 1)[1..] == [
       "BLOCKED: No masts of up to 18 m (6 sections) will do. Equal masts would have to be 27.3 m tall.",
       "2 unsurveyed gaps of over 200 m. The longest runs from 0.4 km to 0.9 km.",
       "Limiting ridges, with masts of 18 m and 9 m:",
@@ -626,7 +616,7 @@ test "a blocked hop reports its gaps, and the closest masts that are in stock" w
 test "a tower that's barred to relays blocks every route" with scenarios {
   with_tool(() => {
     input = "{roof_header},relay,name\n0,1000,0,,,\n200,1000,0,30,no,Tower\n400,1000,0,,,\n"
-    expect route_summary(input, "--relays 2", 1)[1..] == [
+    expect summary(input, "--relays 2", 1)[1..] == [
       "BLOCKED: No route with up to 2 relays will do.",
       "Limiting ridges, with masts of 18 m and 18 m:",
       "  1. Tower at 0.2 km: 14.4 m short",
@@ -637,7 +627,7 @@ test "a tower that's barred to relays blocks every route" with scenarios {
 test "a margin of over a section makes the roof or the ground under a mast a limit" with scenarios {
   with_tool(() => {
     input = "{roof_header},relay,name\n0,1000,0,6,,\n200,960,0,,,\n400,1000,0,,,\n"
-    expect route_summary(input, "--margin 4", 0).last_items(3) == [
+    expect summary(input, "--margin 4", 0).last_items(3) == [
       "Limiting ridges, with masts of 6 m and 6 m:",
       "  1. Roof by mast A at 0 km: 2 m to spare",
       "  2. Ground by mast B at 0.4 km: 2 m to spare",
