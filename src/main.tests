@@ -2,6 +2,9 @@
 import file_details
 import server/scenarios { CommandResult, main_host, read_file, run_command, write_file }
 
+const header = "distance_m,ground_m,trees_m,name"
+const roof_header = "distance_m,ground_m,trees_m,roof_m"
+
 const hill = """
   distance_m,ground_m,trees_m,name
   0,1000,0,Tallo
@@ -10,6 +13,9 @@ const hill = """
   600,980,0,
   800,1000,0,Mathlo
   """
+
+const dome =
+  "distance_m,ground_m,trees_m\n0,2000,0\n200,2080,0\n400,2088,0\n600,2080,0\n800,2000,0\n"
 
 fn with_tool(scene: fn()) {
   scenarios.run(main, autostart: false, files: [("hill.csv", hill)], scene)
@@ -29,6 +35,8 @@ fn summary(input: Str, options: Str, exit_code: Int, mhz: Int = 5800) -> List<Te
   expect ran.exit_code == exit_code and ran.stdout == ""
   ran.stderr.lines().map(line => Text(line))
 }
+
+// Reading the survey.
 
 test "a survey comes from a file or from standard input" with scenarios {
   with_tool(() => {
@@ -56,8 +64,6 @@ test "a survey that can't be used is refused" with scenarios {
   })
 }
 
-const header = "distance_m,ground_m,trees_m,name"
-
 test "a name with a line break is refused where its row starts, with no chart" with scenarios {
   with_tool(() => {
     problem = "a name must be on one line, so look for a stray quote or a line break"
@@ -76,6 +82,35 @@ test "a name on one line is read whole, commas and all" with scenarios {
     expect ran.exit_code == 0 and ran.stdout == ""
     expect ran.stderr.lines()[0]
       == "From School, wards 1, 2, 3 (A) to Post (B), 0.15 km at 5800 MHz"
+  })
+}
+
+test "a mistake in the relay column is refused, even without --relays" with scenarios {
+  with_tool(() => {
+    input = "distance_m,ground_m,trees_m,relay\n0,2000,0,\n200,1990,0,maybe\n400,2000,0,\n"
+    expect run_command("- --mhz 5800 -o route.svg", input)
+      == refused("line 3: relay must be yes, no or blank")
+  })
+}
+
+test "a mistake in the roof column is refused, and the help names that column" with scenarios {
+  with_tool(() => {
+    input = "{roof_header}\n0,1000,0,100\n200,980,0,-3\n400,1000,0,\n"
+    expect run_command("- --mhz 5800 -o plan.svg", input)
+      == refused("line 3: roof_m must be blank or a number from 0 to 100")
+    columns = "distance_m, ground_m, trees_m and, if you like, name, relay and roof_m"
+    expect run_command("- --mhz 5800", input: input.replace("roof_m", "roof"))
+      == refused("line 1: the columns must be {columns}")
+    expect run_command("--help").stdout.contains("roof_m")
+  })
+}
+
+// The options.
+
+test "the defaults are those that the README gives" with scenarios {
+  with_tool(() => {
+    defaults = "--section 3 --max-sections 6 --fresnel 60 --margin 1 --k-factor 1.333 --max-gap 200"
+    expect run_command("hill.csv --mhz 5800") == run_command("hill.csv --mhz 5800 {defaults}")
   })
 }
 
@@ -99,15 +134,16 @@ test "each option changes the plan" with scenarios {
   })
 }
 
-test "a long gap is reported, and the path isn't called clear" with scenarios {
+test "options with decimals are read in metres, and k as a multiple" with scenarios {
   with_tool(() => {
-    ran = run_command("- --mhz 5800", input: hill.replace("600,980,0,\n", ""))
-    expect ran.exit_code == 1
-    expect ran.stderr.lines()[1..3] == [
-      "UNCONFIRMED: Survey the gaps first. The known points alone need 9 m (3 sections) at A and 9 m (3 sections) at B.",
-      "1 unsurveyed gap of over 200 m. It runs from 0.4 km to 0.8 km.",
+    input = "{header}\n0,1200,0,\n300,1203,5,Pass\n600,1180,0,\n900,1201,4,Pines\n1200,1200,0,\n"
+    options = "--section 2.5 --max-sections 8 --fresnel 80 --margin 0.5 --k-factor 0.67"
+    expect summary(input, "{options} --max-gap 300", 0, mhz: 2400)[1..] == [
+      "CLEAR: Build 15 m (6 sections) at A and 10 m (4 sections) at B.",
+      "Limiting ridges, with masts of 15 m and 10 m:",
+      "  1. Pass at 0.3 km: 0.9 m to spare",
+      "  2. Pines at 0.9 km: 1.4 m to spare",
     ]
-    expect summary(hill, "--max-gap 199.999", 1)[1].starts_with("UNCONFIRMED")
   })
 }
 
@@ -131,104 +167,7 @@ test "an option that's out of range is refused" with scenarios {
   })
 }
 
-test "the chart is printed, or saved by --out" with scenarios {
-  with_tool(() => {
-    printed = run_command("hill.csv --mhz 5800").stdout
-    expect printed.starts_with("<svg ") and printed.ends_with("</svg>\n")
-    expect run_command("hill.csv --mhz 5800 --out hill.svg").stdout == ""
-    expect read_file("hill.svg") == printed
-  })
-}
-
-test "the chart never replaces the survey, and a lost chart is reported" with scenarios {
-  with_tool(() => {
-    expect run_command("hill.csv --mhz 5800 -o ./hill.csv")
-      == refused("--out would overwrite the survey")
-    expect read_file("hill.csv") == hill
-    ran = run_command("hill.csv --mhz 5800 -o nowhere/hill.svg")
-    expect ran.exit_code == 3 and ran.stderr.starts_with("radiopath: the chart wasn't written")
-  })
-}
-
-const wood = "{header}\n0,2260,0,School\n150,2251,12,Pine wood\n300,2240,0,Health post\n"
-const not_a_chart = "--out would replace a file that isn't a chart"
-
-test "the chart doesn't replace a survey that was piped in" with scenarios {
-  with_tool(() => {
-    write_file("hop.csv", wood)
-    write_file("hop.svg", "")
-    expect run_command("- --mhz 5800 -o hop.csv", input: wood) == refused(not_a_chart)
-    expect read_file("hop.csv") == wood
-
-    // It does replace an empty file, and then an earlier chart.
-    for (options, exit_code, line) in [
-      ("", 0, "CLEAR: Build 15 m (5 sections) at A and 18 m (6 sections) at B."),
-      ("--stock 6", 1, "BLOCKED: The hop needs at least 11 sections, and there are only 6."),
-    ] {
-      ran = run_command("hop.csv --mhz 5800 {options} -o hop.svg")
-      expect ran.exit_code == exit_code and ran.stdout == "" and ran.stderr.lines()[1] == line
-      expect read_file("hop.svg") == run_command("hop.csv --mhz 5800 {options}").stdout
-    }
-  })
-}
-
-test "the chart doesn't replace another hop's survey, whatever that's called" with scenarios {
-  with_tool(() => {
-    name = each("west.csv", "west.svg")
-    west = "{header}\n0,0,0,School\n150,0,0,Post\n"
-    write_file("east.csv", wood)
-    write_file(name, west)
-    expect run_command("east.csv --mhz 5800 -o {name}") == refused(not_a_chart)
-    expect read_file(name) == west
-  })
-}
-
-test "a file is replaced only if it's empty or begins with <svg" with scenarios {
-  with_tool(() => {
-    printed = run_command("hill.csv --mhz 5800")
-    for contents in ["", "<svg", "<svg>another program's</svg>"] {
-      write_file("out.csv", contents)
-      expect run_command("hill.csv --mhz 5800 -o out.csv")
-        == CommandResult { ..printed, stdout: "" }
-      expect read_file("out.csv") == printed.stdout
-    }
-
-    for contents in ["\n", "<", "<sv", "<svx", "<SVG", " <svg", "\u{feff}<svg", "<?xml?><svg"] {
-      write_file("out.svg", contents)
-      expect run_command("hill.csv --mhz 5800 -o out.svg") == refused(not_a_chart)
-      expect read_file("out.svg") == contents
-    }
-  })
-}
-
-test "a file that can be written but not read is left alone" with scenarios {
-  with_tool(() => {
-    contents = each("", "<svg/>", hill)
-    write_file("out.svg", contents)
-    main_host().edit_disk(disk => {
-      with Fs, Disk, FileInfo, FileControl = edit disk {
-        file_details.chmod("out.svg", 0o200) catch e { panic("{e}") }
-      }
-    })
-
-    expect run_command("hill.csv --mhz 5800 -o out.svg") == CommandResult {
-      exit_code: 3,
-      stderr: "radiopath: the chart wasn't written: \"out.svg\": access is denied\n",
-    }
-
-    expect read_file("out.svg") == contents
-  })
-}
-
-test "level ground that the zone would reach between two points gets a warning" with scenarios {
-  with_tool(() => {
-    field = "distance_m,ground_m,trees_m\n0,0,0\n200,0,0"
-    ran = run_command("- --mhz 433", input: field)
-    caution = "Take care: between surveyed points, near 0.1 km, the beam may be 1.6 m short."
-    expect ran.exit_code == 0 and ran.stderr.contains(caution) and ran.stdout.contains(caution)
-    expect not run_command("- --mhz 5800", input: field).stderr.contains("Take care")
-  })
-}
+// The summary.
 
 // Nothing here is the same from both ends, so that A and B can't change places unseen.
 const lopsided = """
@@ -280,10 +219,46 @@ test "the summary and the chart give each mast and each option its own figure" w
   })
 }
 
-test "the defaults are those that the README gives" with scenarios {
+test "a long gap is reported, and the path isn't called clear" with scenarios {
   with_tool(() => {
-    defaults = "--section 3 --max-sections 6 --fresnel 60 --margin 1 --k-factor 1.333 --max-gap 200"
-    expect run_command("hill.csv --mhz 5800") == run_command("hill.csv --mhz 5800 {defaults}")
+    ran = run_command("- --mhz 5800", input: hill.replace("600,980,0,\n", ""))
+    expect ran.exit_code == 1
+    expect ran.stderr.lines()[1..3] == [
+      "UNCONFIRMED: Survey the gaps first. The known points alone need 9 m (3 sections) at A and 9 m (3 sections) at B.",
+      "1 unsurveyed gap of over 200 m. It runs from 0.4 km to 0.8 km.",
+    ]
+    expect summary(hill, "--max-gap 199.999", 1)[1].starts_with("UNCONFIRMED")
+  })
+}
+
+test "a blocked hop reports its gaps, and the closest masts that are in stock" with scenarios {
+  with_tool(() => {
+    input = "{header}\n0,1000,0,\n100,1025,0,Spur\n400,990,0,\n900,1000,0,\n"
+    expect summary(input, "--stock 9", 1)[1..] == [
+      "BLOCKED: No masts of up to 18 m (6 sections) will do. Equal masts would have to be 27.3 m tall.",
+      "2 unsurveyed gaps of over 200 m. The longest runs from 0.4 km to 0.9 km.",
+      "Limiting ridges, with masts of 18 m and 9 m:",
+      "  1. Spur at 0.1 km: 10.3 m short",
+    ]
+  })
+}
+
+test "level ground that the zone would reach between two points gets a warning" with scenarios {
+  with_tool(() => {
+    field = "distance_m,ground_m,trees_m\n0,0,0\n200,0,0"
+    ran = run_command("- --mhz 433", input: field)
+    caution = "Take care: between surveyed points, near 0.1 km, the beam may be 1.6 m short."
+    expect ran.exit_code == 0 and ran.stderr.contains(caution) and ran.stdout.contains(caution)
+    expect not run_command("- --mhz 5800", input: field).stderr.contains("Take care")
+  })
+}
+
+test "a hop can have a warning and no limiting ridge" with scenarios {
+  with_tool(() => {
+    expect summary("{header}\n0,100,0,\n200,100,0,\n", "", 0, mhz: 900)[2..] == [
+      "Take care: between surveyed points, near 0.1 km, the beam may be 0.5 m short. Survey a point there.",
+      "No surveyed ridge limits the masts.",
+    ]
   })
 }
 
@@ -298,13 +273,74 @@ test "a name can't hide the verdict, or turn a figure round" with scenarios {
   })
 }
 
-test "a mistake in the relay column is refused, even without --relays" with scenarios {
+// The list of ridges.
+
+test "a hill is listed where it's tightest, and not by the spur beside that" with scenarios {
   with_tool(() => {
-    input = "distance_m,ground_m,trees_m,relay\n0,2000,0,\n200,1990,0,maybe\n400,2000,0,\n"
-    expect run_command("- --mhz 5800 -o route.svg", input)
-      == refused("line 3: relay must be yes, no or blank")
+    blocked = "0,1000,0, 200,1032,0,Pass 400,990,0, 600,1020,0,Summit 800,1015,0,Spur 1000,1000,0,"
+    expect summary(survey_of(blocked), "", 1)[2..] == [
+      "Limiting ridges, with masts of 18 m and 18 m:",
+      "  1. Pass at 0.2 km: 16.8 m short",
+      "  2. Summit at 0.6 km: 5.2 m short",
+    ]
+    clear =
+      "0,1000,0, 200,1004,0,West 400,1004,0,East 500,990,0, 600,1005,0, 800,990,0, 1000,1000,0,"
+    expect summary(survey_of(clear), "", 0)[2..] == [
+      "Limiting ridges, with masts of 9 m and 9 m:",
+      "  1. East at 0.4 km: 1.8 m to spare",
+      "  2. Ridge at 0.6 km: 0.8 m to spare",
+    ]
   })
 }
+
+test "a blocked hop lists everything that's in the way" with scenarios {
+  with_tool(() => {
+    (rows, first, second) = each(
+      (
+        "0,1000,0, 200,990,0, 400,1005,20,Pines 450,990,0, 500,1018,0,Rock 600,990,0, 800,1000,0,",
+        "Pines at 0.4 km: 10 m short",
+        "Rock at 0.5 km: 2.9 m short",
+      ),
+      (
+        "0,1000,0, 200,1060,0,North 400,1030,0,Saddle 600,1050,0,South 800,1000,0,",
+        "North at 0.2 km: 44.7 m short",
+        "South at 0.6 km: 34.7 m short",
+      ),
+      (
+        "0,1000,0, 200,1040,0,Pass 500,1020,0,Shrine 700,990,0, 900,990,0, 1000,1000,0,",
+        "Pass at 0.2 km: 24.8 m short",
+        "Shrine at 0.5 km: 5.2 m short",
+      ),
+    )
+    expect summary(survey_of(rows), "", 1).last_items(3)
+      == ["Limiting ridges, with masts of 18 m and 18 m:", "  1. {first}", "  2. {second}"]
+  })
+}
+
+test "trees by a mast are listed, and so is the knoll behind them" with scenarios {
+  with_tool(() => {
+    expect summary(survey_of("0,1000,2, 20,980,0, 200,1000.5,0,Knoll 400,1000,0,"), "", 0)[2..] == [
+      "Limiting ridges, with masts of 3 m and 3 m:",
+      "  1. Trees by mast A at 0 km: 0 m to spare",
+      "  2. Knoll at 0.2 km: 0.1 m to spare",
+    ]
+    expect summary(survey_of("0,1000,0, 200,980,0, 400,1000,0,"), "", 0)[2..]
+      == ["No surveyed ridge limits the masts."]
+  })
+}
+
+test "a margin of over a section makes the roof or the ground under a mast a limit" with scenarios {
+  with_tool(() => {
+    input = "{roof_header},relay,name\n0,1000,0,6,,\n200,960,0,,,\n400,1000,0,,,\n"
+    expect summary(input, "--margin 4", 0).last_items(3) == [
+      "Limiting ridges, with masts of 6 m and 6 m:",
+      "  1. Roof by mast A at 0 km: 2 m to spare",
+      "  2. Ground by mast B at 0.4 km: 2 m to spare",
+    ]
+  })
+}
+
+// Relays.
 
 test "a route's summary lists its masts, and then each hop's ridges" with scenarios {
   with_tool(() => {
@@ -328,23 +364,6 @@ test "a route's summary lists its masts, and then each hop's ridges" with scenar
   })
 }
 
-test "a barred point takes no relay, but still has to be cleared" with scenarios {
-  with_tool(() => {
-    input = "{header},relay\n0,2000,0,School,no\n200,2030,0,,\n250,2036,0,Shrine, No\n"
-      + "300,2030,0,,yes\n500,2000,0,Post,\n"
-    expect summary(input, "--relays 1", 0)[1..6] == [
-      "CLEAR: Build 3 masts, with 8 sections in all.",
-      "  A: 3 m (1 section)",
-      "  R1 at 0.2 km: 18 m (6 sections)",
-      "  B: 3 m (1 section)",
-      "Hop A to R1, 0.2 km",
-    ]
-  })
-}
-
-const dome =
-  "distance_m,ground_m,trees_m\n0,2000,0\n200,2080,0\n400,2088,0\n600,2080,0\n800,2000,0\n"
-
 test "a route has the fewest relays that the stock allows" with scenarios {
   with_tool(() => {
     expect summary(dome, "--relays 3", 0)[1..6] == [
@@ -362,6 +381,64 @@ test "a route has the fewest relays that the stock allows" with scenarios {
       "  R3 at 0.6 km: 3 m (1 section)",
       "  B: 3 m (1 section)",
     ]
+  })
+}
+
+test "a barred point takes no relay, but still has to be cleared" with scenarios {
+  with_tool(() => {
+    input = "{header},relay\n0,2000,0,School,no\n200,2030,0,,\n250,2036,0,Shrine, No\n"
+      + "300,2030,0,,yes\n500,2000,0,Post,\n"
+    expect summary(input, "--relays 1", 0)[1..6] == [
+      "CLEAR: Build 3 masts, with 8 sections in all.",
+      "  A: 3 m (1 section)",
+      "  R1 at 0.2 km: 18 m (6 sections)",
+      "  B: 3 m (1 section)",
+      "Hop A to R1, 0.2 km",
+    ]
+  })
+}
+
+test "a tower that's barred to relays blocks every route" with scenarios {
+  with_tool(() => {
+    input = "{roof_header},relay,name\n0,1000,0,,,\n200,1000,0,30,no,Tower\n400,1000,0,,,\n"
+    expect summary(input, "--relays 2", 1)[1..] == [
+      "BLOCKED: No route with up to 2 relays will do.",
+      "Limiting ridges, with masts of 18 m and 18 m:",
+      "  1. Tower at 0.2 km: 14.4 m short",
+    ]
+  })
+}
+
+test "a route with a long gap is unconfirmed" with scenarios {
+  with_tool(() => {
+    input = "distance_m,ground_m,trees_m\n0,2000,0\n200,2060,0\n900,2000,0\n"
+    expect summary(input, "--relays 2", 1)[1..7] == [
+      "UNCONFIRMED: Survey the gaps first. The known points alone need 3 masts, with 3 sections in all.",
+      "  A: 3 m (1 section)",
+      "  R1 at 0.2 km: 3 m (1 section)",
+      "  B: 3 m (1 section)",
+      "1 unsurveyed gap of over 200 m. It runs from 0.2 km to 0.9 km.",
+      "Hop A to R1, 0.2 km",
+    ]
+  })
+}
+
+test "a route that needs no relay is worded as a direct hop" with scenarios {
+  with_tool(() => {
+    input =
+      "{header}\n0,1000,0,\n200,990,0,\n400,1008,0,\n410,1001,0,Shrine\n600,990,0,\n800,1000,0,\n"
+    expect summary(input, "--relays 3", 0)[1..] == [
+      "CLEAR: Build 12 m (4 sections) at A and 12 m (4 sections) at B.",
+      "Limiting ridges, with masts of 12 m and 12 m:",
+      "  1. Near Shrine at 0.4 km: 1 m to spare",
+    ]
+  })
+}
+
+test "if the direct hop works, gaps or not, --relays changes nothing" with scenarios {
+  with_tool(() => {
+    command = "hill.csv --mhz 5800 --max-gap {each(200, 100)}"
+    expect run_command("{command} --relays 3") == run_command(command)
   })
 }
 
@@ -384,27 +461,6 @@ test "if no route works, only the advice differs from the direct hop's" with sce
   })
 }
 
-test "if the direct hop works, gaps or not, --relays changes nothing" with scenarios {
-  with_tool(() => {
-    command = "hill.csv --mhz 5800 --max-gap {each(200, 100)}"
-    expect run_command("{command} --relays 3") == run_command(command)
-  })
-}
-
-test "a route with a long gap is unconfirmed" with scenarios {
-  with_tool(() => {
-    input = "distance_m,ground_m,trees_m\n0,2000,0\n200,2060,0\n900,2000,0\n"
-    expect summary(input, "--relays 2", 1)[1..7] == [
-      "UNCONFIRMED: Survey the gaps first. The known points alone need 3 masts, with 3 sections in all.",
-      "  A: 3 m (1 section)",
-      "  R1 at 0.2 km: 3 m (1 section)",
-      "  B: 3 m (1 section)",
-      "1 unsurveyed gap of over 200 m. It runs from 0.2 km to 0.9 km.",
-      "Hop A to R1, 0.2 km",
-    ]
-  })
-}
-
 test "--relays refuses over 1,000 points, even if the direct hop works" with scenarios {
   with_tool(() => {
     level = header + List.filled_by(1000, metre => "\n{metre},0,0,").join("")
@@ -416,19 +472,7 @@ test "--relays refuses over 1,000 points, even if the direct hop works" with sce
   })
 }
 
-const roof_header = "distance_m,ground_m,trees_m,roof_m"
-
-test "a mistake in the roof column is refused, and the help names that column" with scenarios {
-  with_tool(() => {
-    input = "{roof_header}\n0,1000,0,100\n200,980,0,-3\n400,1000,0,\n"
-    expect run_command("- --mhz 5800 -o plan.svg", input)
-      == refused("line 3: roof_m must be blank or a number from 0 to 100")
-    columns = "distance_m, ground_m, trees_m and, if you like, name, relay and roof_m"
-    expect run_command("- --mhz 5800", input: input.replace("roof_m", "roof"))
-      == refused("line 1: the columns must be {columns}")
-    expect run_command("--help").stdout.contains("roof_m")
-  })
-}
+// Roofs.
 
 test "the summary and the chart say which masts stand on roofs" with scenarios {
   with_tool(() => {
@@ -513,125 +557,27 @@ test "a roof column with no roofs in it changes nothing" with scenarios {
   })
 }
 
-test "a hill is listed where it's tightest, and not by the spur beside that" with scenarios {
+// Saving the chart.
+
+const wood = "{header}\n0,2260,0,School\n150,2251,12,Pine wood\n300,2240,0,Health post\n"
+const not_a_chart = "--out would replace a file that isn't a chart"
+
+test "the chart is printed, or saved by --out" with scenarios {
   with_tool(() => {
-    blocked = "0,1000,0, 200,1032,0,Pass 400,990,0, 600,1020,0,Summit 800,1015,0,Spur 1000,1000,0,"
-    expect summary(survey_of(blocked), "", 1)[2..] == [
-      "Limiting ridges, with masts of 18 m and 18 m:",
-      "  1. Pass at 0.2 km: 16.8 m short",
-      "  2. Summit at 0.6 km: 5.2 m short",
-    ]
-    clear =
-      "0,1000,0, 200,1004,0,West 400,1004,0,East 500,990,0, 600,1005,0, 800,990,0, 1000,1000,0,"
-    expect summary(survey_of(clear), "", 0)[2..] == [
-      "Limiting ridges, with masts of 9 m and 9 m:",
-      "  1. East at 0.4 km: 1.8 m to spare",
-      "  2. Ridge at 0.6 km: 0.8 m to spare",
-    ]
+    printed = run_command("hill.csv --mhz 5800").stdout
+    expect printed.starts_with("<svg ") and printed.ends_with("</svg>\n")
+    expect run_command("hill.csv --mhz 5800 --out hill.svg").stdout == ""
+    expect read_file("hill.svg") == printed
   })
 }
 
-test "a blocked hop lists everything that's in the way" with scenarios {
+test "the chart never replaces the survey, and a lost chart is reported" with scenarios {
   with_tool(() => {
-    (rows, first, second) = each(
-      (
-        "0,1000,0, 200,990,0, 400,1005,20,Pines 450,990,0, 500,1018,0,Rock 600,990,0, 800,1000,0,",
-        "Pines at 0.4 km: 10 m short",
-        "Rock at 0.5 km: 2.9 m short",
-      ),
-      (
-        "0,1000,0, 200,1060,0,North 400,1030,0,Saddle 600,1050,0,South 800,1000,0,",
-        "North at 0.2 km: 44.7 m short",
-        "South at 0.6 km: 34.7 m short",
-      ),
-      (
-        "0,1000,0, 200,1040,0,Pass 500,1020,0,Shrine 700,990,0, 900,990,0, 1000,1000,0,",
-        "Pass at 0.2 km: 24.8 m short",
-        "Shrine at 0.5 km: 5.2 m short",
-      ),
-    )
-    expect summary(survey_of(rows), "", 1).last_items(3)
-      == ["Limiting ridges, with masts of 18 m and 18 m:", "  1. {first}", "  2. {second}"]
-  })
-}
-
-test "trees by a mast are listed, and so is the knoll behind them" with scenarios {
-  with_tool(() => {
-    expect summary(survey_of("0,1000,2, 20,980,0, 200,1000.5,0,Knoll 400,1000,0,"), "", 0)[2..] == [
-      "Limiting ridges, with masts of 3 m and 3 m:",
-      "  1. Trees by mast A at 0 km: 0 m to spare",
-      "  2. Knoll at 0.2 km: 0.1 m to spare",
-    ]
-    expect summary(survey_of("0,1000,0, 200,980,0, 400,1000,0,"), "", 0)[2..]
-      == ["No surveyed ridge limits the masts."]
-  })
-}
-
-test "options with decimals are read in metres, and k as a multiple" with scenarios {
-  with_tool(() => {
-    input = "{header}\n0,1200,0,\n300,1203,5,Pass\n600,1180,0,\n900,1201,4,Pines\n1200,1200,0,\n"
-    options = "--section 2.5 --max-sections 8 --fresnel 80 --margin 0.5 --k-factor 0.67"
-    expect summary(input, "{options} --max-gap 300", 0, mhz: 2400)[1..] == [
-      "CLEAR: Build 15 m (6 sections) at A and 10 m (4 sections) at B.",
-      "Limiting ridges, with masts of 15 m and 10 m:",
-      "  1. Pass at 0.3 km: 0.9 m to spare",
-      "  2. Pines at 0.9 km: 1.4 m to spare",
-    ]
-  })
-}
-
-test "a hop can have a warning and no limiting ridge" with scenarios {
-  with_tool(() => {
-    expect summary("{header}\n0,100,0,\n200,100,0,\n", "", 0, mhz: 900)[2..] == [
-      "Take care: between surveyed points, near 0.1 km, the beam may be 0.5 m short. Survey a point there.",
-      "No surveyed ridge limits the masts.",
-    ]
-  })
-}
-
-test "a route that needs no relay is worded as a direct hop" with scenarios {
-  with_tool(() => {
-    input =
-      "{header}\n0,1000,0,\n200,990,0,\n400,1008,0,\n410,1001,0,Shrine\n600,990,0,\n800,1000,0,\n"
-    expect summary(input, "--relays 3", 0)[1..] == [
-      "CLEAR: Build 12 m (4 sections) at A and 12 m (4 sections) at B.",
-      "Limiting ridges, with masts of 12 m and 12 m:",
-      "  1. Near Shrine at 0.4 km: 1 m to spare",
-    ]
-  })
-}
-
-test "a blocked hop reports its gaps, and the closest masts that are in stock" with scenarios {
-  with_tool(() => {
-    input = "{header}\n0,1000,0,\n100,1025,0,Spur\n400,990,0,\n900,1000,0,\n"
-    expect summary(input, "--stock 9", 1)[1..] == [
-      "BLOCKED: No masts of up to 18 m (6 sections) will do. Equal masts would have to be 27.3 m tall.",
-      "2 unsurveyed gaps of over 200 m. The longest runs from 0.4 km to 0.9 km.",
-      "Limiting ridges, with masts of 18 m and 9 m:",
-      "  1. Spur at 0.1 km: 10.3 m short",
-    ]
-  })
-}
-
-test "a tower that's barred to relays blocks every route" with scenarios {
-  with_tool(() => {
-    input = "{roof_header},relay,name\n0,1000,0,,,\n200,1000,0,30,no,Tower\n400,1000,0,,,\n"
-    expect summary(input, "--relays 2", 1)[1..] == [
-      "BLOCKED: No route with up to 2 relays will do.",
-      "Limiting ridges, with masts of 18 m and 18 m:",
-      "  1. Tower at 0.2 km: 14.4 m short",
-    ]
-  })
-}
-
-test "a margin of over a section makes the roof or the ground under a mast a limit" with scenarios {
-  with_tool(() => {
-    input = "{roof_header},relay,name\n0,1000,0,6,,\n200,960,0,,,\n400,1000,0,,,\n"
-    expect summary(input, "--margin 4", 0).last_items(3) == [
-      "Limiting ridges, with masts of 6 m and 6 m:",
-      "  1. Roof by mast A at 0 km: 2 m to spare",
-      "  2. Ground by mast B at 0.4 km: 2 m to spare",
-    ]
+    expect run_command("hill.csv --mhz 5800 -o ./hill.csv")
+      == refused("--out would overwrite the survey")
+    expect read_file("hill.csv") == hill
+    ran = run_command("hill.csv --mhz 5800 -o nowhere/hill.svg")
+    expect ran.exit_code == 3 and ran.stderr.starts_with("radiopath: the chart wasn't written")
   })
 }
 
@@ -644,5 +590,72 @@ test "a mistake in the survey is reported before an --out that names it" with sc
     write_file("hop.csv", "{field}200,101,0,\n")
     expect run_command("hop.csv --mhz 5800 -o hop.csv")
       == refused("line 4: distance_m must be greater than in the row above")
+  })
+}
+
+test "the chart doesn't replace a survey that was piped in" with scenarios {
+  with_tool(() => {
+    write_file("hop.csv", wood)
+    write_file("hop.svg", "")
+    expect run_command("- --mhz 5800 -o hop.csv", input: wood) == refused(not_a_chart)
+    expect read_file("hop.csv") == wood
+
+    // It does replace an empty file, and then an earlier chart.
+    for (options, exit_code, line) in [
+      ("", 0, "CLEAR: Build 15 m (5 sections) at A and 18 m (6 sections) at B."),
+      ("--stock 6", 1, "BLOCKED: The hop needs at least 11 sections, and there are only 6."),
+    ] {
+      ran = run_command("hop.csv --mhz 5800 {options} -o hop.svg")
+      expect ran.exit_code == exit_code and ran.stdout == "" and ran.stderr.lines()[1] == line
+      expect read_file("hop.svg") == run_command("hop.csv --mhz 5800 {options}").stdout
+    }
+  })
+}
+
+test "the chart doesn't replace another hop's survey, whatever that's called" with scenarios {
+  with_tool(() => {
+    name = each("west.csv", "west.svg")
+    west = "{header}\n0,0,0,School\n150,0,0,Post\n"
+    write_file("east.csv", wood)
+    write_file(name, west)
+    expect run_command("east.csv --mhz 5800 -o {name}") == refused(not_a_chart)
+    expect read_file(name) == west
+  })
+}
+
+test "a file is replaced only if it's empty or begins with <svg" with scenarios {
+  with_tool(() => {
+    printed = run_command("hill.csv --mhz 5800")
+    for contents in ["", "<svg", "<svg>another program's</svg>"] {
+      write_file("out.csv", contents)
+      expect run_command("hill.csv --mhz 5800 -o out.csv")
+        == CommandResult { ..printed, stdout: "" }
+      expect read_file("out.csv") == printed.stdout
+    }
+
+    for contents in ["\n", "<", "<sv", "<svx", "<SVG", " <svg", "\u{feff}<svg", "<?xml?><svg"] {
+      write_file("out.svg", contents)
+      expect run_command("hill.csv --mhz 5800 -o out.svg") == refused(not_a_chart)
+      expect read_file("out.svg") == contents
+    }
+  })
+}
+
+test "a file that can be written but not read is left alone" with scenarios {
+  with_tool(() => {
+    contents = each("", "<svg/>", hill)
+    write_file("out.svg", contents)
+    main_host().edit_disk(disk => {
+      with Fs, Disk, FileInfo, FileControl = edit disk {
+        file_details.chmod("out.svg", 0o200) catch e { panic("{e}") }
+      }
+    })
+
+    expect run_command("hill.csv --mhz 5800 -o out.svg") == CommandResult {
+      exit_code: 3,
+      stderr: "radiopath: the chart wasn't written: \"out.svg\": access is denied\n",
+    }
+
+    expect read_file("out.svg") == contents
   })
 }
