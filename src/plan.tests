@@ -1,6 +1,7 @@
 import ./helpers {
   FewSections, Step, Steps, Stride, Terraces, hop_along, hop_over, poles, terraced,
 }
+import ./masts { Masts }
 import ./survey { Metres }
 
 test "a long gap turns a clear path into an unconfirmed one" {
@@ -14,6 +15,13 @@ test "a blocked path is blocked whatever its gaps hide" {
   plan = Plan(hop_over("0,0,0\n500,90,0\n1000,0,0"), poles, 200_000)
   expect plan.verdict == :blocked(none)
   expect plan.gaps.size == 2
+}
+
+test "a blocked hop is shown with the closest masts that the stock allows" {
+  ridge = hop_over("0,0,0\n100,30,0\n1000,0,0")
+  expect Plan(ridge, Poles { ..poles, stock: 8 }, 200_000).shown_route().pair(0)
+    == Masts { a: 6, b: 2 }
+  expect Plan(ridge, poles, 200_000).shown_route().pair(0) == Masts { a: 6, b: 6 }
 }
 
 // The least clearance beyond what's required, in metres, from the textbook formulas. The ground at
