@@ -71,13 +71,7 @@ fn findings(plan: Plan, leg: Leg, start: Spot) -> Block {
   var y = start.y
   for index, ridge in leg.limiting {
     y += 26.0
-    parts.push(
-      labels.badge(
-        profile.ridge_class(ridge),
-        Spot { x: start.x + 10.0, y: y - 5.0 },
-        "{index + 1}",
-      )
-    )
+    parts.push(labels.ridge_badge(ridge, index, Spot { x: start.x + 10.0, y: y - 5.0 }))
     parts.push(svg.text("", start.x + 28.0, y, report.ridge_line(leg, ridge)))
   }
 

@@ -1,5 +1,7 @@
-// Labels that stand in rows above a view, each with a line down to what it names.
+// Labels that stand in rows above a view, each with a line down to what it names, and the round
+// badges that they share with the rest of the page.
 import markup
+import ./ridges { Ridge }
 import ./svg { Area, Spot }
 
 pub data Label { target: Spot, badge_class: Text, badge: Text, words: Text }
@@ -36,11 +38,20 @@ fn place(labels: [Label], right_edge: F64) -> List<Placement> {
   placed
 }
 
-pub fn badge(class: Str, centre: Spot, mark: Str) -> Html {
+fn badge(class: Str, centre: Spot, mark: Str) -> Html {
   Html.join([
     svg.circle("{class} outlined", centre, badge_radius),
     svg.text("badge middle", centre.x, centre.y + 4.3, mark),
   ])
+}
+
+pub fn ridge_class(ridge: Ridge) -> Str {
+  if ridge.spare < 0 { "blocked" } else { "ridge" }
+}
+
+// The badge of the ridge at `index` in its hop's list.
+pub fn ridge_badge(ridge: Ridge, index: Size, centre: Spot) -> Html {
+  badge(ridge_class(ridge), centre, "{index + 1}")
 }
 
 // Returns the labels, and the height that they take above the area.

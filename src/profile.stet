@@ -4,11 +4,10 @@ import markup
 import ./frame { Frame }
 import ./geometry { base_at, beam_at, bulge_at, outline, required_at, zone_at }
 import ./hop { Beam, Hop }
-import ./labels { Label }
+import ./labels { Label, ridge_class }
 import ./leg { Leg }
 import ./plan { Plan }
 import ./report
-import ./ridges { Ridge }
 import ./survey { Distance, Point }
 import ./svg { Area, Block, Spot }
 
@@ -53,15 +52,18 @@ type Kind = whole | close_up(Beam)
 // Shows the land of `hop`, with the masts and the beams of `legs` on it.
 type View { kind: Kind, plan: read Plan, hop: read Hop, legs: [Leg], frame: Frame }
 
-fn View.spot(self, distance: Distance, height: Int) -> Spot {
+// Places the land. The distance is from the start of the view, and the height is above its base,
+// which is the straight line that joins the view's ends at sea level.
+fn View.above_base(self, along_view: Distance, height: Int) -> Spot {
   match @kind {
-    :whole => @frame.spot(distance, height)
-    :close_up(beam) => @frame.spot(@frame.start + distance, height - beam_at(@hop, beam, distance))
+    :whole => @frame.spot(along_view, height)
+    :close_up(beam) =>
+      @frame.spot(@frame.start + along_view, height - beam_at(@hop, beam, along_view))
   }
 }
 
 fn View.curve(self, height: fn(Distance) -> Int) -> List<Spot> {
-  stations(@hop).map(distance => @spot(distance, height(distance)))
+  stations(@hop).map(distance => @above_base(distance, height(distance)))
 }
 
 // The height of a leg's beam on the whole profile, at a distance along the leg.
@@ -70,13 +72,15 @@ fn beam_height(plan: Plan, leg: Leg, distance: Distance) -> Int {
     + beam_at(leg.hop, plan.poles.beam(leg.masts), distance)
 }
 
-fn View.above_beam(self, leg: Leg, distance: Distance, offset: Int) -> Spot {
+// Places what belongs to one leg. The distance is from that leg's first mast, and the offset is
+// above its beam.
+fn View.above_beam(self, leg: Leg, along_leg: Distance, offset: Int) -> Spot {
   height = match @kind {
-    :whole => beam_height(@plan, leg, distance)
+    :whole => beam_height(@plan, leg, along_leg)
     :close_up(_) => 0
   }
 
-  @frame.spot(leg.start + distance, height + offset)
+  @frame.spot(leg.start + along_leg, height + offset)
 }
 
 fn View.around_beam(self, leg: Leg, offset: fn(Distance) -> Int) -> List<Spot> {
@@ -123,7 +127,7 @@ fn View.unsurveyed(self) -> Html {
 }
 
 fn View.top_of(self, point: Point) -> Spot {
-  @spot(point.distance, point.top() + bulge_at(@hop, point.distance))
+  @above_base(point.distance, point.top() + bulge_at(@hop, point.distance))
 }
 
 // A dot on top of each surveyed point, unless there are too many to tell apart.
@@ -207,8 +211,8 @@ fn View.earth(self) -> Html {
 // All the land is painted first, since a blocked beam and its zone go through it.
 fn View.scenery(self, clip_id: Literal) -> List<Html> {
   lands = outline(@hop)
-  treetops = @closed(skyline(lands.map(land => @spot(land.distance, land.top))))
-  ground = @closed(skyline(lands.map(land => @spot(land.distance, land.ground))))
+  treetops = @closed(skyline(lands.map(land => @above_base(land.distance, land.top))))
+  ground = @closed(skyline(lands.map(land => @above_base(land.distance, land.ground))))
   [
     svg.polygon("trees", treetops),
     svg.polygon("ground", ground),
@@ -265,32 +269,35 @@ fn View.curvature(self) -> List<Html> {
   parts
 }
 
-pub fn ridge_class(ridge: Ridge) -> Str {
-  if ridge.spare < 0 { "blocked" } else { "ridge" }
-}
-
-fn View.labels(self) -> List<Label> {
-  path = @hop.survey
-  var found = @masts().map(mast => Label {
+fn View.mast_labels(self) -> List<Label> {
+  @masts().map(mast => Label {
     target: mast.antenna,
     badge_class: "site",
     badge: mast.name,
     words: "{report.metres(mast.height)} mast",
   })
+}
 
-  // Each hop numbers its ridges from 1, so with several hops only the close-ups label them.
-  if @plan.has_relays() { return found }
+// Each points to its crest, or to the frame's edge if the crest is beyond that. A close-up gives
+// just the number.
+fn View.ridge_labels(self) -> List<Label> {
+  require @legs.size == 1
+
   leg = @legs[0]
-  for index, ridge in leg.limiting {
-    found.push(Label {
-      target: @top_of(path.points[ridge.crest]),
+  path = leg.hop.survey
+  List.filled_by(leg.limiting.size, index => {
+    ridge = leg.limiting[index]
+    crest = @top_of(path.points[ridge.crest])
+    Label {
+      target: Spot { ..crest, y: crest.y.clamp(@frame.area.top, @frame.area.bottom()) },
       badge_class: ridge_class(ridge),
       badge: "{index + 1}",
-      words: "{report.ridge_name(path, leg.names, ridge)}: {report.room(ridge.spare)}",
-    })
-  }
-
-  found
+      words: match @kind {
+        :whole => "{report.ridge_name(path, leg.names, ridge)}: {report.room(ridge.spare)}"
+        :close_up(_) => ""
+      },
+    }
+  })
 }
 
 // Draws the whole profile in `area`, which is moved down to make room for the labels.
@@ -318,7 +325,11 @@ pub fn draw_whole(plan: Plan, legs: [Leg], area: Area) -> Block {
     "Height above sea level (m)",
     view.scenery("profile-intrusion") + view.curvature(),
   )
-  (tags, headroom) = labels.draw(view.labels(), area)
+
+  // Each hop numbers its ridges from 1, so with several hops only the close-ups label them.
+  var named = view.mast_labels()
+  if not plan.has_relays() { named.append(view.ridge_labels()) }
+  (tags, headroom) = labels.draw(named, area)
   Block {
     markup: svg.moved_down(headroom, [picture, view.draw_masts(), svg.group("labels", [tags])]),
     bottom: frame.bottom() + headroom,
@@ -354,14 +365,7 @@ pub fn draw_close_up(plan: Plan, legs: [Leg], at: Size, area: Area) -> Block {
   )
 
   // The badges stand above the frame, since a ridge may fill its whole height.
-  var badges = List<Label>()
-  for index, ridge in leg.limiting {
-    crest = view.top_of(hop.survey.points[ridge.crest])
-    target = Spot { ..crest, y: crest.y.clamp(area.top, area.bottom()) }
-    badges.push(Label { target, badge_class: ridge_class(ridge), badge: "{index + 1}", words: "" })
-  }
-
-  (tags, headroom) = labels.draw(badges, area)
+  (tags, headroom) = labels.draw(view.ridge_labels(), area)
   Block {
     markup: svg.moved_down(headroom, [picture, view.draw_masts(), tags]),
     bottom: frame.bottom() + headroom,

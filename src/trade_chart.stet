@@ -5,7 +5,6 @@ import ./labels { badge_radius }
 import ./leg { Leg, Outcome, outcome }
 import ./masts { Masts, Poles }
 import ./plan { Plan }
-import ./profile { ridge_class }
 import ./report
 import ./svg { Area, Block, Spot }
 
@@ -203,8 +202,7 @@ pub fn draw(plan: Plan, legs: [Leg], index: Size, area: Area) -> Block {
   var leaders = List<Html>(), numbers = List<Html>(), headroom = 0.0
   for badge in plot.badges(plan.poles, leg) {
     if badge.target is some(target) { leaders.push(svg.line("leader", [badge.centre, target])) }
-    class = ridge_class(leg.limiting[badge.index])
-    numbers.push(labels.badge(class, badge.centre, "{badge.index + 1}"))
+    numbers.push(labels.ridge_badge(leg.limiting[badge.index], badge.index, badge.centre))
     headroom = max(headroom, (area.top + badge_radius - badge.centre.y).ceil())
   }
 
