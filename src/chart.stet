@@ -2,6 +2,7 @@
 import markup
 import ./labels
 import ./leg { Leg }
+import ./pair_badges
 import ./plan { Plan }
 import ./profile
 import ./report
@@ -113,7 +114,7 @@ fn details(plan: Plan, legs: [Leg], index: Size, top: F64) -> Block {
 
   square = Area { left, top: close_up.bottom + 42.0, width: 400.0, height: 400.0 }
   pairs = trade_chart.draw(plan, legs, index, square)
-  x = square.right() + trade_chart.gutter
+  x = square.right() + pair_badges.gutter
   key = trade_chart.legend(plan, legs[index], Spot { x, y: square.top + 14.0 })
   notes = findings(plan, legs[index], Spot { x, y: key.bottom + 40.0 })
   Block {

@@ -3,19 +3,11 @@ import markup
 import ./hop { Beam }
 import ./labels { badge_radius }
 import ./leg { Leg, Outcome, outcome }
-import ./masts { Masts, Poles }
+import ./pair_badges
 import ./plan { Plan }
+import ./plot { Plot }
 import ./report
 import ./svg { Area, Block, Spot }
-
-// A square, with the heights from 0 to `span` along both sides.
-type Plot { area: Area, span: Int }
-
-fn Plot.pixels(self, height: Int) -> F64 { F64(height) * @area.width / F64(@span) }
-
-fn Plot.spot(self, beam: Beam) -> Spot {
-  Spot { x: @area.left + @pixels(beam.a), y: @area.bottom() - @pixels(beam.b) }
-}
 
 // Nothing is coloured as working while the survey has a long gap.
 fn working_class(plan: Plan) -> Str {
@@ -36,27 +28,27 @@ fn mark_class(plan: Plan, kind: Outcome) -> Str {
 const tick_font_size = 12.0  // as in style.html
 
 // The labels are at whole sections, unless the chart reaches far beyond the tallest mast.
-fn Plot.labelled_heights(self, plan: Plan) -> List<Int> {
+fn labelled_heights(plot: Plot, plan: Plan) -> List<Int> {
   section = plan.poles.section
-  heights = if @span <= 2 * plan.poles.max_sections * section {
-    svg.ticks(0, @span / section, 10).map(count => count * section)
+  heights = if plot.span <= 2 * plan.poles.max_sections * section {
+    svg.ticks(0, plot.span / section, 10).map(count => count * section)
   } else {
-    svg.ticks(0, @span, 8)
+    svg.ticks(0, plot.span, 8)
   }
 
   // Long figures, as for sections of ten feet, only fit at every other step.
   step = heights[1]
   is_crowded = heights.any(
-    height => svg.text_width("{report.decimal(height)} ", tick_font_size) > @pixels(step)
+    height => svg.text_width("{report.decimal(height)} ", tick_font_size) > plot.pixels(step)
   )
   if is_crowded { heights.filter(height => height % (2 * step) == 0) } else { heights }
 }
 
-fn Plot.axes(self, plan: Plan, leg: Leg) -> List<Html> {
-  area = @area
+fn draw_axes(plot: Plot, plan: Plan, leg: Leg) -> List<Html> {
+  area = plot.area
   var parts: List<Html> = [svg.rectangle("sky", area)]
-  for height in @labelled_heights(plan) {
-    spot = @spot(Beam { a: height, b: height })
+  for height in labelled_heights(plot, plan) {
+    spot = plot.spot(Beam { a: height, b: height })
     parts.push(svg.line("grid", [Spot { ..spot, y: area.top }, Spot { ..spot, y: area.bottom() }]))
     parts.push(svg.line("grid", [Spot { ..spot, x: area.left }, Spot { ..spot, x: area.right() }]))
     parts.push(svg.text("tick middle", spot.x, area.bottom() + 19.0, report.decimal(height)))
@@ -83,114 +75,23 @@ fn Plot.axes(self, plan: Plan, leg: Leg) -> List<Html> {
   parts
 }
 
-fn Plot.region(self, plan: Plan, leg: Leg) -> Html {
+fn draw_region(plot: Plot, plan: Plan, leg: Leg) -> Html {
   // The boundary's ends may fall just inside the plot, so the shading is closed well outside it.
-  outline = leg.trade.outline(2 * @span).map(corner => @spot(corner))
-  svg.clipped(leg.id("trade"), svg.rectangle("", @area), [
+  outline = leg.trade.outline(2 * plot.span).map(corner => plot.spot(corner))
+  svg.clipped(leg.id("trade"), svg.rectangle("", plot.area), [
     svg.polygon(shading_class(plan), outline),
     svg.polygon("boundary", outline),
   ])
 }
 
-fn Plot.mark_radius(self, poles: Poles) -> F64 { (@pixels(poles.section) * 0.3).clamp(0.5, 6.0) }
-
-fn Plot.ring_radius(self, poles: Poles) -> F64 { @mark_radius(poles) + 5.0 }
-
 // The ring goes first, since it crosses the marks around it when they're close together.
-fn Plot.marks(self, plan: Plan, legs: [Leg], index: Size) -> List<Html> {
+fn draw_marks(plot: Plot, plan: Plan, legs: [Leg], index: Size) -> List<Html> {
   poles = plan.poles
-  ring = svg.circle("chosen", @spot(poles.beam(legs[index].masts)), @ring_radius(poles))
+  ring = svg.circle("chosen", plot.spot(poles.beam(legs[index].masts)), plot.ring_radius(poles))
   [ring] + poles.pairs().map(pair => {
     class = mark_class(plan, outcome(plan, legs, index, pair))
-    svg.circle(class, @spot(poles.beam(pair)), @mark_radius(poles))
+    svg.circle(class, plot.spot(poles.beam(pair)), plot.mark_radius(poles))
   })
-}
-
-// The page leaves this many pixels to the right of the plot, where badges may stand.
-pub const gutter = 50.0
-
-// Nothing else comes this close to a badge's centre, which allows for both outlines.
-const badge_reach = badge_radius + 2.5
-
-// The badge of the ridge at `index`. If it stands further off, a line leads from it to `target`.
-data Badge { index: Size, centre: Spot, target: Spot? }
-
-// The axes' figures are to the left of the plot and under it, so a badge never goes there.
-fn Plot.has_room(self, poles: Poles, leg: Leg, placed: [Badge], centre: Spot) -> Bool {
-  (across, up) = (centre.x - @area.left, @area.bottom() - centre.y)
-  nearest = Masts {
-    a: (across / @pixels(poles.section)).round().to_int_clamped(1, poles.max_sections),
-    b: (up / @pixels(poles.section)).round().to_int_clamped(1, poles.max_sections),
-  }
-
-  min(across, up) >= badge_reach
-    and centre.distance_to(@spot(poles.beam(nearest))) >= badge_reach + @mark_radius(poles)
-    and centre.distance_to(@spot(poles.beam(leg.masts))) >= badge_reach + @ring_radius(poles)
-    and placed.all(other => centre.distance_to(other.centre) >= badge_reach + badge_radius)
-}
-
-// A place beside a stretch of boundary, as near its middle as there's room. With no line to follow,
-// it mustn't be nearer to any of the `others`, which are the rest of the boundary.
-fn beside(stretch: [Spot], others: [Spot], has_room: fn(Spot) -> Bool) -> Spot? {
-  middle = stretch[stretch.size / 2]
-  for spot in stretch.sorted_by(each => each.distance_to(middle)) {
-    for offset in [-9.0, 9.0] {
-      centre = Spot { x: spot.x + offset, y: spot.y - offset }
-      if has_room(centre)
-          and others.all(other => centre.distance_to(other) > centre.distance_to(spot)) {
-        return centre
-      }
-    }
-  }
-
-  none
-}
-
-// The nearest place that a line can lead from. The line slants, so that it can't be lost in the
-// boundary or the grid. There's always room in the end, since the page grows above the plot.
-fn Plot.further_off(self, target: Spot, has_room: fn(Spot) -> Bool) -> Spot {
-  var length = 2.0 * badge_reach
-  loop {
-    for degrees in 20..=70 by 5 {
-      angle = F64(degrees).to_radians()
-      for reach in [-length, length] {
-        centre = Spot {
-          x: min(target.x + reach * angle.cos(), @area.right() + gutter / 2.0),
-          y: target.y - reach * angle.sin(),
-        }
-
-        if has_room(centre) { return centre }
-      }
-    }
-
-    length += 2.0
-  }
-}
-
-// A ridge has a badge if it sets any of the boundary that's charted.
-fn Plot.badges(self, poles: Poles, leg: Leg) -> List<Badge> {
-  charted = leg.trade.charted()
-  var placed = List<Badge>()
-  for index, ridge in leg.limiting {
-    var stretch = List<Spot>(), others = List<Spot>()
-    for rest in charted {
-      edit spots = if ridge.first <= rest.point <= ridge.last { stretch } else { others }
-      spots.push(@spot(rest.beam))
-    }
-
-    middle = stretch.get(stretch.size / 2) else continue
-    badge = match beside(stretch, others, spot => @has_room(poles, leg, placed, spot)) {
-      some(centre) => Badge { index, centre, target: none }
-      none => {
-        centre = @further_off(middle, spot => @has_room(poles, leg, placed, spot))
-        Badge { index, centre, target: middle }
-      }
-    }
-
-    placed.push(badge)
-  }
-
-  placed
 }
 
 // Draws the chart in `area`, which is moved down to make room for any badges above it.
@@ -200,14 +101,17 @@ pub fn draw(plan: Plan, legs: [Leg], index: Size, area: Area) -> Block {
   plot = Plot { area, span: trade.reach + min(plan.poles.section / 2, trade.reach / 10) }
 
   var leaders = List<Html>(), numbers = List<Html>(), headroom = 0.0
-  for badge in plot.badges(plan.poles, leg) {
+  for badge in pair_badges.place(plot, plan.poles, leg) {
     if badge.target is some(target) { leaders.push(svg.line("leader", [badge.centre, target])) }
     numbers.push(labels.ridge_badge(leg.limiting[badge.index], badge.index, badge.centre))
     headroom = max(headroom, (area.top + badge_radius - badge.centre.y).ceil())
   }
 
   // The marks are painted over the lines, and the badges keep off them.
-  parts = plot.axes(plan, leg) + [plot.region(plan, leg)] + leaders + plot.marks(plan, legs, index)
+  parts = draw_axes(plot, plan, leg)
+    + [draw_region(plot, plan, leg)]
+    + leaders
+    + draw_marks(plot, plan, legs, index)
   Block {
     markup: svg.moved_down(headroom, [
       svg.group(leg.id("trade").text(), parts),

@@ -1,6 +1,7 @@
 // Tests of the chart of pairs, as it's drawn on the finished page.
 import ./helpers { FewSections, Steps, Terraces, chart_of, hop_along, hop_over, poles, terraced }
 import ./hop { Height, Hop }
+import ./masts { Poles }
 import ./radio { Link }
 import ./svg_readers {
   Axis, after, attribute, axes, check_exaggeration, content, corners, elements, is_inside, key_of,
