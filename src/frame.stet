@@ -1,6 +1,7 @@
 // The scales of a side view of the path. A view can only be drawn through a Frame, which is also
 // what states its vertical exaggeration.
 import markup
+import ./axis
 import ./report { decimal }
 import ./svg { Area, Id, Spot }
 
@@ -55,7 +56,7 @@ fn Frame.statement(self) -> Text {
 }
 
 // Where the lettering under the frame ends.
-pub fn Frame.bottom(self) -> F64 { @area.bottom() + 44.0 }
+pub fn Frame.bottom(self) -> F64 { axis.bottom(@area) }
 
 // Draws `content` inside the frame, with the axes and the exaggeration around it.
 pub fn Frame.draw(self, id: Id, height_title: Str, content: [Html]) -> Html {
@@ -66,7 +67,7 @@ pub fn Frame.draw(self, id: Id, height_title: Str, content: [Html]) -> Html {
     svg.rectangle("border", area),
   ]
   for level in @levels() {
-    parts.push(svg.text("tick end", area.left - 8.0, @spot(0, level).y + 4.0, decimal(level)))
+    parts.push(axis.figure_beside(area, @spot(0, level).y, decimal(level)))
   }
 
   (unit, per_unit) = if @length >= 2_000_000 { ("km", 1000) } else { ("m", 1) }
@@ -76,18 +77,11 @@ pub fn Frame.draw(self, id: Id, height_title: Str, content: [Html]) -> Html {
       Spot { x, y: area.bottom() },
       Spot { x, y: area.bottom() + 5.0 },
     ]))
-    parts.push(svg.text("tick middle", x, area.bottom() + 19.0, decimal(distance / per_unit)))
+    parts.push(axis.figure_below(area, x, decimal(distance / per_unit)))
   }
 
-  parts.push(svg.upright_text("axis", area.left - 62.0, area.top + area.height / 2.0, height_title))
-  parts.push(
-    svg.text(
-      "axis middle",
-      area.left + area.width / 2.0,
-      area.bottom() + 38.0,
-      "Distance from A ({unit})",
-    )
-  )
-  parts.push(svg.text("exaggeration end", area.right(), area.bottom() + 38.0, @statement()))
+  parts.push(axis.title_beside(area, height_title))
+  parts.push(axis.title_below(area, "Distance from A ({unit})"))
+  parts.push(svg.text("exaggeration end", area.right(), axis.title_baseline(area), @statement()))
   svg.group(id.text(), parts)
 }

@@ -1,5 +1,6 @@
 // The chart of which pairs of mast heights work, with a hop's first mast across and its second up.
 import markup
+import ./axis
 import ./hop { Beam }
 import ./labels { badge_radius }
 import ./leg { Leg, Outcome, outcome }
@@ -51,27 +52,13 @@ fn draw_axes(plot: Plot, plan: Plan, leg: Leg) -> List<Html> {
     spot = plot.spot(Beam { a: height, b: height })
     parts.push(svg.line("grid", [Spot { ..spot, y: area.top }, Spot { ..spot, y: area.bottom() }]))
     parts.push(svg.line("grid", [Spot { ..spot, x: area.left }, Spot { ..spot, x: area.right() }]))
-    parts.push(svg.text("tick middle", spot.x, area.bottom() + 19.0, report.decimal(height)))
-    parts.push(svg.text("tick end", area.left - 8.0, spot.y + 4.0, report.decimal(height)))
+    parts.push(axis.figure_below(area, spot.x, report.decimal(height)))
+    parts.push(axis.figure_beside(area, spot.y, report.decimal(height)))
   }
 
   parts.push(svg.rectangle("border", area))
-  parts.push(
-    svg.text(
-      "axis middle",
-      area.left + area.width / 2.0,
-      area.bottom() + 38.0,
-      "Mast at {leg.names.a} (m)",
-    )
-  )
-  parts.push(
-    svg.upright_text(
-      "axis",
-      area.left - 62.0,
-      area.top + area.height / 2.0,
-      "Mast at {leg.names.b} (m)",
-    )
-  )
+  parts.push(axis.title_below(area, "Mast at {leg.names.a} (m)"))
+  parts.push(axis.title_beside(area, "Mast at {leg.names.b} (m)"))
   parts
 }
 
@@ -117,7 +104,7 @@ pub fn draw(plan: Plan, legs: [Leg], index: Size, area: Area) -> Block {
       svg.group(leg.id("trade").text(), parts),
       svg.group(leg.id("trade-ridges").text(), numbers),
     ]),
-    bottom: area.bottom() + 44.0 + headroom,
+    bottom: axis.bottom(area) + headroom,
   }
 }
 
