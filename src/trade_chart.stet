@@ -108,71 +108,65 @@ pub fn draw(plan: Plan, legs: [Leg], index: Size, area: Area) -> Block {
   }
 }
 
-// What the marks and the shading mean, with one on each line.
-pub fn legend(plan: Plan, leg: Leg, start: Spot) -> Block {
+// What a row of the key explains.
+type Symbol = mark(Outcome) | ring | shading | boundary
+
+fn legend_rows(plan: Plan) -> List<(Symbol, Text)> {
   works = if plan.gaps.is_empty() {
     "Works"
   } else {
     "Passes the surveyed points, but the gaps are unknown"
   }
 
-  var entries: List<(Text, Text)> = [(working_class(plan), works)]
+  var rows: List<(Symbol, Text)> = [(:mark(:works), works)]
   if plan.poles.stock is some(stock) {
     takes = if plan.has_relays() { "the route takes" } else { "takes" }
-    entries.push(
-      ("out-of-stock", "Tall enough, but {takes} more than the {stock} sections in stock")
-    )
+    words = "Tall enough, but {takes} more than the {stock} sections in stock"
+    rows.push((:mark(:out_of_stock), words))
   }
 
   if plan.has_relays() {
-    entries.push(
-      ("obstructs-neighbour", "Clears this hop, but leaves a neighbouring hop obstructed")
-    )
+    words = "Clears this hop, but leaves a neighbouring hop obstructed"
+    rows.push((:mark(:obstructs_neighbour), words))
   }
 
-  entries.push(("obstructed", "Too low"))
-  entries.push(
-    (
-      "chosen",
-      match plan.verdict {
-        :clear(_) => "Suggested: the fewest sections"
-        :unconfirmed(_) => "Drawn above: the fewest sections that could do"
-        :blocked(_) => "Drawn above: the closest that can be built"
-      },
-    )
-  )
-
-  var parts = List<Html>(), y = start.y
-  for (class, words) in entries {
-    parts.push(
-      svg.circle(
-        class,
-        Spot { x: start.x + 10.0, y: y - 5.0 },
-        if class == "chosen" { 9.0 } else { 6.0 },
-      )
-    )
-    parts.push(svg.text("", start.x + 28.0, y, words))
-    y += 24.0
+  ringed = match plan.verdict {
+    :clear(_) => "Suggested: the fewest sections"
+    :unconfirmed(_) => "Drawn above: the fewest sections that could do"
+    :blocked(_) => "Drawn above: the closest that can be built"
   }
 
-  swatch = Area { left: start.x, top: y - 12.0, width: 20.0, height: 14.0 }
   whose = if plan.has_relays() { "this hop's" } else { "the" }
-  shaded = "Heights that clear {whose} surveyed points, whether or not they can be built"
-  parts.push(svg.rectangle(shading_class(plan), swatch))
-  parts.push(svg.text("", start.x + 28.0, y, shaded))
-  y += 24.0
+  rows.append([
+    (:mark(:obstructed), "Too low"),
+    (:ring, ringed),
+    (:shading, "Heights that clear {whose} surveyed points, whether or not they can be built"),
+    (:boundary, "The lowest heights that would do, numbered by the ridge that sets them"),
+  ])
+  rows
+}
 
-  parts.push(svg.line("boundary", [
-    Spot { x: start.x, y: y - 11.0 },
-    Spot { x: start.x + 20.0, y: y + 1.0 },
-  ]))
-  parts.push(
-    svg.text(
-      "",
-      start.x + 28.0,
-      y,
-      "The lowest heights that would do, numbered by the ridge that sets them",
-    )
-  )
+// Draws a symbol 20 pixels wide, for the row whose baseline begins at `start`.
+fn Symbol.draw(self, plan: Plan, start: Spot) -> Html {
+  (x, y) = (start.x, start.y)
+  centre = Spot { x: x + 10.0, y: y - 5.0 }
+  swatch = Area { left: x, top: y - 12.0, width: 20.0, height: 14.0 }
+  match self {
+    :mark(kind) => svg.circle(mark_class(plan, kind), centre, 6.0)
+    :ring => svg.circle("chosen", centre, 9.0)
+    :shading => svg.rectangle(shading_class(plan), swatch)
+    :boundary => svg.line("boundary", [Spot { x, y: y - 11.0 }, Spot { x: x + 20.0, y: y + 1.0 }])
+  }
+}
+
+// What the marks and the shading mean, with one on each line.
+pub fn legend(plan: Plan, leg: Leg, start: Spot) -> Block {
+  var parts = List<Html>(), y = start.y
+  for index, (symbol, words) in legend_rows(plan) {
+    y = start.y + 24.0 * F64(index)
+    parts.push(symbol.draw(plan, Spot { ..start, y }))
+    parts.push(svg.text("", start.x + 28.0, y, words))
+  }
+
   Block { markup: svg.group(leg.id("trade-legend").text(), parts), bottom: y }
 }
