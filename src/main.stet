@@ -14,12 +14,13 @@ import ./route { Relays }
 import ./survey { Metres, Survey }
 import ./trade { is_resting }
 
-// In each of these, the units are those that the rest of the program counts in.
+// The options as they're typed, with up to three decimals. The rest of the program counts in whole
+// thousandths of these, such as millimetres and kilohertz, which `make_plan` gets from `.units`.
 type Megahertz = Decimal(3) where 30 <= it <= 300_000
-type KFactor = Decimal(3) where 0.1 <= it <= 100
-type Margin = Metres where 0 <= it <= 1000
-type SectionLength = Metres where 0 < it <= 100
-type GapLength = Metres where 0 < it <= 500_000
+type EarthRadii = Decimal(3) where 0.1 <= it <= 100
+type MarginMetres = Metres where 0 <= it <= 1000
+type SectionMetres = Metres where 0 < it <= 100
+type GapMetres = Metres where 0 < it <= 500_000
 
 // Checks a radio hop over surveyed ground, suggests masts for it and draws it as an SVG chart.
 // Exits with 0 if the path is clear, 1 if it's blocked or unconfirmed, 2 for a mistake in the
@@ -28,14 +29,14 @@ data Options {
   survey: cli.FileOrDash,  // a CSV file of distance_m, ground_m, trees_m, name, relay and roof_m
   out: cli.File?,  // where to save the SVG chart, which is otherwise printed
   mhz: Megahertz,  // the radio's frequency, such as 5800
-  section: SectionLength = 3,  // the height that one pole section adds
+  section: SectionMetres = 3,  // the height that one pole section adds
   max_sections: Sections = 6,  // the most sections in one mast
   stock: Stock?,  // the sections that there are for all the masts together
   relays: Relays = 0,  // the most relays between A and B
   fresnel: Percent = 60,  // how much of the Fresnel zone's radius has to be clear
-  margin: Margin = 1,  // the clearance that's needed beyond that
-  k_factor: KFactor = 1.333,  // the earth's apparent radius, as a multiple of its real one
-  max_gap: GapLength = 200,  // the longest unsurveyed stretch that a clear path may have
+  margin: MarginMetres = 1,  // the clearance that's needed beyond that
+  k_factor: EarthRadii = 1.333,  // the earth's apparent radius, as a multiple of its real one
+  max_gap: GapMetres = 200,  // the longest unsurveyed stretch that a clear path may have
 }
 
 Options is cli.Cli {
@@ -105,6 +106,10 @@ fn unwritten(error: io.Error) -> Failure {
   Failure { exit_code: 3, message: "the chart wasn't written: {error}" }
 }
 
+fn is_the_survey(target: Path, input: io.Stat?) -> Bool {
+  input is some(source) and io.stat(target) is some(file) and file.is_same_file(source)
+}
+
 const chart_start = "<svg"
 
 // Only a regular file is read, since reading a pipe or a device could wait forever.
@@ -114,12 +119,16 @@ fn may_replace(target: Path) -> Bool {
   file.size() == 0 or file.read_exact(0, chart_start.size) == chart_start.bytes
 }
 
-fn write_chart(out: Path?, picture: Str) {
-  if out is some(target) and not (may_replace(target) catch e { fail unwritten(e) }) {
-    fail refusal("--out would replace a file that isn't a chart")
+// Refuses an `out` that the chart mustn't be saved to. `input` is the survey's file, if it has one.
+fn check_out(out: Path?, input: io.Stat?) {
+  target = out else return
+  if (is_the_survey(target, input) catch e { fail unwritten(e) }) {
+    fail refusal("--out would overwrite the survey")
   }
 
-  io.save_or_print(out, add => add(picture)) catch e { fail unwritten(e) }
+  if not (may_replace(target) catch e { fail unwritten(e) }) {
+    fail refusal("--out would replace a file that isn't a chart")
+  }
 }
 
 const most_points_with_relays = 1000
@@ -133,16 +142,15 @@ fn run(options: Options) -> u8 {
   }
 
   planned = make_plan(path, options)
-  if input is some(source) and out is some(target) {
-    existing = io.stat(target) catch e { fail unwritten(e) }
-    if existing is some(file) and file.is_same_file(source) {
-      fail refusal("--out would overwrite the survey")
-    }
-  }
 
+  // A long survey takes seconds to draw. So `out` is checked first, to refuse it without that wait,
+  // and again afterward, in case its file has changed.
+  check_out(out, input)
   legs = legs_of(planned)
   picture = chart.draw(planned, legs)
-  write_chart(out, picture)
+  check_out(out, input)
+
+  io.save_or_print(out, add => add(picture)) catch e { fail unwritten(e) }
   io.print_error(report.summary(planned, legs))
   if planned.verdict is :clear(_) { 0 } else { 1 }
 }
