@@ -10,12 +10,31 @@ import ./svg { Area, Block, Spot }
 import ./trade_chart
 
 const style: Html = embed "style.html"
-
-// This is kept apart, so that the chart of a direct hop has no trace of relays.
 const relay_style: Html = embed "relay_style.html"
-
-// Nor has a chart with no roofs any trace of them.
 const roof_style: Html = embed "roof_style.html"
+
+data Look { styles: List<Html>, shrinks_advice: Bool }
+
+// How a page is styled. Some of what relays and roofs need would make other pages harder to read,
+// so each page gets only its own share. The style sheets are explained here, since they're copied
+// into the chart whole, and a comment in one would be too.
+fn look_of(plan: Plan) -> Look {
+  var look = Look { styles: [style], shrinks_advice: false }
+
+  // With relays, the lettering on the masts' badges shrinks, so that "R1" fits in its circle. The
+  // sheet also styles what only such a page has: each hop's heading, the swatch in each hop's
+  // numbered key, and the mark for a pair that obstructs a neighbouring hop.
+  if plan.has_relays() { look.styles.push(relay_style) }
+
+  // With roofs, there are buildings to colour. The advice names the roofs too, which can make it
+  // too long for the banner, so it shrinks to fit.
+  if plan.hop.survey.has_roofs() {
+    look.styles.push(roof_style)
+    look.shrinks_advice = true
+  }
+
+  look
+}
 
 // style.html fills the long gaps with this.
 const hatching: Html = """
@@ -31,17 +50,18 @@ const width = 1070.0
 
 const advice_font_size = 16.0  // as in style.html
 
-// Naming the roofs can make the advice too long for the banner at its usual size.
-fn advice(plan: Plan, banner: Area) -> Html {
+fn advice(plan: Plan, look: Look, banner: Area) -> Html {
   words = report.advice(plan)
   start = Spot { x: banner.left + 176.0, y: banner.top + 27.0 }
-  if not plan.hop.survey.has_roofs() { return svg.text("advice", start.x, start.y, words) }
+  if not look.shrinks_advice { return svg.text("advice", start.x, start.y, words) }
   svg.fitted_text("advice", start, words, advice_font_size, banner.right() - start.x)
 }
 
-fn heading(plan: Plan, legs: [Leg]) -> Block {
+fn heading(plan: Plan, legs: [Leg], look: Look) -> Block {
   status = report.status(plan)
   colour = status.lower_ascii()
+
+  // With relays, each hop's caution goes under its own heading.
   caution = if plan.has_relays() { none } else { report.caution(plan, legs[0]) }
   warning = report.gap_warning(plan) else caution
   banner = Area { left, top: 86.0, width, height: if warning is none { 42.0 } else { 64.0 } }
@@ -51,7 +71,7 @@ fn heading(plan: Plan, legs: [Leg]) -> Block {
     svg.rectangle("{colour} tint", banner),
     svg.rectangle(colour, Area { ..banner, width: 160.0 }),
     svg.text("status middle", left + 80.0, banner.top + banner.height / 2.0 + 6.0, status),
-    advice(plan, banner),
+    advice(plan, look, banner),
   ]
   if warning is some(words) {
     parts.push(svg.text("", left + 176.0, banner.top + 49.0, words))
@@ -132,7 +152,8 @@ fn details(plan: Plan, legs: [Leg], index: Size, top: F64) -> Block {
 }
 
 pub fn draw(plan: Plan, legs: [Leg]) -> Text {
-  top = heading(plan, legs)
+  look = look_of(plan)
+  top = heading(plan, legs, look)
   whole =
     profile.draw_whole(plan, legs, Area { left, top: top.bottom + 24.0, width, height: 300.0 })
   var parts: List<Html> = [top.markup, whole.markup], bottom = whole.bottom
@@ -149,14 +170,11 @@ pub fn draw(plan: Plan, legs: [Leg]) -> Text {
   }
 
   height = bottom + 24.0
-  var styles: List<Html> = [style]
-  if plan.has_relays() { styles.push(relay_style) }
-  if plan.hop.survey.has_roofs() { styles.push(roof_style) }
   paper = svg.rectangle("paper", Area { left: 0.0, top: 0.0, width: F64(page_width), height })
   page: Html = """
     <svg xmlns='http://www.w3.org/2000/svg' width='{page_width}' height='{height}' viewBox='0 0 {page_width} {height}'>
     <title>{report.title(plan)}: {report.status(plan)}</title>
-    {styles}{hatching}{paper}{parts}</svg>
+    {look.styles}{hatching}{paper}{parts}</svg>
 
     """
   page.xml()

@@ -41,6 +41,14 @@ test "any hop is drawn, to the exaggeration that's stated" (
   }
 }
 
+test "only relays shrink the masts' lettering, and only roofs make the advice fit its banner" {
+  (relays, roof) = (each(0, 1), each(0, 6))
+  page = chart_of(hop_over_roofs("0,0,0,{roof}\n200,90,0,\n400,0,0,"), relays: relays)
+  expect page.contains("#labels .badge") == (relays > 0)
+  expect page.contains(".building") == (roof > 0)
+  expect elements(page, "heading", "advice")[0].contains("font-size") == (roof > 0)
+}
+
 test "a name can't break the SVG" {
   path = survey.parse("distance_m,ground_m,trees_m,name\n0,0,0,<b>&\u{1}\n90,0,0,नाङ्गी")
   expect chart_of(Hop(path, bare)).contains("From &lt;b&gt;&amp;\u{fffd} (A) to नाङ्गी (B)")
