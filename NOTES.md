@@ -65,8 +65,8 @@
 - A building's height is to scale, but its width isn't surveyed, so all are drawn equally wide. Any part
   that's too high for the beam is "In the way".
 - A close-up reaches down far enough to show the roof under each of its masts.
-- In the close-up, a ridge's badge stands above the frame, with a dashed line to the crest, or to the
-  frame's edge if the crest is beyond that.
+- In the close-up, a ridge's badge never covers its crest or anything that's "In the way". It stands
+  above the frame, with a dashed line to the crest, or to the frame's edge if the crest is beyond that.
 - If even the tallest masts fail, the chart of pairs reaches beyond them, to show what the hop would take.
 - A pair that clears its hop but obstructs a neighbouring one is marked as that, whatever the stock.
 - The shading on a chart of pairs is about that hop alone, and even a BLOCKED chart has some. It's green,

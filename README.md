@@ -1,15 +1,15 @@
 # Radio Path Over the Ridge
 
-`radiopath` checks a radio hop before anyone carries poles uphill. From a survey of the ground and
-the trees, it suggests the masts that take the fewest pole sections, and draws one SVG page with:
+`radiopath` checks a radio hop, which is a link between two masts, before anyone carries poles uphill.
+You give it a survey of the ground and the trees between the sites, and the radio's frequency. It
+suggests the masts that take the fewest pole sections, and draws a chart. If a ridge is in the way, it
+can also find a route over it, with relays.
 
-- the **profile**, with the earth's curve, the Fresnel zone and the limiting ridges labelled
-- a **close-up** along the beam, since in mountains the zone is only a sliver on the profile
-- a chart of **which pairs of mast heights work**
-
-On a hop that would need masts of about 270 sections or more, that chart's marks run together.
-
-If a ridge is in the way, it can also find a route over it, with relays.
+It isn't enough for the antennas to see each other. Radio waves spread through a long oval around the
+straight beam, called the first **Fresnel zone**, and anything that reaches far into it weakens the
+signal. The zone is widest at mid-path, and is wider on a longer hop or at a lower frequency. By
+default, `radiopath` keeps 60% of the zone's radius clear, plus a margin of 1 m. It also allows for the
+earth's curve.
 
 ## Running it
 
@@ -22,9 +22,34 @@ Build it with `stet release -o out/radiopath`. Then try the example, whose hills
       1. Deurali pass at 1.7 km: 1.9 m to spare
       2. Salla Danda at 5.6 km: 1.1 m to spare
 
-Open hop.svg in a browser. "To spare" is the room that's left beyond the required clearance.
-Each ridge is listed where it's tightest, and a blocked hop lists every stretch that's in the way.
-Points that are close together, or have no real dip between them, count as one ridge.
+The limiting ridges are those that decide how tall the masts have to be. "To spare" is the room that's
+left beyond the required clearance. Each ridge is listed where it's tightest, and a blocked hop lists
+every stretch that's in the way. Points that are close together, or have no real dip between them,
+count as one ridge. The plan puts each antenna at the very top of its mast.
+
+Open hop.svg in a browser. It has three parts:
+
+- The **profile** shows the land from the side, with the earth's curve, the Fresnel zone and the
+  limiting ridges. It states its vertical exaggeration, which is how much its heights are stretched.
+- The **close-up** follows the beam, since in mountains the zone is only a sliver on the profile.
+- The **chart of pairs** has a mark for each pair of mast heights, which shows whether it works. On a
+  hop that would need masts of about 270 sections or more, the marks are all "Too low", and run together.
+
+### The verdict
+
+| Verdict | Exit code | Meaning |
+|-|-|-|
+| CLEAR | 0 | The suggested masts clear every surveyed point, and there's no long gap. |
+| UNCONFIRMED | 1 | Some masts clear the surveyed points, but a long gap could hide a ridge. |
+| BLOCKED | 1 | No masts that can be built clear the surveyed points. |
+
+A mistake in the survey or the options exits with 2, and a chart that can't be written with 3.
+
+Only the surveyed points decide the verdict. If land that ran straight between two of them would reach
+into the required clearance, a CLEAR hop also gets a "Take care" line, which says where to survey
+another point. A blocked hop is drawn with the masts that come closest, of those that can be built.
+
+### The survey
 
 The survey is a CSV file, or `-` for standard input. Mast A stands on the first row, at distance 0,
 and mast B on the last. `ground_m` is above sea level, and `trees_m` is above the ground, with 0
@@ -35,9 +60,7 @@ where there are none. The `name`, `relay` and `roof_m` columns are optional.
     150,2251,12,Pine wood
     300,2240,0,Health post
 
-A name must be on one line, and needs quotes around it if it has commas. One with a line break (LF or
-CR) anywhere in it is refused, with the line where its row starts, and so is a number. That's because
-two stray quotes, such as ditto marks, would otherwise hide the rows between them.
+### The options
 
 | Option | Default | Meaning |
 |-|-|-|
@@ -51,19 +74,6 @@ two stray quotes, such as ditto marks, would otherwise hide the rows between the
 | `--margin` | 1 | the metres of clearance that are needed beyond that |
 | `--k-factor` | 1.333 | the earth's apparent radius, as a multiple of its real one. Try 0.67 for bad weather |
 | `--max-gap` | 200 | the longest unsurveyed stretch, in metres, that a clear path may have |
-
-| Verdict | Exit code | Meaning |
-|-|-|-|
-| CLEAR | 0 | The suggested masts clear every surveyed point, and there's no long gap. |
-| UNCONFIRMED | 1 | Some masts clear the surveyed points, but a long gap could hide a ridge. |
-| BLOCKED | 1 | No masts that can be built clear the surveyed points. |
-
-A mistake in the survey or the options exits with 2, and a chart that can't be written with 3.
-
-`--out` replaces an existing file only if that's empty or begins with `<svg`, as every chart does. So
-another program's SVG may be replaced too. The file's name makes no difference, and a link is judged
-by the file that it leads to. Any other file is left untouched, with exit code 2, or 3 if it can't be
-read. A shell's `> file` gets no such check.
 
 ## Relays
 
@@ -84,9 +94,9 @@ No masts will do for the second example's direct hop, so allow up to two relays:
       1. Shrine at 3.3 km: 2.8 m to spare
 
 A relay is one mast on a surveyed point, with both antennas at its top. Each hop is judged as if its
-rows were a survey of their own, but every position counts from A. To bar a relay from a point, write
-`no` in its `relay` column. `yes` or a blank allows one, and anything else is refused. Case and
-surrounding spaces are ignored.
+rows were a survey of their own, and numbers its ridges from 1, but every position counts from A. To
+bar a relay from a point, write `no` in its `relay` column. `yes` or a blank allows one, and anything
+else is refused. Case and surrounding spaces are ignored.
 
 Of the routes that work, with or without long gaps, it prefers in order:
 
@@ -143,6 +153,19 @@ the trees there, whichever is higher. To keep a relay off a roof, write `no` in 
   down, and at 20° about 10%, so use 66 there in place of 60. On 3 km at 20°, the error is 0.37 m at
   5800 MHz and 0.57 m at 2400 MHz, which otherwise comes out of the margin.
 
+## Quotes in a survey
+
+A name needs quotes around it if it has commas. Every cell must be on one line. One with a line break
+(LF or CR) anywhere in it is refused, with the line where its row starts. That's because two stray
+quotes, such as ditto marks, would otherwise hide the rows between them.
+
+## Saving over a file
+
+`--out` replaces an existing file only if that's empty or begins with `<svg`, as every chart does. So
+another program's SVG may be replaced too. The file's name makes no difference, and a link is judged
+by the file that it leads to. Any other file is left untouched, with exit code 2, or 3 if it can't be
+read. A shell's `> file` gets no such check.
+
 ## What's proved, and what isn't
 
 The proofs take the survey's values and the options as they were read, and stop before the plan is
@@ -154,7 +177,7 @@ turned into words or pixels. These are proved, for any survey and options:
   survey and options, and the right land, position and masts for each hop of a suggested route.
 - **Suggested masts can be built.** They're whole numbers of sections, within `--max-sections` and
   `--stock`. Each antenna is at exactly the ground, plus any roof, plus its sections. A roof uses no
-  stock.
+  stock. The pair that's picked as the closest for a blocked hop can be built too.
 - **A suggested route is allowed.** It leads from A to B, with no more relays than `--relays`, and none
   on a barred point.
 - **Its beams clear every surveyed point,** barred or not. A beam passes over the trees or the roof,
@@ -169,6 +192,12 @@ turned into words or pixels. These are proved, for any survey and options:
   their own hop, and those that are out of stock are exactly those that only need more sections.
 - **The shading holds no pair that's too low.** Its corners all clear the hop, and so does any pair
   between two that do. It's about height alone, so it can cover pairs that can't be built.
+- **The list of ridges hides no shortfall.** Every point that's short is covered by a listed ridge that's
+  at least as short. It's on that ridge, or joined to it by points that are short, with no long gap.
+- **A ridge is listed with the room at its crest.** No point next to that has a millimetre less, apart
+  from sites and points across a long gap. A site is listed by itself, and no ridge reaches across a
+  long gap, unless the gap is at most 2% of its hop. For both of these rules on ridges, it's only tested
+  that the list is made with the masts that are drawn and with your `--max-gap`.
 - **Only CLEAR exits with 0,** apart from `--help`. A run that can't save or print its chart never
   exits with 0 or 1. One that can't print its summary still may.
 - **Saving the chart is the only change to any file.** The run first has to see that `--out` leads to no
@@ -177,37 +206,27 @@ turned into words or pixels. These are proved, for any survey and options:
 
 These are only tested:
 
-- **Reading:** that the whole file is read, and each of its values, including `relay` and `roof_m`, and
-  each option. Refusing a mistake with its line number, or too many points for `--relays`.
-- **Wording:** that each height, roof, position, gap and option is written in its own place, and the
-  count of gaps.
-- **Drawing.** The tests read the finished SVG against its axes. They check each side view's stated
-  exaggeration, its land, buildings, masts and labels, and that no badge covers land in the close-up.
-  They check that no land is painted over the zone, except as "In the way", or over a gap or the beam.
-  On the chart of pairs they check the marks, axis titles, key and shading. That includes that the
-  shading reaches the heights that work, to within two pixels, except at the plot's top left and bottom
-  right corners. They also check that nothing there covers a mark, and that each badge is clear of the
-  ring and the figures, and is beside its stretch of boundary or has a line to it. Where Chromium is
-  installed, a script checks the colours, and that long names and figures fit. It only tries Latin
-  letters, in one font.
-- **Finding the limiting ridges:** which are listed though they have room to spare, which points count
-  as one ridge, ties, and passing the drawn masts and `--max-gap` to that step. These parts are proved:
-  - A ridge is listed with the room at its crest. No point next to that has a millimetre less, apart
-    from sites and points across a long gap.
-  - Every point that's short is covered by a listed ridge that's at least as short. It's on that
-    ridge, or joined to it by points that are short, with no long gap. A site is listed by itself.
-  - No ridge reaches across a long gap, unless the gap is at most 2% of its hop.
-- **A blocked hop:** how tall its masts would have to be, and that the closest pair is picked and drawn.
-  One part is proved: the pair that's picked can be built.
-- **"Take care",** the warning about the land between points.
-- **Surveys with no roofs:** that the two examples' summaries and charts match those on record, and
-  that a column of blanks or zeros changes nothing.
-- **Saving:** that an empty file or an earlier chart is replaced, the message and the exit code for any
-  other, and links, devices and pipes.
+- **Your survey and options are read as you wrote them.** The whole file is read, a mistake is refused
+  with its line number, and a survey with too many points for `--relays` is refused too.
+- **The words match the plan.** Each height, roof, position, gap and option is written in its own place.
+- **The picture matches the plan.** The tests read the finished chart against its axes, including its
+  stated exaggeration, and check that nothing covers a mark or hides what's in the way. The shading
+  reaches the heights that work to within two pixels, except at the plot's top left and bottom right
+  corners. Where Chromium is installed, a script checks the colours and that the lettering fits, though
+  only for Latin letters in one font.
+- **The right ridges are listed.** Beyond what's proved above, tests check which ridges are listed though
+  they have room to spare, and which points count as one ridge.
+- **The advice is right.** Tests check the "Take care" warning, how tall a blocked hop's masts would have
+  to be, and that the pair drawn for it is the closest.
+- **The chart is saved where it may be.** It replaces an empty file or an earlier chart, and any other
+  file gets the right message and exit code. The tests try links, devices and pipes too.
+- **The examples above run as shown,** and their charts match those on record.
 
 The tests also compare the verdict with a separate model, and the search with trying every route.
 Overflow, indexes and the ranges of numbers are checked at run time, so the proofs don't rule out a
 crash.
 
 Nothing can check what the survey missed, such as a tree between two points or a slope beside the
-path. NOTES.md has the open questions and the smaller rules.
+path. NOTES.md has the rules that must always hold, and the smaller ones.
+
+To check a change, run `stet prove --thorough`, and then `stet test --thorough --scripts`.
