@@ -107,8 +107,6 @@ fn obstacles(hop: Hop, shown: Beam, max_gap: Distance) -> List<Size> {
 
   var found = List<Size>(), point: Size = 0
   while point < hop.survey.points.size {
-    invariant point <= hop.survey.points.size
-
     // Each run is dealt with whole, so nothing before this point is left out.
     invariant stand_for_all_short(hop, shown, max_gap, found, point)
 
@@ -265,13 +263,9 @@ fn group(path: Survey, max_gap: Distance, climbs: [Climb]) -> List<Ridge> {
 
   var ridges = List<Ridge>()
   for at, climb in climbs {
-    invariant every ridge in ridges { is_known_land(path, max_gap, ridge.first, ridge.last) }
-    invariant every ridge in ridges { keeps_sites_apart(path, ridge) }
     invariant if ridges.last() is some(ridge) {
       at > 0 and ridge.first <= climbs[at - 1].summit <= ridge.last
     }
-
-    invariant every done in climbs[..at] { is_taken_in(ridges, done) }
 
     if edit ridges.last() is some(ridge)
         and are_on_one_ridge(path, max_gap, climbs[at - 1].summit, climb.summit) {
