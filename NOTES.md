@@ -12,8 +12,8 @@
 5. The pairs of masts that the chart marks as working are exactly those with which the whole route
    works, when any other masts stay as suggested.
 6. The chart always states its vertical exaggeration, and the figure is the one it's drawn to.
-7. Every row of my survey is a point of the plan, or else the survey is refused with the line number
-   of its mistake. Nothing is guessed at or skipped.
+7. Every row of my survey is a point of the plan, or else the survey is refused. A mistake is refused
+   with its line number, and never guessed at or skipped.
 8. `--out` never changes an existing file unless it's empty or begins with `<svg`.
 9. No relay ever stands on a point marked `no`.
 10. No listed ridge has a tighter point next to it, apart from sites and long gaps.

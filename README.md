@@ -155,9 +155,9 @@ the trees there, whichever is higher. To keep a relay off a roof, write `no` in 
 
 ## Quotes in a survey
 
-A name needs quotes around it if it has commas. Every cell must be on one line. One with a line break
-(LF or CR) anywhere in it is refused, with the line where its row starts. That's because two stray
-quotes, such as ditto marks, would otherwise hide the rows between them.
+A name needs quotes around it if it has commas. Every cell under the header must be on one line. One
+with a line break (LF or CR) anywhere in it is refused, with the line where its row starts. That's
+because two stray quotes, such as ditto marks, would otherwise hide the rows between them.
 
 ## Saving over a file
 
@@ -195,9 +195,9 @@ turned into words or pixels. These are proved, for any survey and options:
 - **The list of ridges hides no shortfall.** Every point that's short is covered by a listed ridge that's
   at least as short. It's on that ridge, or joined to it by points that are short, with no long gap.
 - **A ridge is listed with the room at its crest.** No point next to that has a millimetre less, apart
-  from sites and points across a long gap. A site is listed by itself, and no ridge reaches across a
-  long gap, unless the gap is at most 2% of its hop. For both of these rules on ridges, it's only tested
-  that the list is made with the masts that are drawn and with your `--max-gap`.
+  from sites and points across a long gap. A site is never listed as part of a hill, and no ridge
+  reaches across a long gap, unless the gap is at most 2% of its hop. For both of these rules on ridges,
+  it's only tested that the list is made with the masts that are drawn and with your `--max-gap`.
 - **Only CLEAR exits with 0,** apart from `--help`. A run that can't save or print its chart never
   exits with 0 or 1. One that can't print its summary still may.
 - **Saving the chart is the only change to any file.** The run first has to see that `--out` leads to no

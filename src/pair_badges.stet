@@ -12,8 +12,8 @@ pub const gutter = 50.0
 // Nothing else comes this close to a badge's centre, which allows for both outlines.
 const badge_reach = badge_radius + 2.5
 
-// A badge beside its stretch is this many pixels off it both across and up, so it just clears the
-// line.
+// A badge beside its stretch is this many pixels from a spot on it, both across and up, which
+// leaves that spot just outside the badge.
 const beside_offset = 9.0
 
 // The line from a badge slants by one of these angles, in degrees, so that it can't be lost in the
